@@ -1,0 +1,167 @@
+// Reads a notebook's text. README.md describes the format.
+import vectors { vec3 }
+import ./notebook { Notebook, Reading, Station, Walls }
+import ./shot { Accuracy, Shot }
+
+pub data Mistake { line: Size, message: Text }
+
+// Every line that couldn't be read, so that they can all be mended at once.
+pub data Mistakes { all: List<Mistake> }
+
+type BadLine { message: Text }
+
+// The limits on lengths are beyond any cave. They keep the arithmetic finite.
+table Quantity | label: Str            | low: F64       | high: F64 {
+  tape         | "the tape"            | 0.0            | 100_000.0
+  compass      | "the compass"         | 0.0            | 360.0
+  slope        | "the slope"           | -90.0          | 90.0
+  wall         | "a wall's distance"   | 0.0            | 100_000.0
+  coordinate   | "a coordinate"        | -100_000_000.0 | 100_000_000.0
+  declination  | "the declination"     | -180.0         | 180.0
+  length_error | "the length accuracy" | 0.001          | 100.0
+  angle_error  | "the angle accuracy"  | 0.0            | 90.0
+}
+
+table Command | operands: Str {
+  title       | "WORDS"
+  entrance    | "STATION EAST NORTH HEIGHT"
+  walls       | "STATION LEFT RIGHT UP DOWN"
+  exclude     | "FROM TO ..."
+  declination | "DEGREES"
+  accuracy    | "METRES DEGREES"
+}
+
+type Parser {
+  title: Text = "Cave survey",
+  stations: List<Station> = [],
+  numbers: Map<Text, Size> = Map(),
+  readings: List<Reading> = [],
+  declination: F64 = 0.0,
+  accuracy: Accuracy = Accuracy {},
+}
+
+pub fn parse(bytes: [u8]) -> Notebook {
+  unmarked = bytes.strip_prefix("\u{feff}") else bytes
+  lines = unmarked.replace("\r\n", "\n").replace("\r", "\n")
+
+  var parser = Parser {}, mistakes = List<Mistake>()
+  for index, line in lines.split('\n').list() {
+    parser.add_line(index + 1, line) catch bad {
+      mistakes.push(Mistake { line: index + 1, message: bad.message })
+    }
+  }
+
+  if not mistakes.is_empty() { fail Mistakes { all: mistakes } }
+  Notebook { title: parser.title, stations: parser.stations, readings: parser.readings }
+}
+
+fn Parser.add_line(edit self, line: Size, bytes: [u8]) {
+  text = bytes.cut('#').0.utf8() else fail BadLine { message: "the line isn't UTF-8" }
+  words = text.words().list()
+  if words.any(word => word.char_list().any(c => c.is_unsafe_to_print())) {
+    fail BadLine { message: "the line has a control character" }
+  }
+
+  first = words.first() else return
+  name = first.strip_prefix("*") else return @add_reading(line, words)
+  command = Command.from_name(name) else fail BadLine { message: "there's no command {first}" }
+  @add_command(line, command, words[1..])
+}
+
+fn Parser.add_command(edit self, line: Size, command: Command, operands: [Str]) {
+  match (command, operands) {
+    (:title, [_, ..]) => @title = operands.join(" ")
+    (:entrance, [name, east, north, height]) => {
+      edit station = @stations[@station(name)]
+      if station.entrance is not none { fail BadLine { message: "{name} is already fixed" } }
+      station.entrance =
+        vec3(number(east, :coordinate), number(north, :coordinate), number(height, :coordinate))
+    }
+    (:walls, [name, _, _, _, _]) => {
+      at = @numbers.get(name) else fail BadLine { message: "no line above names {name}" }
+      edit station = @stations[at]
+      if station.walls is not none { fail BadLine { message: "{name} already has a *walls line" } }
+      station.walls = parse_walls(operands[1..])
+    }
+    // The rest isn't read, since it may have been excluded for being illegible.
+    (:exclude, [from, to, ..]) => {
+      @readings.push(Reading { line, from: @station(from), to: @station(to), shot: none })
+    }
+    (:declination, [degrees]) => @declination = number(degrees, :declination)
+    (:accuracy, [length, angle]) => {
+      @accuracy = Accuracy {
+        length: number(length, :length_error),
+        angle: number(angle, :angle_error),
+      }
+    }
+    else => fail BadLine { message: "expected *{command.name} {command.operands}" }
+  }
+}
+
+fn Parser.add_reading(edit self, line: Size, words: [Str]) {
+  // Without its star, "entrance A1 0 0 0" would pass for a reading.
+  if Command.from_name(words[0]) is not none {
+    fail BadLine { message: "a command needs a star, as in *{words[0]}" }
+  }
+
+  if words.size != 5 and words.size != 9 {
+    fail BadLine { message: "expected FROM TO TAPE COMPASS SLOPE, and perhaps LEFT RIGHT UP DOWN" }
+  }
+
+  if words[0] == words[1] {
+    fail BadLine { message: "the reading goes from {words[0]} to itself" }
+  }
+
+  shot = Shot {
+    tape: number(words[2], :tape),
+    compass: optional_number(words[3], :compass),
+    slope: parse_slope(words[4]),
+    declination: @declination,
+    accuracy: @accuracy,
+  }
+
+  if shot.compass is none and not shot.is_vertical() {
+    fail BadLine { message: "only a vertical reading can leave out the compass" }
+  }
+
+  walls: Walls? = if words.size == 9 { parse_walls(words[5..]) } else { none }
+  @readings.push(Reading { line, from: @station(words[0]), to: @station(words[1]), shot, walls })
+}
+
+// Returns the station's number, and adds it if it's new.
+fn Parser.station(edit self, name: Str) -> Size {
+  if @numbers.get(name) is some(known) { return known }
+  @numbers[name] = @stations.size
+  @stations.push(Station { name })
+  @stations.size - 1
+}
+
+fn parse_slope(word: Str) -> F64 {
+  match word {
+    "up" => 90.0
+    "down" => -90.0
+    else => number(word, :slope)
+  }
+}
+
+fn parse_walls(words: [Str]) -> Walls {
+  require words.size == 4
+
+  Walls {
+    left: optional_number(words[0], :wall),
+    right: optional_number(words[1], :wall),
+    up: optional_number(words[2], :wall),
+    down: optional_number(words[3], :wall),
+  }
+}
+
+fn optional_number(word: Str, quantity: Quantity) -> F64? {
+  if word == "-" { none } else { number(word, quantity) }
+}
+
+fn number(word: Str, quantity: Quantity) -> F64 {
+  if word.to_float() is some(value) and quantity.low <= value <= quantity.high { return value }
+  fail BadLine {
+    message: "{quantity.label} must be a number from {quantity.low} to {quantity.high}, not {word}",
+  }
+}

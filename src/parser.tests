@@ -1,0 +1,104 @@
+fn mistakes_in(text: [u8]) -> List<Text> {
+  _ = parse(text) catch e {
+    return e.all.map(mistake => "{mistake.line}: {mistake.message}")
+  }
+
+  []
+}
+
+const every_kind_of_line = """
+  *title Otter  Pot  # a comment
+  *entrance 1 100 200 -3.5
+  *walls 1 1 2 - 0
+
+  1 2 10.5 045 -5  0.5 - 2 1
+  *declination -2
+  *accuracy 0.02 0.5
+  2 3 8 - down
+  *exclude 3 4 smudged
+  """
+
+test "every kind of line is read" {
+  notebook = parse(every_kind_of_line)
+  expect notebook.title == "Otter Pot"
+  expect notebook.stations.map(station => station.name) == ["1", "2", "3", "4"]
+  expect notebook.stations[0].entrance == vec3(100.0, 200.0, -3.5)
+  expect notebook.stations[0].walls == Walls { left: 1.0, right: 2.0, up: none, down: 0.0 }
+
+  pitch = Shot {
+    tape: 8.0,
+    compass: none,
+    slope: -90.0,
+    declination: -2.0,
+    accuracy: Accuracy { length: 0.02, angle: 0.5 },
+  }
+
+  expect notebook.readings == [
+    Reading {
+      line: 5,
+      from: 0,
+      to: 1,
+      shot: Shot { tape: 10.5, compass: 45.0, slope: -5.0 },
+      walls: Walls { left: 0.5, right: none, up: 2.0, down: 1.0 },
+    },
+    Reading { line: 8, from: 1, to: 2, shot: pitch },
+    Reading { line: 9, from: 2, to: 3, shot: none },
+  ]
+}
+
+test "any system's line endings will do" {
+  end = each("\n", "\r\n", "\r")
+  notebook = parse("\u{feff}*entrance 1 0 0 0{end}1\t2\t3\t-\tup{end}")
+  expect notebook.readings[0].line == 2 and notebook.readings[0].shot?.slope == 90.0
+}
+
+test "only a comment can be in another encoding" {
+  expect mistakes_in(concat(["# H", [0xf6], "hle\n", [0xf6], " 2 5 0 0"]))
+    == ["2: the line isn't UTF-8"]
+}
+
+test "numbers are checked against their ranges" {
+  expect mistakes_in("1 2 0 0 -90\n1 2 100000 360 90") == []
+  expect mistakes_in("1 2 -1 0 0\n1 2 nan 0 0\n1 2 5 361 0\n1 2 5 0 91\n1 2 5 0 0 1 -1 1 1") == [
+    "1: the tape must be a number from 0 to 100000, not -1",
+    "2: the tape must be a number from 0 to 100000, not nan",
+    "3: the compass must be a number from 0 to 360, not 361",
+    "4: the slope must be a number from -90 to 90, not 91",
+    "5: a wall's distance must be a number from 0 to 100000, not -1",
+  ]
+
+  expect mistakes_in("*entrance 1 1e300 0 0\n*declination 181\n*accuracy 0 1\n*accuracy 1 -1") == [
+    "1: a coordinate must be a number from -100000000 to 100000000, not 1e300",
+    "2: the declination must be a number from -180 to 180, not 181",
+    "3: the length accuracy must be a number from 0.001 to 100, not 0",
+    "4: the angle accuracy must be a number from 0 to 90, not -1",
+  ]
+}
+
+test "a line that makes no sense is refused" {
+  expect mistakes_in("1 2 5 0\n1 1 5 0 0\n1 2 5 - 10\n1 2\u{1b} 5 0 0") == [
+    "1: expected FROM TO TAPE COMPASS SLOPE, and perhaps LEFT RIGHT UP DOWN",
+    "2: the reading goes from 1 to itself",
+    "3: only a vertical reading can leave out the compass",
+    "4: the line has a control character",
+  ]
+
+  expect mistakes_in("entrance 1 0 0 0\n*fix 1 0 0 0\n*exclude 1\n*walls 9 1 1 1 1") == [
+    "1: a command needs a star, as in *entrance",
+    "2: there's no command *fix",
+    "3: expected *exclude FROM TO ...",
+    "4: no line above names 9",
+  ]
+}
+
+test "a station can't be fixed twice, or have two *walls lines" {
+  expect mistakes_in("*entrance 1 0 0 0\n*entrance 1 5 0 0\n*walls 1 1 1 1 1\n*walls 1 2 2 2 2")
+    == ["2: 1 is already fixed", "4: 1 already has a *walls line"]
+}
+
+test "a damaged notebook is read or refused, with no panic" (position: u16, new_byte: u8?) {
+  var bytes = copy every_kind_of_line.bytes
+  at = Int(position) % bytes.size
+  if new_byte is some(byte) { bytes[at] = byte } else { bytes.truncate(at) }
+  _ = mistakes_in(bytes)
+}

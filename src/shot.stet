@@ -1,0 +1,34 @@
+// What the tape, compass and clinometer said between two stations. Lengths are in metres and angles
+// in degrees. A vector's x is east, y is north and z is up.
+import vectors { Vec3, vec3 }
+
+pub type Point = Vec3<F64>
+
+// The standard error of the instruments.
+pub data Accuracy { length: F64 = 0.1, angle: F64 = 1.0 }
+
+pub data Shot {
+  tape: F64,
+  compass: F64?,  // A vertical shot needs no bearing.
+  slope: F64,
+  declination: F64 = 0.0,
+  accuracy: Accuracy = Accuracy {},
+}
+
+pub fn Shot.is_vertical(self) -> Bool { @slope.abs() == 90.0 }
+
+// Returns the way from the shot's first station to its second.
+pub fn Shot.offset(self) -> Point {
+  rise = @tape * @slope.to_radians().sin()
+  if @is_vertical() { return vec3(0.0, 0.0, rise) }
+
+  compass = @compass else panic("a shot that isn't vertical has a bearing")
+  bearing = (compass + @declination).to_radians()
+  run = @tape * @slope.to_radians().cos()
+  vec3(run * bearing.sin(), run * bearing.cos(), rise)
+}
+
+// Returns the square of the shot's expected error. An error in an angle grows with the tape.
+pub fn Shot.variance(self) -> F64 {
+  @accuracy.length.powi(2) + (@tape * @accuracy.angle.to_radians()).powi(2)
+}
