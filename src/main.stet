@@ -1,7 +1,9 @@
 // The command. This is the only module that reads or writes anything.
 import cli
 import io
+import ./network
 import ./parser
+import ./report
 
 // Turns a cave survey's readings into a map, and reports on its loops.
 data Options { notebook: cli.FileOrDash }
@@ -10,7 +12,7 @@ Options is cli.Cli { notebook as "NOTEBOOK" }
 
 fn run(options: Options) {
   notebook = parser.parse(io.reader_or_stdin(options.notebook.path()).read_all())
-  io.write_stdout("{notebook.title}: {notebook.readings.size.with_noun("reading", "readings")}\n")
+  io.write_stdout(report.report(notebook, network.link(notebook)))
 }
 
 fn main() -> u8 {

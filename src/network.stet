@@ -1,0 +1,156 @@
+// Links the readings to the entrances, and decides which of them make up the map.
+import ./notebook { Notebook, Reading, Walls }
+import ./shot { Shot }
+
+pub type Fate = used | excluded | not_connected
+
+// A reading that's used.
+pub data Leg { line: Size, from: Size, to: Size, shot: Shot, walls: Walls? }
+
+pub data Network {
+  // For each station, the fewest readings that lead to it from an entrance, if any do.
+  steps: List<Size?>,
+  fates: List<Fate>,  // for each reading
+  legs: List<Leg>,
+}
+
+pub fn link(notebook: Notebook) -> Network {
+  claim is_connection(notebook, result.steps)
+  claim result.fates.size == notebook.readings.size
+  claim every at, reading in notebook.readings {
+    match result.fates[at] {
+      :used => reading.shot is not none and result.steps[reading.from] is not none
+      :excluded => reading.shot is none
+      :not_connected => reading.shot is not none and result.steps[reading.from] is none
+    }
+  }
+
+  claim result.legs.size == result.count(:used)
+  claim result.count(:used) + result.count(:excluded) + result.count(:not_connected)
+    == notebook.readings.size
+
+  steps = steps_from_entrances(notebook)
+  var fates = List<Fate>(), legs = List<Leg>()
+  for Reading { line, from, to, shot, walls } in notebook.readings {
+    match shot {
+      none => fates.push(:excluded)
+      some(_) if steps[from] is none => fates.push(:not_connected)
+      some(measured) => {
+        fates.push(:used)
+        legs.push(Leg { line, from, to, shot: measured, walls })
+      }
+    }
+  }
+
+  Network { steps, fates, legs }
+}
+
+pub fn Network.count(self, fate: Fate) -> Size { @fates.count(each => each == fate) }
+
+// Says that the stations with steps are exactly those that are connected to an entrance.
+pub spec fn is_connection(notebook: Notebook, steps: [Size?]) -> Bool {
+  is_sound(notebook, steps) and every reading in notebook.readings {
+    if reading.shot is not none { (steps[reading.from] is none) == (steps[reading.to] is none) }
+  }
+}
+
+spec fn is_sound(notebook: Notebook, steps: [Size?]) -> Bool {
+  steps.size == notebook.stations.size and every at, station in notebook.stations {
+    if station.entrance is not none { steps[at] == 0 } else { has_way_out(notebook, steps, at) }
+  }
+}
+
+// If the station has steps, a reading joins it to a station with fewer.
+spec fn has_way_out(notebook: Notebook, steps: [Size?], at: Int) -> Bool {
+  require 0 <= at < steps.size == notebook.stations.size
+
+  count = steps[at] else return true
+  any nearer in 0..steps.size {
+    are_joined(notebook.readings, at, nearer) and steps[nearer] is some(fewer) and fewer < count
+  }
+}
+
+spec fn are_joined(readings: [Reading], a: Int, b: Int) -> Bool {
+  any reading in readings { joins(reading, a, b) }
+}
+
+spec fn joins(reading: Reading, a: Int, b: Int) -> Bool {
+  reading.shot is not none
+    and ((reading.from == a and reading.to == b) or (reading.from == b and reading.to == a))
+}
+
+fn steps_from_entrances(notebook: Notebook) -> List<Size?> {
+  claim is_connection(notebook, result)
+
+  neighbours = neighbours_of(notebook)
+  var steps = List<Size?>(), queue = List<Size>()
+  for at, station in notebook.stations {
+    invariant steps.size == at
+    invariant every i in 0..at {
+      (steps[i] is none) == (notebook.stations[i].entrance is none)
+    }
+
+    invariant is_queue_of(steps, queue)
+
+    steps.push(if station.entrance is none { none } else { 0 })
+    if station.entrance is not none { queue.push(at) }
+  }
+
+  var done = 0
+  while done < queue.size {
+    invariant 0 <= done <= queue.size and is_queue_of(steps, queue) and is_sound(notebook, steps)
+    invariant every i in 0..done { are_reached(steps, neighbours[queue[i]]) }
+
+    at = queue[done]
+    count = steps[at] else panic("a station is queued when it's reached")
+    for tried, next in neighbours[at] {
+      invariant done < queue.size and queue[done] == at
+      invariant is_queue_of(steps, queue) and is_sound(notebook, steps) and steps[at] == count
+      invariant every i in 0..done { are_reached(steps, neighbours[queue[i]]) }
+      invariant are_reached(steps, neighbours[at][..tried])
+
+      if steps[next] is none {
+        steps[next] = count + 1
+        queue.push(next)
+      }
+    }
+
+    done += 1
+  }
+
+  steps
+}
+
+spec fn is_queue_of(steps: [Size?], queue: [Size]) -> Bool {
+  are_reached(steps, queue) and every at in 0..steps.size {
+    if steps[at] is not none { queue.has(at) }
+  }
+}
+
+spec fn are_reached(steps: [Size?], stations: [Size]) -> Bool {
+  every at in stations { at < steps.size and steps[at] is not none }
+}
+
+fn neighbours_of(notebook: Notebook) -> List<List<Size>> {
+  claim result.size == notebook.stations.size
+  claim every at, list in result {
+    every next in list {
+      next < result.size and are_joined(notebook.readings, next, at)
+    }
+  }
+
+  claim every reading in notebook.readings {
+    if reading.shot is not none {
+      result[reading.from].has(reading.to) and result[reading.to].has(reading.from)
+    }
+  }
+
+  var neighbours = List.filled(notebook.stations.size, List<Size>())
+  for reading in notebook.readings {
+    if reading.is_excluded() { continue }
+    neighbours[reading.from].push(reading.to)
+    neighbours[reading.to].push(reading.from)
+  }
+
+  neighbours
+}

@@ -1,0 +1,46 @@
+import ./parser
+
+fn fates_in(text: Str) -> List<Fate> { link(parser.parse(text)).fates }
+
+test "readings are linked whatever their order and direction" {
+  expect fates_in("3 4 5 0 0\n3 2 5 0 0\n1 2 5 0 0\n*entrance 1 0 0 0") == [:used, :used, :used]
+}
+
+test "an excluded reading cuts off what lies beyond it" {
+  expect fates_in("*entrance 1 0 0 0\n1 2 5 0 0\n*exclude 2 3\n3 4 5 0 0\n*exclude 4 5")
+    == [:used, :excluded, :not_connected, :excluded]
+}
+
+test "with no entrance, nothing is connected" {
+  expect fates_in("1 2 5 0 0") == [:not_connected]
+  expect fates_in("") == []
+}
+
+type Name = Int where 0 <= it < 8
+
+test "the legs are the readings that a flood from the entrances reaches" (
+  entrances: Set<Name>,
+  drawn: List<(Name, Name, Bool)>,
+) {
+  readings = drawn.filter(((from, to, _)) => from != to)
+  var text = ""
+  for (from, to, is_excluded) in readings {
+    text.add("{if is_excluded { "*exclude " } else { "" }}{from} {to} 5 0 0\n")
+  }
+
+  for name in entrances { text.add("*entrance {name} 0 0 0\n") }
+
+  var flooded = copy entrances
+  for _ in 0..8 {
+    for (from, to, is_excluded) in readings {
+      if not is_excluded and (flooded.has(from) or flooded.has(to)) { flooded.extend([from, to]) }
+    }
+  }
+
+  var lines = List<Size>()
+  for at, (from, _, is_excluded) in readings {
+    if not is_excluded and flooded.has(from) { lines.push(at + 1) }
+  }
+
+  expect link(parser.parse(text)).legs.map(leg => leg.line) == lines
+}
