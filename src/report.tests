@@ -1,10 +1,6 @@
-import ./network
-import ./parser
+import ./caves { survey_of }
 
-fn report_on(text: Str) -> Text {
-  notebook = parser.parse(text)
-  report(notebook, network.link(notebook))
-}
+fn report_on(text: Str) -> Text { report(survey_of(text), lists_stations: false) }
 
 test "each reading is counted, and those that aren't used are listed" {
   text = report_on("*entrance 1 0 0 0\n1 2 5 0 0\n*exclude 2 3\n3 4 5 0 0\n4 10 5 0 0")
@@ -14,4 +10,21 @@ test "each reading is counted, and those that aren't used are listed" {
       line 4  3 to 4   not connected to an entrance
       line 5  4 to 10  not connected to an entrance
     """)
+}
+
+test "stations are listed with their positions" {
+  survey = survey_of("*entrance 1 0 0 100\n1 2 10 360 -30\n*exclude 2 3")
+  text = report(survey, lists_stations: true)
+  expect text.starts_with("Cave survey\n2 stations, 10.00 m surveyed, 5.00 m from top to bottom\n")
+  expect text.ends_with("""
+    Station  East  North  Height
+    1        0.00   0.00  100.00  entrance
+    2        0.00   8.66   95.00
+    3           -      -       -  not connected
+
+    """)
+}
+
+test "a notebook with no entrance says so" {
+  expect report_on("1 2 5 0 0").contains("There's no *entrance line")
 }

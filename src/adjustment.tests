@@ -1,0 +1,60 @@
+import vectors { vec3 }
+import ./caves { Tangle, survey_of }
+
+fn is_at(point: Point, east: F64, north: F64, height: F64) -> Bool {
+  (point - vec3(east, north, height)).length() < 0.000_001
+}
+
+test "with no loop, stations are where the readings put them" {
+  survey = survey_of("*entrance 1 100 200 50\n1 2 10 90 0\n3 2 4 - up\n8 9 1 0 0")
+  expect is_at(survey.position(1), 110.0, 200.0, 50.0)
+  expect is_at(survey.position(2), 110.0, 200.0, 46.0)
+  expect survey.positions[3..] == [none, none]
+}
+
+test "equal readings between two entrances share the error equally" {
+  survey =
+    survey_of("*entrance 1 0 0 0\n1 2 10 90 0\n2 3 10 90 0\n3 4 10 90 0\n*entrance 4 30 0.9 0")
+  expect is_at(survey.position(1), 10.0, 0.3, 0.0) and is_at(survey.position(2), 20.0, 0.6, 0.0)
+  expect survey.position(0) == vec3(0.0, 0.0, 0.0) and survey.position(3) == vec3(30.0, 0.9, 0.0)
+}
+
+test "a reading that's half as accurate takes four times the error" {
+  survey = survey_of("*entrance 1 0 0 0\n*accuracy 0.1 0\n1 2 10 0 0\n*accuracy 0.2 0\n1 2 11 0 0")
+  expect is_at(survey.position(1), 0.0, 10.2, 0.0)
+}
+
+test "the strongest and weakest readings can be mixed, far from the origin" {
+  survey = survey_of("""
+    *entrance 1 100000000 0 0
+    *accuracy 100 90
+    1 2 100000 0 0
+    *accuracy 0.001 0
+    2 3 1 0 0
+    3 4 1 0 0
+    2 4 2.003 0 0
+    """)
+  expect is_at(survey.position(3), 100_000_000.0, 100_002.002, 0.0)
+}
+
+test "an excluded reading has no effect on any position" (tangle: Tangle) {
+  survey = survey_of(tangle.text())
+  with_excluded = survey_of("{tangle.text()}*exclude 0 1 10 0 0")
+  expect with_excluded.positions[..survey.positions.size] == survey.positions
+}
+
+// A sum of squares is least just where this holds, so it checks the answer with no second solver.
+test "at each station that's free to move, the weighted errors cancel" (tangle: Tangle) {
+  survey = survey_of(tangle.text())
+  var sums = List.filled(survey.positions.size, Point.zero())
+  for leg in survey.network.legs {
+    error = survey.position(leg.to) - survey.position(leg.from) - leg.shot.offset()
+    weight = 1.0 / (0.01 + (leg.shot.tape * 0.017_453_292_519_943_3).powi(2))
+    sums[leg.to] += error.scale(weight)
+    sums[leg.from] -= error.scale(weight)
+  }
+
+  for at, station in survey.notebook.stations {
+    if station.entrance is none { expect is_at(sums[at], 0.0, 0.0, 0.0) }
+  }
+}

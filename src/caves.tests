@@ -1,0 +1,32 @@
+// Small caves for the tests of several modules.
+import ./parser
+import ./survey { Survey }
+
+pub fn survey_of(text: Str) -> Survey { Survey.of(parser.parse(text)) }
+
+// With so few names, readings often make loops.
+pub type Name = Int where 0 <= it < 8
+pub type Tape = Int where 0 <= it <= 40
+pub type Compass = Int where 0 <= it <= 360
+pub type Slope = Int where -90 <= it <= 90
+
+pub data Row { from: Name, to: Name, tape: Tape, compass: Compass, slope: Slope }
+
+// A cave whose readings needn't agree at all. Station 0 is always an entrance.
+pub data Tangle { other_entrances: List<(Name, i8, i8, i8)>, rows: List<Row> }
+
+pub fn Tangle.text(self) -> Text {
+  var text = "*entrance 0 0 0 0\n", fixed = Set<Int>.of([0])
+  for (name, east, north, height) in @other_entrances.first_items(2) {
+    if not fixed.has(name) { text.add("*entrance {name} {east} {north} {height}\n") }
+    fixed.add(name)
+  }
+
+  for row in @rows.first_items(30) {
+    if row.from != row.to {
+      text.add("{row.from} {row.to} {row.tape} {row.compass} {row.slope}\n")
+    }
+  }
+
+  text
+}

@@ -1,0 +1,36 @@
+// All that's worked out from a notebook. The report and the pictures are made from this.
+import ./adjustment
+import ./network { Network }
+import ./notebook { Notebook }
+import ./shot { Point }
+
+pub type Survey {
+  pub readonly notebook: Notebook,
+  pub readonly network: Network,
+  pub readonly positions: List<Point?>,  // for each station
+}
+
+pub fn Survey.of(take notebook: Notebook) -> Survey {
+  claim identical(result.notebook, old notebook)
+  claim identical(result.network, network.link(old notebook))
+  claim result.positions.size == result.notebook.stations.size
+
+  // Each station that's connected to an entrance has a position, and no other has.
+  claim network.is_connection(result.notebook, result.network.steps)
+  claim every at, position in result.positions {
+    (position is none) == (result.network.steps[at] is none)
+  }
+
+  // A fixed entrance never moves.
+  claim every at, station in result.notebook.stations {
+    if station.entrance is not none { identical(result.positions[at], station.entrance) }
+  }
+
+  linked = network.link(notebook)
+  positions = adjustment.positions(notebook, linked)
+  Survey { notebook, network: linked, positions }
+}
+
+pub fn Survey.position(self, station: Size) -> Point {
+  @positions[station] else panic("only a connected station's position is asked for")
+}
