@@ -1,5 +1,6 @@
 // The text that the command prints.
 import unicode
+import ./loops { Loop }
 import ./network { Fate }
 import ./survey { Survey }
 
@@ -7,6 +8,7 @@ pub fn report(survey: Survey, lists_stations: Bool) -> Text {
   var sections: List<Text> = [
     "{survey.notebook.title}\n{summary(survey)}\n",
     readings_section(survey),
+    loops_section(survey),
   ]
   if lists_stations { sections.push(stations_section(survey)) }
   sections.join("\n")
@@ -43,6 +45,27 @@ fn readings_section(survey: Survey) -> Text {
 
   total = notebook.readings.size
   "Readings: {total} ({counts.join(", ")})\n{unicode.format_table(rows, [])}"
+}
+
+fn loops_section(survey: Survey) -> Text {
+  bad = survey.loops.count(found => found.misses_badly())
+  var text = "Loops: {survey.loops.size} ({bad} missing badly)\n"
+  for at, found in survey.loops {
+    verdict = if found.misses_badly() { "MISSES BADLY" } else { "closes" }
+    text.add("  Loop {at + 1} {verdict}: {metres(found.miss.length())} m out")
+    text.add(" in {metres(found.length)} m, with {metres(found.allowance)} m allowed\n")
+    text.add("    {route(survey, found)}\n")
+  }
+
+  text
+}
+
+fn route(survey: Survey, found: Loop) -> Text {
+  legs = survey.network.legs
+  start = found.steps[0].start(legs)
+  stations = [start] + found.steps.map(step => step.end(legs))
+  names = stations.map(at => survey.notebook.stations[at].name).join(" ")
+  if stations.last() == start { names } else { "{names} (entrance to entrance)" }
 }
 
 fn stations_section(survey: Survey) -> Text {

@@ -28,3 +28,21 @@ test "stations are listed with their positions" {
 test "a notebook with no entrance says so" {
   expect report_on("1 2 5 0 0").contains("There's no *entrance line")
 }
+
+test "each loop is listed with its route and its miss" {
+  text = report_on("""
+    *entrance 1 0 0 0
+    *entrance 3 0 25 0
+    1 2 10 0 0
+    2 3 10 0 0
+    2 4 10 90 0
+    4 2 10.2 270 0
+    """)
+  expect text.contains("""
+    Loops: 2 (1 missing badly)
+      Loop 1 MISSES BADLY: 5.00 m out in 20.00 m, with 0.85 m allowed
+        1 2 3 (entrance to entrance)
+      Loop 2 closes: 0.20 m out in 20.20 m, with 0.86 m allowed
+        2 4 2
+    """)
+}

@@ -1,5 +1,6 @@
 // All that's worked out from a notebook. The report and the pictures are made from this.
 import ./adjustment
+import ./loops { Loop }
 import ./network { Network }
 import ./notebook { Notebook }
 import ./shot { Point }
@@ -8,6 +9,7 @@ pub type Survey {
   pub readonly notebook: Notebook,
   pub readonly network: Network,
   pub readonly positions: List<Point?>,  // for each station
+  pub readonly loops: List<Loop>,
 }
 
 pub fn Survey.of(take notebook: Notebook) -> Survey {
@@ -28,7 +30,8 @@ pub fn Survey.of(take notebook: Notebook) -> Survey {
 
   linked = network.link(notebook)
   positions = adjustment.positions(notebook, linked)
-  Survey { notebook, network: linked, positions }
+  found = loops.find(notebook.stations, linked)
+  Survey { notebook, network: linked, positions, loops: found }
 }
 
 pub fn Survey.position(self, station: Size) -> Point {
