@@ -3,6 +3,7 @@ import unicode
 import ./loops { Loop }
 import ./network { Fate }
 import ./survey { Survey }
+import ./suspects { Suspect }
 
 pub fn report(survey: Survey, lists_stations: Bool) -> Text {
   var sections: List<Text> = [
@@ -55,9 +56,40 @@ fn loops_section(survey: Survey) -> Text {
     text.add("  Loop {at + 1} {verdict}: {metres(found.miss.length())} m out")
     text.add(" in {metres(found.length)} m, with {metres(found.allowance)} m allowed\n")
     text.add("    {route(survey, found)}\n")
+    if found.misses_badly() { text.add(suspects_section(survey, at)) }
+  }
+
+  if bad > 0 {
+    text.add("Nothing was corrected. Check the readings, and mend or *exclude the wrong one.\n")
   }
 
   text
+}
+
+fn suspects_section(survey: Survey, loop_index: Size) -> Text {
+  suspects = survey.suspects[loop_index]
+  if suspects.is_empty() { return "    No one reversed reading would explain it.\n" }
+  rows = suspects.map(suspect => suspect_row(survey, suspect))
+  "    One reversed reading would explain it. The likeliest is first:\n{unicode.format_table(rows, [])}"
+}
+
+fn suspect_row(survey: Survey, suspect: Suspect) -> List<Text> {
+  leg = survey.network.legs[suspect.step.leg]
+  reversed = leg.shot.reversed(suspect.reversal)
+  change: Text = match suspect.reversal {
+    :compass => {
+      (some(written), some(other)) =
+        (leg.shot.compass, reversed.compass) else panic("a reversed compass has a bearing")
+      "compass {other.round_to(4)}, not {written}"
+    }
+    :slope => "slope {reversed.slope}, not {leg.shot.slope}"
+    :stations => "stations swapped"
+  }
+
+  var effect = "leaves {metres(suspect.miss_left)} m"
+  if suspect.explains.size > 1 { effect.add(", and explains {suspect.explains.size} loops") }
+  if suspect.spoils.first() is some(other) { effect.add(", but would spoil loop {other + 1}") }
+  ["      line {leg.line}", survey.notebook.ends(leg.from, leg.to), change, effect]
 }
 
 fn route(survey: Survey, found: Loop) -> Text {

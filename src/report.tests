@@ -42,7 +42,34 @@ test "each loop is listed with its route and its miss" {
     Loops: 2 (1 missing badly)
       Loop 1 MISSES BADLY: 5.00 m out in 20.00 m, with 0.85 m allowed
         1 2 3 (entrance to entrance)
+        No one reversed reading would explain it.
       Loop 2 closes: 0.20 m out in 20.20 m, with 0.86 m allowed
         2 4 2
     """)
+}
+
+test "suspects are listed under their loop, with what the other loops say" {
+  text = report_on("""
+    *entrance 1 0 0 0
+    1 2 10 0 0
+    1 2 10 0 0
+    2 3 10 90 0
+    3 4 10.1 0.1 0
+    4 1 10 270 0
+    """)
+  expect text.ends_with("""
+      Loop 2 MISSES BADLY: 20.10 m out in 40.10 m, with 1.21 m allowed
+        1 2 3 4 1
+        One reversed reading would explain it. The likeliest is first:
+          line 5  3 to 4  compass 180.1, not 0.1  leaves 0.10 m
+          line 2  1 to 2  compass 180, not 0      leaves 0.10 m, but would spoil loop 1
+    Nothing was corrected. Check the readings, and mend or *exclude the wrong one.
+
+    """)
+}
+
+test "a reversed slope and swapped stations are each put in words" {
+  text = report_on("*entrance 1 0 0 0\n*entrance 2 0 8.66 5\n1 2 10 0 -30\n2 1 10 0 30")
+  expect text.contains("line 3  1 to 2  slope 30, not -30  leaves 0.00 m\n")
+  expect text.contains("line 4  2 to 1  stations swapped  leaves 0.00 m\n")
 }

@@ -32,3 +32,22 @@ pub fn Shot.offset(self) -> Point {
 pub fn Shot.variance(self) -> F64 {
   @accuracy.length.powi(2) + (@tape * @accuracy.angle.to_radians()).powi(2)
 }
+
+// The ways to get a reading backward. Swapping the stations reverses both the compass and the
+// slope.
+pub type Reversal = compass | slope | stations
+
+// For a level or a vertical shot, the other two reversals would do nothing or repeat this one.
+pub fn Shot.can_reverse(self, reversal: Reversal) -> Bool {
+  if @is_vertical() { return reversal is :slope }
+  @slope != 0.0 or reversal is :compass
+}
+
+pub fn Shot.reversed(self, reversal: Reversal) -> Shot {
+  compass = @compass.map(degrees => (degrees + 180.0).floor_mod(360.0))
+  match reversal {
+    :compass => Shot { ..self, compass }
+    :slope => Shot { ..self, slope: -@slope }
+    :stations => Shot { ..self, compass, slope: -@slope }
+  }
+}

@@ -4,12 +4,14 @@ import ./loops { Loop }
 import ./network { Network }
 import ./notebook { Notebook }
 import ./shot { Point }
+import ./suspects { Suspect }
 
 pub type Survey {
   pub readonly notebook: Notebook,
   pub readonly network: Network,
   pub readonly positions: List<Point?>,  // for each station
   pub readonly loops: List<Loop>,
+  pub readonly suspects: List<List<Suspect>>,  // for each loop, the likeliest first
 }
 
 pub fn Survey.of(take notebook: Notebook) -> Survey {
@@ -28,10 +30,17 @@ pub fn Survey.of(take notebook: Notebook) -> Survey {
     if station.entrance is not none { identical(result.positions[at], station.entrance) }
   }
 
+  // Every reversal that would explain a loop is a suspect.
+  claim result.suspects.size == result.loops.size
+  claim every at, found in result.loops {
+    suspects.are_suspects_of(result.network.legs, found, result.suspects[at])
+  }
+
   linked = network.link(notebook)
   positions = adjustment.positions(notebook, linked)
   found = loops.find(notebook.stations, linked)
-  Survey { notebook, network: linked, positions, loops: found }
+  suspected = suspects.find(linked.legs, found)
+  Survey { notebook, network: linked, positions, loops: found, suspects: suspected }
 }
 
 pub fn Survey.position(self, station: Size) -> Point {
