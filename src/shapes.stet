@@ -1,0 +1,90 @@
+// Flat geometry for the pictures, in metres, with y up.
+import math { tau }
+import vectors { Vec2, vec2 }
+
+pub type Flat = Vec2<F64>
+
+pub data Bounds { low: Flat, high: Flat }
+
+pub fn Bounds.around(points: [Flat]) -> Bounds {
+  require not points.is_empty()
+
+  var bounds = Bounds { low: points[0], high: points[0] }
+  for point in points { bounds = bounds.union(Bounds { low: point, high: point }) }
+  bounds
+}
+
+pub fn Bounds.union(self, other: Bounds) -> Bounds {
+  Bounds { low: @low.min(other.low), high: @high.max(other.high) }
+}
+
+pub fn Bounds.touches(self, other: Bounds) -> Bool {
+  @low.x <= other.high.x
+    and other.low.x <= @high.x
+    and @low.y <= other.high.y
+    and other.low.y <= @high.y
+}
+
+pub fn Bounds.size(self) -> Flat { @high - @low }
+
+// A stretch of a line, which runs from 0 at its start to 1 at its end.
+pub data Span { from: F64, to: F64 }
+
+// A convex polygon whose corners run anticlockwise.
+pub type Shape { pub readonly corners: List<Flat>, pub readonly bounds: Bounds }
+
+// Returns the convex hull. Its corners are moved to a binary grid of about a millimetre, where
+// the arithmetic is exact, so two shapes agree about an edge that they share.
+pub fn Shape.around(points: [Flat]) -> Shape {
+  var snapped = points.map(point => point.map(x => (x * 1024.0).round() / 1024.0))
+  snapped.sort_by(point => (point.x, point.y))
+  corners = half_hull(snapped) + half_hull(snapped.reversed())
+  Shape { corners, bounds: Bounds.around(snapped) }
+}
+
+// Leaves out the last point, which begins the other half.
+fn half_hull(sorted: [Flat]) -> List<Flat> {
+  var hull = List<Flat>()
+  for point in sorted {
+    while hull.last_items(2) is [a, b] and (b - a).cross(point - b) <= 0.0 { _ = hull.pop() }
+    hull.push(point)
+  }
+
+  _ = hull.pop()
+  hull
+}
+
+// Returns the corner at which the edge from corner `at` ends.
+pub fn Shape.after(self, at: Size) -> Flat { @corners[(at + 1) % @corners.size] }
+
+// Returns the part of the line that's inside the shape. `with_edges` says whether that includes a
+// line that runs exactly along an edge.
+pub fn Shape.clip(self, start: Flat, end: Flat, with_edges: Bool) -> Span? {
+  var from = 0.0, to = 1.0
+  for at, corner in @corners {
+    edge = @after(at) - corner
+    inset = edge.cross(start - corner)
+    approach = edge.cross(end - start)
+    if approach > 0.0 {
+      from = max(from, -inset / approach)
+    } else if approach < 0.0 {
+      to = min(to, -inset / approach)
+    } else if inset < 0.0 or (inset == 0.0 and not with_edges) {
+      return none
+    }
+
+    if from >= to { return none }
+  }
+
+  Span { from, to }
+}
+
+// Returns points around an ellipse, given its two radii as vectors.
+pub fn ellipse(centre: Flat, first: Flat, second: Flat) -> List<Flat> {
+  circle.map(way => centre + first.scale(way.x) + second.scale(way.y))
+}
+
+const circle: List<Flat> = List.filled_by(16, at => {
+  angle = tau * F64(at) / 16.0
+  vec2(angle.cos(), angle.sin())
+})
