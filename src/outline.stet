@@ -1,0 +1,118 @@
+// Works out which lines of overlapping passages are drawn solid, dashed or not at all.
+import ./box_tree { BoxTree }
+import ./shapes { Bounds, Flat, Shape, Span }
+
+pub data Line { start: Flat, end: Flat }
+
+pub fn Line.at(self, part: F64) -> Flat { @start.mix(@end, part) }
+
+// One leg's passage, as it's seen in a picture.
+pub data Tube { shape: Shape, centre: Line }
+
+// How one tube stands to another, at a point that's inside both in the picture. Tubes that are
+// joined have no wall between them.
+pub type Overlap = joined | beneath | on_top
+
+pub data Strokes { solid: List<Line> = [], dashed: List<Line> = [] }
+
+pub data Outline {
+  walls: Strokes,
+  centres: List<Strokes>,  // for each tube
+}
+
+// `overlap` is given the positions of two tubes in the list, and says how the first stands.
+pub fn trace(tubes: [Tube], overlap: fn(Size, Size, Flat) -> Overlap) -> Outline {
+  tree = BoxTree.of(tubes.map(tube => tube.shape.bounds))
+  var walls = Strokes {}, centres = List<Strokes>()
+  for own, tube in tubes {
+    others = tree.touching(tube.shape.bounds).filter(other => other != own)
+    for at, corner in tube.shape.corners {
+      wall = Line { start: corner, end: tube.shape.after(at) }
+      walls.add(wall, cut(tubes, own, others, wall, is_wall: true, overlap))
+    }
+
+    var centre = Strokes {}
+    centre.add(tube.centre, cut(tubes, own, others, tube.centre, is_wall: false, overlap))
+    centres.push(centre)
+  }
+
+  Outline { walls, centres }
+}
+
+// The parts of one line that are drawn.
+type Parts { solid: List<Span>, dashed: List<Span> }
+
+fn Strokes.add(edit self, line: Line, parts: Parts) {
+  @solid.append(lines_along(line, parts.solid))
+  @dashed.append(lines_along(line, parts.dashed))
+}
+
+fn lines_along(line: Line, spans: [Span]) -> List<Line> {
+  spans.map(span => Line { start: line.at(span.from), end: line.at(span.to) })
+}
+
+fn cut(
+  tubes: [Tube],
+  own: Size,
+  others: [Size],
+  line: Line,
+  is_wall: Bool,
+  overlap: fn(Size, Size, Flat) -> Overlap,
+) -> Parts {
+  bounds = Bounds.around([line.start, line.end])
+  var open: List<Span> = [Span { from: 0.0, to: 1.0 }]  // not inside a tube that it's joined to
+  var solid = copy open
+  for other in others {
+    shape = tubes[other].shape
+    if not shape.bounds.touches(bounds) { continue }
+
+    // Of two tubes that share an edge, the earlier one draws it.
+    inside = shape.clip(line.start, line.end, with_edges: other < own) else continue
+    for (span, standing) in sort_out(inside, part => overlap(own, other, line.at(part))) {
+      is_opening = is_wall and standing is :joined
+      if is_opening { open = without(open, span) }
+      if is_opening or standing is :beneath { solid = without(solid, span) }
+    }
+
+    if open.is_empty() { break }
+  }
+
+  for span in solid { open = without(open, span) }
+  Parts { solid, dashed: open }
+}
+
+// Splits a span where the way that the tubes stand changes, as where a ramp parts from the passage
+// above it. The change is placed by halving, to within a thousandth of the span.
+fn sort_out(span: Span, standing_at: fn(F64) -> Overlap) -> List<(Span, Overlap)> {
+  last = standing_at(span.to)
+  var found = List<(Span, Overlap)>(), from = span.from, standing = standing_at(span.from)
+  while standing != last {
+    var same = from, changed = span.to
+    for _ in 0..10 {
+      middle = (same + changed) / 2.0
+      if standing_at(middle) == standing { same = middle } else { changed = middle }
+    }
+
+    found.push((Span { from, to: changed }, standing))
+    from = changed
+    standing = standing_at(changed)
+  }
+
+  found.push((Span { from, to: span.to }, last))
+  found
+}
+
+fn without(spans: [Span], gap: Span) -> List<Span> {
+  var left = List<Span>()
+  for span in spans {
+    if span.from < gap.from {
+      left.push(Span { from: span.from, to: min(span.to, gap.from) })
+    }
+
+    if gap.to < span.to {
+      left.push(Span { from: max(span.from, gap.to), to: span.to })
+    }
+  }
+
+  left
+}
