@@ -7,6 +7,10 @@ pub type Fate = used | excluded | not_connected
 // A reading that's used.
 pub data Leg { line: Size, from: Size, to: Size, shot: Shot, walls: Walls? }
 
+pub fn Leg.meets(self, other: Leg) -> Bool {
+  [@from, @to].any(station => station == other.from or station == other.to)
+}
+
 pub data Network {
   // For each station, the fewest readings that lead to it from an entrance, if any do.
   steps: List<Size?>,

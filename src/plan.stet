@@ -1,0 +1,76 @@
+// The cave as it's seen from above.
+import ./network { Leg }
+import ./outline { Line, Outline, Overlap, Tube }
+import ./rooms { Room }
+import ./shapes { Flat, Shape }
+import ./survey { Survey }
+
+pub fn tubes_of(survey: Survey, spaces: [Room]) -> List<Tube> {
+  survey.network.legs.map(leg => {
+    start = survey.position(leg.from).xy()
+    end = survey.position(leg.to).xy()
+    points = spaces[leg.from].footprint.map(point => start + point)
+      + spaces[leg.to].footprint.map(point => end + point)
+    Tube { shape: Shape.around(points), centre: Line { start, end } }
+  })
+}
+
+pub fn trace(survey: Survey, spaces: [Room], tubes: [Tube]) -> Outline {
+  legs = survey.network.legs
+  outline.trace(tubes, (own, other, point) => {
+    meet = legs[own].meets(legs[other])
+    stacking(
+      headroom(survey, spaces, legs[own], point, meet),
+      headroom(survey, spaces, legs[other], point, meet),
+    )
+  })
+}
+
+// The heights between which a passage is open.
+type Headroom { floor: F64, ceiling: F64 }
+
+// Any less than this could be an error of rounding.
+const least_rock: F64 = 0.01
+
+// One passage is beneath another if there's rock between its ceiling and the other's floor.
+fn stacking(own: Headroom, other: Headroom) -> Overlap {
+  if own.ceiling + least_rock < other.floor {
+    :beneath
+  } else if other.ceiling + least_rock < own.floor {
+    :on_top
+  } else {
+    :joined
+  }
+}
+
+// Returns a leg's headroom at a point on the plan. In a steep passage, or where two legs meet, one
+// point stands for a stretch of the leg, and the headroom takes in all of that stretch.
+fn headroom(
+  survey: Survey,
+  spaces: [Room],
+  leg: Leg,
+  point: Flat,
+  is_at_junction: Bool,
+) -> Headroom {
+  (from, to) = (survey.position(leg.from), survey.position(leg.to))
+  (first, second) = (spaces[leg.from], spaces[leg.to])
+  run = (to - from).xy()
+  width = 2.0 * max(first.radius, second.radius)
+
+  var near = 0.0, far = 1.0
+  if run.length() > width / 2.0 {
+    part = (point - from.xy()).dot(run) / run.length_squared()
+    spread = if is_at_junction { width / run.length() } else { 0.0 }
+    near = (part - spread).clamp(0.0, 1.0)
+    far = (part + spread).clamp(0.0, 1.0)
+  }
+
+  floor = (from.z - first.down, to.z - second.down)
+  ceiling = (from.z + first.up, to.z + second.up)
+  Headroom {
+    floor: min(between(floor, near), between(floor, far)),
+    ceiling: max(between(ceiling, near), between(ceiling, far)),
+  }
+}
+
+fn between(ends: (F64, F64), part: F64) -> F64 { ends.0 * (1.0 - part) + ends.1 * part }

@@ -1,0 +1,86 @@
+import ./caves { Tangle, survey_of }
+import ./shapes { Bounds }
+
+fn outline_of(text: Str) -> Outline {
+  survey = survey_of(text)
+  spaces = rooms.rooms(survey)
+  trace(survey, spaces, tubes_of(survey, spaces))
+}
+
+fn length(lines: [Line]) -> F64 {
+  lines.sum(line => (line.end - line.start).length()).round_to(1)
+}
+
+// A passage 2 m wide and 2 m high runs east, and one that's 4 m wide crosses it going north.
+fn crossing(height: F64, northward_slope: F64 = 0.0) -> Text {
+  """
+    *entrance a1 -20 0 0
+    *walls a1 1 1 1 1
+    a1 a2 40 90 0  1 1 1 1
+    *entrance b1 0 -20 {height}
+    *walls b1 2 2 1 1
+    b1 b2 40 0 {northward_slope}  2 2 1 1
+    """
+}
+
+test "the lower passage is dashed, across the width of the upper one" {
+  east_is_lower = outline_of(crossing(2.1))
+  expect length(east_is_lower.walls.dashed) == 8.0
+  expect east_is_lower.walls.dashed.all(
+    line => line.start.y.abs() == 1.0 and line.start.x.abs() == 2.0
+  )
+  expect east_is_lower.centres.map(centre => length(centre.dashed)) == [4.0, 0.0]
+
+  north_is_lower = outline_of(crossing(-2.1))
+  expect length(north_is_lower.walls.dashed) == 4.0
+  expect north_is_lower.centres.map(centre => length(centre.dashed)) == [0.0, 2.0]
+}
+
+test "passages with no rock between them open into each other" {
+  joined = outline_of(crossing(each(1.9, 0.0, -1.9))).walls
+  expect joined.dashed.is_empty()
+  expect (length(outline_of(crossing(10.0)).walls.solid) - length(joined.solid)).is_near(4.0, 0.11)
+}
+
+test "what counts is the height where they cross, and not at their ends" {
+  // It starts 10 m higher, and has dropped 16.8 m by the crossing.
+  expect outline_of(crossing(10.0, -40.0)).centres.map(centre => length(centre.dashed))
+    == [0.0, 2.0]
+}
+
+test "a passage that doubles back at the foot of a pitch is dashed" {
+  found = outline_of("""
+    *entrance 1 0 0 0
+    *walls 1 2 2 1 1
+    1 2 20 90 0  2 2 1 1
+    2 3 15 - down  1 1 1 1
+    3 4 10 270 0  1 1 1 1
+    """)
+  expect length(found.centres[2].dashed) == 10.0 and found.centres[0].dashed.is_empty()
+  expect Bounds.around(found.walls.dashed.map(line => line.start)).low.x < 10.0
+}
+
+test "a steep passage isn't dashed at a bend" {
+  found = outline_of("*entrance 1 0 0 0\n1 2 20 0 -60  2 2 0.2 0.2\n2 3 20 80 -60  2 2 0.2 0.2")
+  expect found.walls.dashed.is_empty()
+}
+
+test "nothing is dashed in a level cave, however it's tangled" (tangle: Tangle) {
+  level = Tangle {
+    other_entrances: [],
+    rows: tangle.rows.map(row => caves.Row { ..row, slope: 0 }),
+  }
+
+  expect outline_of(level.text()).walls.dashed.is_empty()
+}
+
+test "rounding doesn't part level passages that have no height" {
+  found = outline_of("""
+    *entrance 1 0 0 123.4
+    *walls 1 1 1 0 0
+    1 2 20 0 0  1 1 0 0
+    2 3 7 90 0  1 1 0 0
+    3 4 19 230 0  1 1 0 0
+    """)
+  expect found.walls.dashed.is_empty()
+}

@@ -1,0 +1,80 @@
+// The space around each station. A passage is drawn as the shape that joins two of these.
+import vectors { vec2 }
+import ./network { Leg }
+import ./notebook { Walls }
+import ./shapes { Flat, ellipse }
+import ./survey { Survey }
+
+// How far away a wall is drawn if it wasn't measured.
+const unmeasured: F64 = 0.5
+
+// Keeps a passage that's measured as nothing from vanishing.
+pub const least_radius: F64 = 0.05
+
+pub data Room {
+  footprint: List<Flat>,  // seen from above, with the station at the origin
+  radius: F64,            // half of its width
+  up: F64,
+  down: F64,
+  roundness: F64,  // how far it reaches along the passage, as a share of how far across
+}
+
+// Returns a room for each station.
+pub fn rooms(survey: Survey) -> List<Room> {
+  stations = survey.notebook.stations
+  var legs_at = List.filled(stations.size, List<Leg>())
+  for leg in survey.network.legs {
+    legs_at[leg.from].push(leg)
+    legs_at[leg.to].push(leg)
+  }
+
+  List.filled_by(stations.size, at => room(at, stations[at].walls, legs_at[at]))
+}
+
+// A cross-section that was measured at a station.
+type Section { facing: Flat, walls: Walls }
+
+// A station's walls may be measured more than once, and the room takes in all of them.
+fn room(station: Size, own_walls: Walls?, legs: [Leg]) -> Room {
+  facing = legs.filter_map(heading).first() else vec2(0.0, 1.0)
+  var sections = List<Section>()
+  if own_walls is some(walls) { sections.push(Section { facing, walls }) }
+  for leg in legs {
+    if leg.to == station and leg.walls is some(walls) {
+      sections.push(Section { facing: heading(leg) else facing, walls })
+    }
+  }
+
+  up = sections.filter_map(section => section.walls.up).max() else unmeasured
+  down = sections.filter_map(section => section.walls.down).max() else unmeasured
+
+  sections.retain(section => section.walls.left is not none or section.walls.right is not none)
+  if sections.is_empty() {
+    sections.push(Section { facing, walls: Walls { left: none, right: none, up, down } })
+  }
+
+  // Nothing was surveyed past a dead end, so it's drawn blunt.
+  roundness = if legs.any(leg => leg.shot.is_vertical()) {
+    1.0
+  } else if legs.size < 2 {
+    0.35
+  } else {
+    0.8
+  }
+
+  var footprint = List<Flat>(), radius = 0.0
+  for section in sections {
+    left = section.walls.left else unmeasured
+    right = section.walls.right else unmeasured
+    half = max((left + right) / 2.0, least_radius)
+    leftward = section.facing.perpendicular()
+    centre = leftward.scale((left - right) / 2.0)
+    footprint.append(ellipse(centre, leftward.scale(half), section.facing.scale(half * roundness)))
+    radius = max(radius, half)
+  }
+
+  Room { footprint, radius, up, down, roundness }
+}
+
+// Returns the way that the surveyor faced, unless the leg has no length on the plan.
+fn heading(leg: Leg) -> Flat? { leg.shot.offset().xy().normalize() }

@@ -1,0 +1,34 @@
+import ./caves { survey_of }
+import ./shapes { Bounds }
+
+fn room_of(text: Str, station: Size) -> Room {
+  rooms(survey_of("*entrance 1 0 0 0\n{text}"))[station]
+}
+
+// Returns how far the room reaches to the north and to the south.
+fn north_and_south(found: Room) -> (F64, F64) {
+  bounds = Bounds.around(found.footprint)
+  (bounds.high.y.round_to(3), -bounds.low.y.round_to(3))
+}
+
+test "a reading's walls are at its second station, facing the way that it was taken" {
+  eastward = room_of("1 2 10 90 0  3 1 4 2", 1)
+  expect north_and_south(eastward) == (3.0, 1.0) and eastward.up == 4.0 and eastward.down == 2.0
+  expect north_and_south(room_of("1 2 10 270 0  3 1 4 2", 1)) == (1.0, 3.0)
+}
+
+test "a *walls line and a pitch face along the station's first reading that isn't vertical" {
+  expect north_and_south(room_of("*walls 1 3 1 0 0\n1 2 5 - up\n1 3 10 90 0", 0)) == (3.0, 1.0)
+  expect north_and_south(room_of("1 2 5 - down  3 1 0 0\n2 3 10 270 0", 1)) == (1.0, 3.0)
+}
+
+test "a wall that wasn't measured is half a metre away" {
+  bare = room_of("1 2 10 90 0", 1)
+  expect north_and_south(bare) == (0.5, 0.5) and bare.up == 0.5 and bare.down == 0.5
+  expect north_and_south(room_of("1 2 10 90 0  2 - - -", 1)) == (2.0, 0.5)
+}
+
+test "a station that's measured twice takes in both" {
+  twice = room_of("1 2 10 90 0  3 0.2 0.1 -\n1 2 10 90 0  1 0.3 - 0.2\n1 2 10 90 0  - - - -", 1)
+  expect north_and_south(twice) == (3.0, 0.3) and twice.up == 0.1 and twice.down == 0.2
+}
