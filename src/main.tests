@@ -1,5 +1,5 @@
 // These tests run the real main on a simulated machine.
-import server/scenarios { CommandResult, run_command }
+import server/scenarios { CommandResult, read_file, run_command, write_file }
 
 const square = """
   *title Square Cave
@@ -14,19 +14,43 @@ fn with_tool(scene: fn()) {
   scenarios.run(main, autostart: false, files: [("square", square)], scene)
 }
 
-test "the notebook can come from a file or from standard input" with scenarios {
+test "the report is printed, and the plan is saved" with scenarios {
   with_tool(() => {
-    expect run_command("square").stdout.starts_with("Square Cave")
-    expect run_command("-", input: square) == run_command("square")
+    expect run_command("square --plan plan.svg") == CommandResult {
+      stdout: """
+        Square Cave
+        4 stations, 40.40 m surveyed, 0.00 m from top to bottom
+
+        Readings: 4 (4 used, 0 excluded, 0 not connected to an entrance)
+
+        Loops: 1 (0 missing badly)
+          Loop 1 closes: 0.40 m out in 40.40 m, with 1.22 m allowed
+            1 2 3 4 1
+
+        """,
+    }
+
+    expect read_file("plan.svg")?.contains("<title>Square Cave: plan</title>") == true
   })
 }
 
-test "every mistake in the notebook is named, and nothing else is printed" with scenarios {
+test "every mistake in the notebook is named, and nothing else is made" with scenarios {
   with_tool(() => {
-    expect run_command("-", input: "1 1 5 0 0\n1 2 5 0 0\n*fix 1") == CommandResult {
+    write_file("bad", "1 1 5 0 0\n1 2 5 0 0\n*fix 1")
+    expect run_command("bad --plan plan.svg") == CommandResult {
       exit_code: 1,
-      stderr: "-:1: the reading goes from 1 to itself\n-:3: there's no command *fix\n",
+      stderr: "bad:1: the reading goes from 1 to itself\nbad:3: there's no command *fix\n",
     }
+
+    expect read_file("plan.svg") is none
+  })
+}
+
+test "a picture can't be saved over the notebook" with scenarios {
+  with_tool(() => {
+    result = run_command("square --plan ./square")
+    expect result.exit_code == 2 and result.stderr.contains("would overwrite the notebook")
+    expect read_file("square") == square
   })
 }
 

@@ -15,6 +15,11 @@ pub type Overlap = joined | beneath | on_top
 
 pub data Strokes { solid: List<Line> = [], dashed: List<Line> = [] }
 
+pub fn Strokes.append(edit self, more: Strokes) {
+  @solid.extend(more.solid)
+  @dashed.extend(more.dashed)
+}
+
 pub data Outline {
   walls: Strokes,
   centres: List<Strokes>,  // for each tube

@@ -1,11 +1,44 @@
 // The cave as it's seen from above.
+import markup
+import vectors { vec2 }
 import ./network { Leg }
 import ./outline { Line, Outline, Overlap, Tube }
 import ./rooms { Room }
 import ./shapes { Flat, Shape }
+import ./sheet { Sheet }
 import ./survey { Survey }
 
-pub fn tubes_of(survey: Survey, spaces: [Room]) -> List<Tube> {
+pub fn svg(survey: Survey) -> Text {
+  spaces = rooms.rooms(survey)
+  tubes = tubes_of(survey, spaces)
+  stations = survey.positions.filter_map(position => position?.xy())
+  page = Sheet.around(stations + tubes.flat_map(tube => copy tube.shape.corners))
+  passages = page.passages(trace(survey, spaces, tubes))
+  page.finish(survey, "plan", "{floors(survey, page, tubes)}{passages}{north_arrow(page)}")
+}
+
+// The lowest are painted first, so that higher passages cover them.
+fn floors(survey: Survey, page: Sheet, tubes: [Tube]) -> List<Html> {
+  (bottom, top) = survey.height_range() else return []
+  heights =
+    survey.network.legs.map(leg => (survey.position(leg.from).z + survey.position(leg.to).z) / 2.0)
+  order = List<Size>.filled_by(tubes.size, at => at).sorted_by(at => heights[at])
+  order.map(at => {
+    // A cave that's nearly level gets nearly one tint.
+    share = 1.0 - (top - heights[at]) / max(top - bottom, 5.0)
+    page.floor(tubes[at].shape, sheet.tint(share))
+  })
+}
+
+fn north_arrow(page: Sheet) -> Html {
+  x = page.size.x - sheet.margin / 2.0
+  """
+    <path d='M{x} 44 l8 34 l-8 -8 l-8 8 z' fill='{sheet.ink}'/>
+    {sheet.text(vec2(x - 5.0, 38.0), "N", size: 14.0)}
+    """
+}
+
+fn tubes_of(survey: Survey, spaces: [Room]) -> List<Tube> {
   survey.network.legs.map(leg => {
     start = survey.position(leg.from).xy()
     end = survey.position(leg.to).xy()
@@ -15,7 +48,7 @@ pub fn tubes_of(survey: Survey, spaces: [Room]) -> List<Tube> {
   })
 }
 
-pub fn trace(survey: Survey, spaces: [Room], tubes: [Tube]) -> Outline {
+fn trace(survey: Survey, spaces: [Room], tubes: [Tube]) -> Outline {
   legs = survey.network.legs
   outline.trace(tubes, (own, other, point) => {
     meet = legs[own].meets(legs[other])
@@ -58,7 +91,11 @@ fn headroom(
   width = 2.0 * max(first.radius, second.radius)
 
   var near = 0.0, far = 1.0
-  if run.length() > width / 2.0 {
+  if leg.shot.is_vertical() {
+    // A shaft counts as part of the level at its top, or its rim would vanish into both levels.
+    near = if from.z > to.z { 0.0 } else { 1.0 }
+    far = near
+  } else if run.length() > width / 2.0 {
     part = (point - from.xy()).dot(run) / run.length_squared()
     spread = if is_at_junction { width / run.length() } else { 0.0 }
     near = (part - spread).clamp(0.0, 1.0)

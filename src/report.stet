@@ -19,12 +19,13 @@ pub fn report(survey: Survey, lists_stations: Bool) -> Text {
 fn metres(length: F64) -> Text { (length.round_to(2) + 0.0).to_fixed(2) }
 
 pub fn summary(survey: Survey) -> Text {
-  heights = survey.positions.filter_map(position => position?.z)
-  (some(top), some(bottom)) = (heights.max(), heights.min())
-    else return "There's no *entrance line, so no station has a position."
+  (bottom, top) =
+    survey.height_range() else return "There's no *entrance line, so no station has a position."
 
+  stations =
+    survey.positions.count(position => position is not none).with_noun("station", "stations")
   length = survey.network.legs.sum(leg => leg.shot.tape)
-  "{heights.size.with_noun("station", "stations")}, {metres(length)} m surveyed, {metres(top - bottom)} m from top to bottom"
+  "{stations}, {metres(length)} m surveyed, {metres(top - bottom)} m from top to bottom"
 }
 
 table label(fate: Fate) -> Str {

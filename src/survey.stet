@@ -46,3 +46,9 @@ pub fn Survey.of(take notebook: Notebook) -> Survey {
 pub fn Survey.position(self, station: Size) -> Point {
   @positions[station] else panic("only a connected station's position is asked for")
 }
+
+// Returns the heights of the lowest and the highest station, if any has a position.
+pub fn Survey.height_range(self) -> (F64, F64)? {
+  heights = @positions.filter_map(position => position?.z)
+  (try heights.min(), try heights.max())
+}
