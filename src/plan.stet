@@ -1,6 +1,7 @@
 // The cave as it's seen from above.
 import markup
 import vectors { vec2 }
+import ./marks { Label }
 import ./network { Leg }
 import ./outline { Line, Outline, Overlap, Tube }
 import ./rooms { Room }
@@ -11,10 +12,26 @@ import ./survey { Survey }
 pub fn svg(survey: Survey) -> Text {
   spaces = rooms.rooms(survey)
   tubes = tubes_of(survey, spaces)
-  stations = survey.positions.filter_map(position => position?.xy())
-  page = Sheet.around(stations + tubes.flat_map(tube => copy tube.shape.corners))
-  passages = page.passages(trace(survey, spaces, tubes))
-  page.finish(survey, "plan", "{floors(survey, page, tubes)}{passages}{north_arrow(page)}")
+  places = survey.positions.map(position => position?.xy())
+  page = Sheet.around(
+    places.filter_map(place => place) + tubes.flat_map(tube => copy tube.shape.corners)
+  )
+  traced = trace(survey, spaces, tubes)
+  drawing: Html = """
+    {floors(survey, page, tubes)}{page.passages(traced)}
+    {marks.draw(survey, page, traced, places, pitches(survey))}
+    {north_arrow(page)}
+    """
+  page.finish(survey, "plan", drawing)
+}
+
+// A plan can't show how deep a shaft is, so it's written beside it.
+fn pitches(survey: Survey) -> List<Label> {
+  survey.network.legs.filter(leg => leg.shot.is_vertical()).map(leg => Label {
+    at: survey.position(leg.from).xy(),
+    words: "pitch {leg.shot.tape.round_to(1)} m",
+    kind: :note,
+  })
 }
 
 // The lowest are painted first, so that higher passages cover them.

@@ -12,6 +12,7 @@ const header: F64 = 110.0
 const footer: F64 = 110.0
 const least_width: F64 = 900.0
 
+pub const paper = "#fdfbf6"
 pub const ink = "#2b2622"
 pub const faint = "#7a7067"
 
@@ -89,7 +90,7 @@ pub fn tint(share: F64) -> Text {
   "#{[colour.x, colour.y, colour.z].map(part => part.to_int_clamped(0, 255).hex(2)).join("")}"
 }
 
-fn Sheet.strokes(self, name: Str, strokes: Strokes, colour: Str, width: F64) -> Html {
+pub fn Sheet.strokes(self, name: Str, strokes: Strokes, colour: Str, width: F64) -> Html {
   """
     <g id='{name}' fill='none' stroke='{colour}' stroke-width='{width}' stroke-linejoin='round'>
     <path class='solid' stroke-linecap='round' d='{@path(strokes.solid)}'/>
@@ -140,7 +141,7 @@ pub fn Sheet.finish(self, survey: Survey, view: Str, drawing: Html) -> Text {
     <svg xmlns='http://www.w3.org/2000/svg' width='{@size.x}' height='{@size.y}'
       viewBox='0 0 {@size.x} {@size.y}' font-family='Helvetica, Arial, sans-serif'>
     <title>{title}</title>
-    <rect width='100%' height='100%' fill='#fdfbf6'/>
+    <rect width='100%' height='100%' fill='{paper}'/>
     {drawing}
     {text(vec2(margin, 42.0), title, size: 24.0)}
     {text(vec2(margin, 62.0), report.summary(survey), colour: faint)}

@@ -1,0 +1,29 @@
+import ./caves { survey_of }
+import ./plan
+
+const square = "*entrance 1 0 0 0\n1 2 10 0 0\n2 3 14 90 0\n3 4 8 180 0\n4 1 14.1 262 0\n"
+
+test "a cave that closes has no warnings" {
+  file = plan.svg(survey_of(square))
+  expect ["1", "2", "3", "4"].all(name => file.contains(">{name}</text>"))
+  expect not file.contains("badly") and not file.contains("reversed")
+}
+
+test "a bad loop and its likeliest cause are marked" {
+  survey = survey_of(square.replace("1 2 10 0", "1 2 10 180") + "3 5 5 0 0\n8 9 5 0 0")
+  expect doubts(survey) == ([true, true, true, true, false], [true, false, false, false, false])
+
+  file = plan.svg(survey)
+  expect file.contains(
+    "1 loop misses badly, and no reading was corrected. 1 reading is not connected"
+  )
+  expect file.contains("fill='{red}'>2</text>") and not file.contains(">9</text>")
+}
+
+test "crowded labels don't overlap, and an entrance's comes first" {
+  page = Sheet.around([Flat.zero()])
+  var wanted = List.filled(9, Label { at: Flat.zero(), words: "A1", kind: :station })
+  wanted.push(Label { at: Flat.zero(), words: "Top", kind: :entrance })
+  drawn = labels(page, wanted).map(label => copy label.text())
+  expect drawn.size == 4 and Set.of(drawn).size == 4 and drawn[0].contains(">Top<")
+}
