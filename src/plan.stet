@@ -35,16 +35,35 @@ fn pitches(survey: Survey) -> List<Label> {
 }
 
 // The lowest are painted first, so that higher passages cover them.
-fn floors(survey: Survey, page: Sheet, tubes: [Tube]) -> List<Html> {
-  (bottom, top) = survey.height_range() else return []
-  heights =
-    survey.network.legs.map(leg => (survey.position(leg.from).z + survey.position(leg.to).z) / 2.0)
-  order = List<Size>.filled_by(tubes.size, at => at).sorted_by(at => heights[at])
-  order.map(at => {
-    // A cave that's nearly level gets nearly one tint.
-    share = 1.0 - (top - heights[at]) / max(top - bottom, 5.0)
-    page.floor(tubes[at].shape, sheet.tint(share))
+fn floors(survey: Survey, page: Sheet, tubes: [Tube]) -> Html {
+  (lowest, top) = survey.height_range() else return ""
+  bottom = min(lowest, top - 5.0)  // A cave that's nearly level gets nearly one tint.
+  heights = survey.network.legs.map(leg => {
+    (from, to) = (survey.position(leg.from).z, survey.position(leg.to).z)
+    if leg.shot.is_vertical() { max(from, to) } else { (from + to) / 2.0 }
   })
+
+  order = List<Size>.filled_by(tubes.size, at => at).sorted_by(at => heights[at])
+  painted = order.map(at => {
+    page.floor(tubes[at].shape, sheet.tint((heights[at] - bottom) / (top - bottom)))
+  })
+
+  "{painted}{height_key(page, bottom, top)}"
+}
+
+fn height_key(page: Sheet, bottom: F64, top: F64) -> Html {
+  (x, y) = (page.size.x / 2.0 - 80.0, page.size.y - 48.0)
+  bands = List<Html>.filled_by(8, at => {
+    fill = sheet.tint(F64(at) / 7.0)
+    "<rect x='{x + 20.0 * F64(at)}' y='{y}' width='20' height='10' fill='{fill}'/>"
+  })
+
+  """
+    <g id='heights' text-anchor='middle'>{bands}
+    {sheet.text(vec2(x, y + 24.0), sheet.height(bottom))}{sheet.text(vec2(x + 160.0, y + 24.0), sheet.height(top))}
+    {sheet.text(vec2(x + 80.0, y - 6.0), "height")}</g>
+
+    """
 }
 
 fn north_arrow(page: Sheet) -> Html {

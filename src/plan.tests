@@ -84,3 +84,21 @@ test "rounding doesn't part level passages that have no height" {
     """)
   expect found.walls.dashed.is_empty()
 }
+
+test "a shaft has a rim, though a passage leads on from its foot" {
+  found = outline_of("""
+    *entrance 1 0 0 0
+    *walls 1 2 2 1 1
+    1 2 15 - down  2 2 1 1
+    2 3 20 90 0  3 3 1 1
+    """)
+  expect found.walls.solid.any(line => line.start == vec2(2.0, 0.0))
+  expect length(found.centres[1].dashed) == 2.0
+}
+
+test "a shaft is tinted as its top, and the key gives the range of heights" {
+  file = svg(survey_of("*entrance 1 0 0 100\n1 2 15 - down\n2 3 20 90 0"))
+  floors_drawn = file.lines().filter(line => line.starts_with("<polygon"))
+  expect floors_drawn[0].contains(sheet.tint(0.0)) and floors_drawn[1].contains(sheet.tint(1.0))
+  expect [">85 m<", ">100 m<", ">pitch 15 m<"].all(words => file.contains(words))
+}

@@ -112,6 +112,8 @@ pub fn text(at: Flat, words: Str, size: F64 = 12.0, colour: Str = ink) -> Html {
   "<text x='{pixels(at.x)}' y='{pixels(at.y)}' font-size='{size}' fill='{colour}'>{words}</text>\n"
 }
 
+pub fn height(metres: F64) -> Text { "{metres.round() + 0.0} m" }
+
 // Returns the least of 1, 2, 5, 10, 20 and so on that takes up this many pixels.
 pub fn Sheet.round_length(self, least_pixels: F64) -> F64 {
   var power = 1.0
