@@ -51,6 +51,17 @@ pub fn link(notebook: Notebook) -> Network {
 
 pub fn Network.count(self, fate: Fate) -> Size { @fates.count(each => each == fate) }
 
+// Returns, for each station, the positions in `legs` of those that start or end there.
+pub fn Network.legs_at_stations(self) -> List<List<Size>> {
+  var found = List.filled(@steps.size, List<Size>())
+  for at, leg in @legs {
+    found[leg.from].push(at)
+    found[leg.to].push(at)
+  }
+
+  found
+}
+
 // Says that the stations with steps are exactly those that are connected to an entrance.
 pub spec fn is_connection(notebook: Notebook, steps: [Size?]) -> Bool {
   is_sound(notebook, steps) and every reading in notebook.readings {

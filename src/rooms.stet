@@ -22,13 +22,10 @@ pub data Room {
 // Returns a room for each station.
 pub fn rooms(survey: Survey) -> List<Room> {
   stations = survey.notebook.stations
-  var legs_at = List.filled(stations.size, List<Leg>())
-  for leg in survey.network.legs {
-    legs_at[leg.from].push(leg)
-    legs_at[leg.to].push(leg)
-  }
-
-  List.filled_by(stations.size, at => room(at, stations[at].walls, legs_at[at]))
+  legs_at = survey.network.legs_at_stations()
+  List.filled_by(stations.size, at => {
+    room(at, stations[at].walls, legs_at[at].map(leg => survey.network.legs[leg]))
+  })
 }
 
 // A cross-section that was measured at a station.
