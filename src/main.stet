@@ -4,30 +4,47 @@ import io
 import ./parser
 import ./plan
 import ./report
+import ./side
 import ./survey { Survey }
 
 // Turns a cave survey's readings into a map, and reports on its loops.
 data Options {
   notebook: cli.File,
   plan: cli.File?,  // save the plan as an SVG file
+  side: cli.File?,  // save the unrolled side view as an SVG file
   stations: Bool,   // list every station's position in the report
 }
 
-Options is cli.Cli { notebook as "NOTEBOOK", plan as "--plan FILE" }
+Options is cli.Cli {
+  notebook as "NOTEBOOK", plan as "--plan FILE", side as "--side FILE"
+}
 
 fn run(options: Options) {
-  notebook = parser.parse(io.reader(options.notebook.path()).read_all())
-  survey = Survey.of(notebook)
-  if options.plan is some(file) {
-    refuse_overwriting(file, options.notebook, "--plan would overwrite the notebook")
-    io.save_or_print(file.path(), add => add(plan.svg(survey)))
+  // The notebook is never overwritten.
+  claim before io.save_or_print(out, _) {
+    out is some(path) and io.is_same_file(path, options.notebook.path()) returned false
+  }
+
+  survey = Survey.of(parser.parse(io.reader(options.notebook.path()).read_all()))
+  if options.plan is some(file) { save(file.path(), options.notebook.path(), plan.svg(survey)) }
+  if options.side is some(file) {
+    // This has to wait until the plan is saved, since only files that exist can be compared.
+    if options.plan is some(other) and io.is_same_file(file.path(), other.path()) {
+      fail cli.invalid("cave-survey", "--side would overwrite the plan")
+    }
+
+    save(file.path(), options.notebook.path(), side.svg(survey))
   }
 
   io.write_stdout(report.report(survey, options.stations))
 }
 
-fn refuse_overwriting(output: cli.File, kept: cli.File, message: LogLine) {
-  if io.is_same_file(output.path(), kept.path()) { fail cli.invalid("cave-survey", message) }
+fn save(file: Path, notebook: Path, picture: Str) {
+  if io.is_same_file(file, notebook) {
+    fail cli.invalid("cave-survey", "a picture would overwrite the notebook")
+  }
+
+  io.save_or_print(file, add => add(picture))
 }
 
 fn main() -> u8 {

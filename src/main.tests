@@ -14,9 +14,9 @@ fn with_tool(scene: fn()) {
   scenarios.run(main, autostart: false, files: [("square", square)], scene)
 }
 
-test "the report is printed, and the plan is saved" with scenarios {
+test "the report is printed, and the pictures are saved" with scenarios {
   with_tool(() => {
-    expect run_command("square --plan plan.svg") == CommandResult {
+    expect run_command("square --plan plan.svg --side side.svg") == CommandResult {
       stdout: """
         Square Cave
         4 stations, 40.40 m surveyed, 0.00 m from top to bottom
@@ -31,6 +31,7 @@ test "the report is printed, and the plan is saved" with scenarios {
     }
 
     expect read_file("plan.svg")?.contains("<title>Square Cave: plan</title>") == true
+    expect read_file("side.svg")?.contains("unrolled side view</title>") == true
   })
 }
 
@@ -48,9 +49,17 @@ test "every mistake in the notebook is named, and nothing else is made" with sce
 
 test "a picture can't be saved over the notebook" with scenarios {
   with_tool(() => {
-    result = run_command("square --plan ./square")
+    result = run_command("square {each("--plan", "--side")} ./square")
     expect result.exit_code == 2 and result.stderr.contains("would overwrite the notebook")
     expect read_file("square") == square
+  })
+}
+
+test "one picture can't be saved over the other" with scenarios {
+  with_tool(() => {
+    result = run_command("square --plan map.svg --side ./map.svg")
+    expect result.exit_code == 2 and result.stderr.contains("would overwrite the plan")
+    expect read_file("map.svg")?.contains(": plan</title>") == true
   })
 }
 

@@ -25,7 +25,7 @@ pub type Sheet {
 // A small cave fills a screen. A large one gets a larger page, so that its passages stay legible.
 pub fn Sheet.around(points: [Flat]) -> Sheet {
   cave = Bounds.around(if points.is_empty() { [Flat.zero()] } else { points })
-  scale = min(1100.0 / cave.size().x, 800.0 / cave.size().y).clamp(4.0, 40.0)
+  scale = min(1100.0 / cave.size().x, 800.0 / cave.size().y).clamp(6.0, 40.0)
   drawn = cave.size().scale(scale)
   size = vec2(max(drawn.x + 2.0 * margin, least_width), drawn.y + header + footer)
   Sheet { cave, scale, size: size.map(length => length.ceil()) }

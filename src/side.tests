@@ -1,0 +1,52 @@
+import ./caves { Tangle, survey_of }
+import ./plan
+import ./shapes { Bounds }
+
+fn outline_of(text: Str) -> Outline {
+  survey = survey_of(text)
+  spaces = rooms.rooms(survey)
+  trace(survey, spaces, tubes_of(survey, spaces, unrolling.unroll(survey)))
+}
+
+test "the roof and the floor are drawn at their true heights" {
+  walls = outline_of("*entrance 1 0 0 100\n*walls 1 1 1 3 1\n1 2 20 45 -30  1 1 1 2").walls
+  bounds = Bounds.around(walls.solid.map(line => line.start))
+  expect (bounds.high.y, bounds.low.y) == (103.0, 88.0)
+}
+
+test "a wide passage with short legs and sharp bends isn't dashed" {
+  found =
+    outline_of("*entrance 1 0 0 0\n1 2 2 0 -20 5 5 1 1\n2 3 2 100 10 5 5 2 1\n3 4 2 200 0 5 5 1 1")
+  expect found.walls.dashed.is_empty()
+}
+
+test "of two distant passages that land on the same place, the lower or else the later is dashed" {
+  (slope, dashed) = each((-2, 3), (0, 3), (2, 1))
+  found = outline_of("""
+    *entrance 1 0 0 0
+    *walls 1 1 1 2 2
+    1 2 20 0 0  1 1 2 2
+    2 3 30 0 0  1 1 2 2
+    1 4 25 80 {slope}  1 1 2 2
+    4 5 10 80 0  1 1 2 2
+    """)
+  expect not found.centres[dashed].dashed.is_empty() and found.centres[4 - dashed].dashed.is_empty()
+}
+
+test "a cut loop says where it goes on, and heights are labelled" {
+  file = svg(survey_of("*entrance 1 0 0 100\n1 2 10 0 0\n2 3 10 120 0\n3 1 10 240 0"))
+  expect file.contains(">to 1<") and file.contains(">100 m<")
+}
+
+test "any cave can be drawn both ways, with no number lost" (tangle: Tangle) {
+  survey = survey_of(tangle.text())
+  for file in [svg(survey), plan.svg(survey)] {
+    expect not file.contains("NaN") and not file.contains("Infinity")
+    expect file.count("<polygon") == survey.network.legs.size
+  }
+}
+
+test "a notebook with nothing to draw gives a page that says so" {
+  survey = survey_of(each("", "1 2 5 0 0"))
+  for file in [svg(survey), plan.svg(survey)] { expect file.contains("no *entrance line") }
+}
