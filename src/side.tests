@@ -21,16 +21,16 @@ test "a wide passage with short legs and sharp bends isn't dashed" {
 }
 
 test "of two distant passages that land on the same place, the lower or else the later is dashed" {
-  (slope, dashed) = each((-2, 3), (0, 3), (2, 1))
+  (slope, dashed) = each((-2, 4), (0, 4), (2, 2))
   found = outline_of("""
-    *entrance 1 0 0 0
-    *walls 1 1 1 2 2
+    *entrance 0 0 0 0
+    0 1 5 0 0  1 1 2 2
     1 2 20 0 0  1 1 2 2
     2 3 30 0 0  1 1 2 2
     1 4 25 80 {slope}  1 1 2 2
     4 5 10 80 0  1 1 2 2
     """)
-  expect not found.centres[dashed].dashed.is_empty() and found.centres[4 - dashed].dashed.is_empty()
+  expect not found.centres[dashed].dashed.is_empty() and found.centres[6 - dashed].dashed.is_empty()
 }
 
 test "a cut loop says where it goes on, and heights are labelled" {

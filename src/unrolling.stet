@@ -86,28 +86,35 @@ fn Branch.run(self, survey: Survey) -> Flat {
   (survey.position(@far) - survey.position(@near)).xy()
 }
 
+// How a station is reached. `way` is 1 for going right, and -1 for going left.
+type Arrival { place: F64, way: F64, run: Flat }
+
 // Returns where each branch starts and ends, with the entrance at 0. The longest way on from a
-// station keeps going the same way. So do the others, unless they set off against it.
+// station keeps going the same way. Another turns back if it does so underground, or at an entrance
+// or a pitch, where there's nothing behind it to draw over.
 fn lay_out(survey: Survey, entrance: Size, branches: [Branch]) -> List<(F64, F64)> {
-  // For each station, the length of the longest way on, and how it sets off.
-  var longest = Map<Size, (F64, Flat)>()
+  // For each station, the length of the longest way on, and its first leg.
+  var longest = Map<Size, (F64, Size)>()
   for branch in reverse branches {
-    run = branch.run(survey)
     beyond = if branch.is_loose { 0.0 } else { longest.get(branch.far)?.0 else 0.0 }
-    edit best = longest.get_or_insert(branch.near, (0.0, run))
-    if run.length() + beyond >= best.0 { best = (run.length() + beyond, run) }
+    length = branch.run(survey).length() + beyond
+    edit best = longest.get_or_insert(branch.near, (length, branch.leg))
+    if length >= best.0 { best = (length, branch.leg) }
   }
 
-  // For each station, its place, and 1 if it's reached going right or -1 if going left.
-  var arrivals = Map<Size, (F64, F64)>(), spans = List<(F64, F64)>()
-  arrivals[entrance] = (0.0, 1.0)
+  var arrivals = Map<Size, Arrival>(), spans = List<(F64, F64)>()
+  arrivals[entrance] = Arrival { place: 0.0, way: 1.0, run: Flat.zero() }
   for branch in branches {
+    arrival = arrivals[branch.near]
     run = branch.run(survey)
-    (start, onward) = arrivals[branch.near]
-    way = if run.dot(longest[branch.near].1) < 0.0 { -onward } else { onward }
-    end = start + way * run.length()
-    spans.push((start, end))
-    if not branch.is_loose { arrivals[branch.far] = (end, way) }
+    goes_on = branch.leg == longest[branch.near].1 or run.dot(arrival.run) > 0.0
+    way = if goes_on { arrival.way } else { -arrival.way }
+    place = arrival.place + way * run.length()
+    spans.push((arrival.place, place))
+    if not branch.is_loose {
+      is_pitch = survey.network.legs[branch.leg].shot.is_vertical()
+      arrivals[branch.far] = Arrival { place, way, run: if is_pitch { Flat.zero() } else { run } }
+    }
   }
 
   spans

@@ -10,9 +10,14 @@ test "a winding passage is straightened, whichever way it was read" {
   ) == [0.0, 10.0, 15.0, 15.0, 19.0, none, none]
 }
 
-test "a side passage that sets off against the main one runs the other way" {
-  expect places_in("*entrance 1 0 0 0\n1 2 10 0 0\n2 3 4 270 0\n2 4 30 90 0\n2 5 3 80 0")
+test "a side passage runs the other way if it turns back underground" {
+  expect places_in("*entrance 1 0 0 0\n1 2 10 0 0\n2 3 4 260 0\n2 4 30 90 0\n2 5 3 280 0")
     == [0.0, 10.0, 6.0, 40.0, 13.0]
+}
+
+test "two ways on from the foot of a pitch run opposite ways" {
+  expect places_in("*entrance 1 0 0 0\n1 2 10 0 0\n2 3 9 - down\n3 4 5 10 0\n3 5 8 20 0")
+    == [0.0, 10.0, 10.0, 5.0, 18.0]
 }
 
 test "a loop is cut at the reading that closed it" {
