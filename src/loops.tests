@@ -18,7 +18,7 @@ test "a reading between two entrances misses badly past three times its error" {
 }
 
 test "an excluded reading, or a part with no entrance, makes no loop" {
-  survey = survey_of("*entrance 1 0 0 0\n1 2 5 0 0\n*exclude 2 1\n3 4 5 0 0\n4 3 5 180 0")
+  survey = survey_of("*entrance 1 0 0 0\n1 2 5 0 0\n*exclude 2 1 5 0 0\n3 4 5 0 0\n4 3 5 180 0")
   expect survey.loops.is_empty()
 }
 

@@ -7,7 +7,7 @@ test "readings are linked whatever their order and direction" {
 }
 
 test "an excluded reading cuts off what lies beyond it" {
-  expect fates_in("*entrance 1 0 0 0\n1 2 5 0 0\n*exclude 2 3\n3 4 5 0 0\n*exclude 4 5")
+  expect fates_in("*entrance 1 0 0 0\n1 2 5 0 0\n*exclude 2 3 5 0 0\n3 4 5 0 0\n*exclude 4 5 5 0 0")
     == [:used, :excluded, :not_connected, :excluded]
 }
 

@@ -83,6 +83,10 @@ fn Parser.add_command(edit self, line: Size, command: Command, operands: [Str]) 
       if station.walls is not none { fail BadLine { message: "{name} already has a *walls line" } }
       station.walls = parse_walls(operands[1..])
     }
+    // Taking this as a new reading would leave the one that was meant in the map.
+    (:exclude, [_, _]) => fail BadLine {
+      message: "put *exclude at the start of the reading's own line",
+    }
     // The rest isn't read, since it may have been excluded for being illegible.
     (:exclude, [from, to, ..]) => {
       @readings.push(Reading { line, from: @station(from), to: @station(to), shot: none })

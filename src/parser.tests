@@ -91,6 +91,11 @@ test "a line that makes no sense is refused" {
   ]
 }
 
+test "*exclude can't be mistaken for a way to strike out another line" {
+  expect mistakes_in("1 2 5 0 0\n*exclude 1 2")
+    == ["2: put *exclude at the start of the reading's own line"]
+}
+
 test "a station can't be fixed twice, or have two *walls lines" {
   expect mistakes_in("*entrance 1 0 0 0\n*entrance 1 5 0 0\n*walls 1 1 1 1 1\n*walls 1 2 2 2 2")
     == ["2: 1 is already fixed", "4: 1 already has a *walls line"]

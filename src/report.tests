@@ -3,7 +3,7 @@ import ./caves { survey_of }
 fn report_on(text: Str) -> Text { report(survey_of(text), lists_stations: false) }
 
 test "each reading is counted, and those that aren't used are listed" {
-  text = report_on("*entrance 1 0 0 0\n1 2 5 0 0\n*exclude 2 3\n3 4 5 0 0\n4 10 5 0 0")
+  text = report_on("*entrance 1 0 0 0\n1 2 5 0 0\n*exclude 2 3 5 0 0\n3 4 5 0 0\n4 10 5 0 0")
   expect text.contains("""
     Readings: 4 (1 used, 1 excluded, 2 not connected to an entrance)
       line 3  2 to 3   excluded
@@ -13,7 +13,7 @@ test "each reading is counted, and those that aren't used are listed" {
 }
 
 test "stations are listed with their positions" {
-  survey = survey_of("*entrance 1 0 0 100\n1 2 10 360 -30\n*exclude 2 3")
+  survey = survey_of("*entrance 1 0 0 100\n1 2 10 360 -30\n*exclude 2 3 5 0 0")
   text = report(survey, lists_stations: true)
   expect text.starts_with("Cave survey\n2 stations, 10.00 m surveyed, 5.00 m from top to bottom\n")
   expect text.ends_with("""
