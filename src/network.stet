@@ -30,6 +30,12 @@ pub fn link(notebook: Notebook) -> Network {
   }
 
   claim result.legs.size == result.count(:used)
+
+  // Each leg is a reading just as it was written.
+  claim every leg in result.legs {
+    any reading in notebook.readings { is_leg_of(leg, reading) }
+  }
+
   claim result.count(:used) + result.count(:excluded) + result.count(:not_connected)
     == notebook.readings.size
 
@@ -47,6 +53,12 @@ pub fn link(notebook: Notebook) -> Network {
   }
 
   Network { steps, fates, legs }
+}
+
+pub spec fn is_leg_of(leg: Leg, reading: Reading) -> Bool {
+  (leg.line, leg.from, leg.to) == (reading.line, reading.from, reading.to)
+    and reading.shot is some(shot)
+    and identical(leg.shot, shot)
 }
 
 pub fn Network.count(self, fate: Fate) -> Size { @fates.count(each => each == fate) }
