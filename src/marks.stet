@@ -63,15 +63,20 @@ pub fn draw(
     """
 }
 
-// Returns which legs are in a loop that misses badly, and which are the likeliest cause of one.
+// Returns which legs are in a loop that misses badly, and which are suspects. A suspect is
+// only left unmarked if other loops speak for it or point to a better one, since a small difference
+// in what two would leave can be chance.
 fn doubts(survey: Survey) -> (List<Bool>, List<Bool>) {
   var in_bad_loop = List.filled(survey.network.legs.size, false)
   var is_suspect = List.filled(survey.network.legs.size, false)
   for at, found in survey.loops {
     if not found.misses_badly() { continue }
     for step in found.steps { in_bad_loop[step.leg] = true }
-    if survey.suspects[at].first() is some(suspect) and not suspect.is_doubtful() {
-      is_suspect[suspect.step.leg] = true
+    for suspect in survey.suspects[at] {
+      if not suspect.is_doubtful()
+          and suspect.explains.size == survey.suspects[at][0].explains.size {
+        is_suspect[suspect.step.leg] = true
+      }
     }
   }
 
@@ -115,7 +120,7 @@ fn key(page: Sheet, traced: Outline, bad_loops: Strokes, suspects: Strokes) -> H
   for (is_used, colour, width, dashes, words) in [
     (not traced.walls.dashed.is_empty(), ink, 1.4, "4 3", "hidden by another passage"),
     (bad_loops != Strokes {}, orange, 2.0, "none", "loop that misses badly"),
-    (suspects != Strokes {}, red, 3.0, "none", "likeliest reversed reading"),
+    (suspects != Strokes {}, red, 3.0, "none", "reading that may be reversed"),
   ] {
     if not is_used { continue }
     y += 17.0

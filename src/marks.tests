@@ -20,6 +20,11 @@ test "a bad loop and its likeliest cause are marked" {
   expect file.contains("fill='{red}'>2</text>") and not file.contains(">9</text>")
 }
 
+test "two readings that would explain a loop equally well are both marked" {
+  survey = survey_of("*entrance 1 0 0 0\n1 2 10 180 0\n2 3 14 90 0\n3 4 10 180 0\n4 1 14 270 0")
+  expect doubts(survey).1 == [true, false, true, false]
+}
+
 test "crowded labels don't overlap, and an entrance's comes first" {
   page = Sheet.around([Flat.zero()])
   var wanted = List.filled(9, Label { at: Flat.zero(), words: "A1", kind: :station })
