@@ -36,7 +36,7 @@ fn run(options: Options) {
     save(file.path(), options.notebook.path(), side.svg(survey))
   }
 
-  io.write_stdout(report.report(survey, options.stations))
+  io.with_stdout(add => add(report.report(survey, options.stations)))
 }
 
 fn save(file: Path, notebook: Path, picture: Str) {

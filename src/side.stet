@@ -97,7 +97,8 @@ fn floors(page: Sheet, tubes: [Tube]) -> Html {
 fn stop(share: F64) -> Html { "<stop offset='{share}' stop-color='{sheet.tint(share)}'/>" }
 
 fn height_lines(page: Sheet) -> List<Html> {
-  step = page.round_length(50.0)
+  // A mistyped entrance can make the page enormously tall.
+  step = page.round_length(max(50.0, page.size.y / 200.0))
   var lines = List<Html>(), height = (page.cave.low.y / step).ceil() * step
   while height <= page.cave.high.y {
     y = pixels(page.place(vec2(0.0, height)).y)

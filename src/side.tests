@@ -50,3 +50,17 @@ test "a notebook with nothing to draw gives a page that says so" {
   survey = survey_of(each("", "1 2 5 0 0"))
   for file in [svg(survey), plan.svg(survey)] { expect file.contains("no *entrance line") }
 }
+
+test "the largest and smallest numbers that a notebook allows can be drawn" {
+  survey = survey_of("""
+    *entrance 1 -100000000 -100000000 -100000000
+    *entrance 4 100000000 100000000 100000000
+    *entrance alone 0 0 0
+    1 2 100000 360 90  100000 100000 100000 100000
+    2 3 0 0 0  0 0 0 0
+    3 4 1e-300 0 0  0 0 0 0
+    """)
+  for file in [svg(survey), plan.svg(survey)] {
+    expect file.size < 100_000 and not file.contains("NaN") and not file.contains("Infinity")
+  }
+}

@@ -1,0 +1,66 @@
+#!/usr/bin/env python3
+"""Runs the built program, $PROGRAM, on a made-up cave of 100,000 stations whose true shape is known.
+
+The cave is a chain of 2,500 rings, and one reading in every hundredth ring is reversed.
+"""
+import math
+import os
+import random
+import re
+import subprocess
+from xml.etree import ElementTree
+
+RINGS, RING_SIZE, RADIUS = 2500, 40, 50
+random.seed(1)
+truth = {}
+lines = ["*entrance 0.0 50 0 0"]
+planted = set()
+
+
+def add_reading(start, end, is_reversed=False):
+    east, north, up = (b - a for a, b in zip(truth[start], truth[end]))
+    run = math.hypot(east, north)
+    compass = (math.degrees(math.atan2(east, north)) + 180 * is_reversed) % 360
+    slope = math.degrees(math.atan2(up, run))
+    lines.append(f"{start} {end} {math.hypot(run, up):.9f} {compass:.9f} {slope:.9f} 1 1 1 1")
+    if is_reversed:
+        planted.add(len(lines))
+
+
+for ring in range(RINGS):
+    for at in range(RING_SIZE):
+        angle = math.tau * at / RING_SIZE
+        truth[f"{ring}.{at}"] = (
+            70 * ring + RADIUS * math.cos(angle),
+            RADIUS * math.sin(angle),
+            -10 * (ring % 7) + (random.uniform(-2, 2) if at else 0),
+        )
+    if ring > 0:
+        add_reading(f"{ring - 1}.0", f"{ring}.0")
+    for at in range(RING_SIZE):
+        add_reading(f"{ring}.{at}", f"{ring}.{(at + 1) % RING_SIZE}", ring % 100 == 50 and at == 7)
+
+with open("cave.txt", "w") as notebook:
+    notebook.write("\n".join(lines))
+command = [os.environ["PROGRAM"], "cave.txt", "--stations", "--plan", "plan.svg", "--side", "side.svg"]
+report = subprocess.run(command, check=True, stdout=subprocess.PIPE, text=True).stdout
+
+readings = len(lines) - 1
+assert f"Readings: {readings} ({readings} used, 0 excluded, 0 not connected" in report
+assert f"Loops: {RINGS} ({len(planted)} missing badly)" in report
+
+# In a perfect ring, reversing the reading on the opposite side closes it just as well.
+exact = re.findall(r"line (\d+) .* compass .* leaves 0.00 m", report)
+assert {int(line) for line in exact} == planted | {line + RING_SIZE // 2 for line in planted}
+
+# A reversal should only disturb its own ring.
+rows = re.findall(r"^(\d+\.\d+) +(\S+) +(\S+) +(\S+)", report, re.MULTILINE)
+assert len(rows) == len(truth)
+for name, *position in rows:
+    if int(name.split(".")[0]) % 100 != 50:
+        assert math.dist(map(float, position), truth[name]) < 0.01, name
+
+for picture in ["plan.svg", "side.svg"]:
+    root = ElementTree.parse(picture).getroot()
+    assert len(root.findall("{*}polygon")) == readings
+    assert root.find("{*}g[@id='walls']/{*}path[@class='dashed']").get("d"), picture
