@@ -18,3 +18,27 @@
 5. A loop's error is spread over its readings, and the less certain ones take more of it.
 6. On the plan, a wall is dashed where it runs beneath another passage, and nowhere else.
 7. My notebook is never overwritten, and a line that makes no sense is never skipped in silence.
+
+## Other rules
+- A reading's expected error is the square root of `length² + (tape × angle)²`, from `*accuracy`
+  with the angle in radians. It's taken to be the same in every direction.
+- A way from one entrance to another counts as a loop. Only as many loops are listed as it takes to
+  make up all the others, and they're chosen to be short.
+- A suspect that would spoil a loop that closes is listed last. Before that come those that explain
+  the most loops, and then those that leave the smallest miss.
+- The pictures mark a bad loop in orange. They mark its suspects in red, except those that would
+  spoil another loop or that explain fewer loops than the best.
+- A tape or a wall's distance is at most 100 km, a coordinate at most 100,000 km, and the length in
+  `*accuracy` from 1 mm to 100 m. A reading can't go from a station to itself.
+- A station can be fixed only once, and have only one `*walls` line. The last `*title` counts.
+- An excluded reading needs two stations and something after them, which isn't checked.
+- The length surveyed is the sum of the used tapes, so a leg that's read twice counts twice.
+- A wall that wasn't measured is drawn 0.5 m away. A station that's measured twice takes in both.
+- On the plan, a passage is beneath another if its ceiling is below the other's floor. Otherwise
+  they're drawn open to each other. A shaft is drawn as part of the level at its top.
+- In the side view, each loop is cut, and the loose end says which station it goes on to. Where
+  distant passages overlap, the lower is dashed, or the later one if they're level. Caves that
+  aren't joined are set side by side.
+- A label is left out if there's no room for it. The scale is at least 6 pixels to the metre, so a
+  large cave gets a large page.
+- If `--plan` and `--side` name one file, the plan is saved and the side view is refused.
