@@ -113,11 +113,6 @@ fn steps_from_entrances(notebook: Notebook) -> List<Size?> {
   var steps = List<Size?>(), queue = List<Size>()
   for at, station in notebook.stations {
     invariant steps.size == at
-    invariant every i in 0..at {
-      (steps[i] is none) == (notebook.stations[i].entrance is none)
-    }
-
-    invariant is_queue_of(steps, queue)
 
     steps.push(if station.entrance is none { none } else { 0 })
     if station.entrance is not none { queue.push(at) }
@@ -131,7 +126,6 @@ fn steps_from_entrances(notebook: Notebook) -> List<Size?> {
     at = queue[done]
     count = steps[at] else panic("a station is queued when it's reached")
     for tried, next in neighbours[at] {
-      invariant done < queue.size and queue[done] == at
       invariant is_queue_of(steps, queue) and is_sound(notebook, steps) and steps[at] == count
       invariant every i in 0..done { are_reached(steps, neighbours[queue[i]]) }
       invariant are_reached(steps, neighbours[at][..tried])

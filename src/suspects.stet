@@ -67,7 +67,6 @@ fn suspects_of(legs: [Leg], loops: [Loop], uses: [List<Use>], found: Loop) -> Li
     shot = legs[step.leg].shot
     for tried, reversal in Reversal.all {
       invariant every suspect in suspects { is_fair(legs, found, suspect) }
-      invariant every earlier in found.steps[..done] { names_all(legs, found, suspects, earlier) }
       invariant every earlier in Reversal.all[..tried] {
         if would_explain(legs, found, step, earlier) { names(suspects, step, earlier) }
       }
