@@ -9,8 +9,27 @@ pub type Name = Int where 0 <= it < 8
 pub type Tape = Int where 0 <= it <= 40
 pub type Compass = Int where 0 <= it <= 360
 pub type Slope = Int where -90 <= it <= 90
+pub type Wall = Int where 0 <= it <= 4
 
-pub data Row { from: Name, to: Name, tape: Tape, compass: Compass, slope: Slope }
+pub data Row {
+  from: Name,
+  to: Name,
+  tape: Tape,
+  compass: Compass,
+  slope: Slope,
+  walls: [Wall?; 4]?,  // left, right, up and down
+}
+
+pub fn Row.line(self) -> Text {
+  var line = "{@from} {@to} {@tape} {@compass} {@slope}"
+  if @walls is some(walls) {
+    for wall in walls {
+      line.add(if wall is some(metres) { " {metres}" } else { " -" })
+    }
+  }
+
+  line
+}
 
 // A cave whose readings needn't agree at all. Station 0 is always an entrance.
 pub data Tangle { other_entrances: List<(Name, i8, i8, i8)>, rows: List<Row> }
@@ -23,9 +42,7 @@ pub fn Tangle.text(self) -> Text {
   }
 
   for row in @rows.first_items(30) {
-    if row.from != row.to {
-      text.add("{row.from} {row.to} {row.tape} {row.compass} {row.slope}\n")
-    }
+    if row.from != row.to { text.add("{row.line()}\n") }
   }
 
   text

@@ -30,18 +30,15 @@ pub fn link(notebook: Notebook) -> Network {
   }
 
   claim result.legs.size == result.count(:used)
-
-  // Each leg is a reading just as it was written.
-  claim every leg in result.legs {
-    any reading in notebook.readings { is_leg_of(leg, reading) }
-  }
-
+  claim are_legs_of(notebook.readings, result.steps, result.legs)
   claim result.count(:used) + result.count(:excluded) + result.count(:not_connected)
     == notebook.readings.size
 
   steps = steps_from_entrances(notebook)
   var fates = List<Fate>(), legs = List<Leg>()
-  for Reading { line, from, to, shot, walls } in notebook.readings {
+  for done, Reading { line, from, to, shot, walls } in notebook.readings {
+    invariant are_legs_of(notebook.readings[..done], steps, legs)
+
     match shot {
       none => fates.push(:excluded)
       some(_) if steps[from] is none => fates.push(:not_connected)
@@ -55,10 +52,26 @@ pub fn link(notebook: Notebook) -> Network {
   Network { steps, fates, legs }
 }
 
-pub spec fn is_leg_of(leg: Leg, reading: Reading) -> Bool {
+// Says that the legs are the used readings, one for one and in the notebook's order.
+pub spec fn are_legs_of(readings: [Reading], steps: [Size?], legs: [Leg]) -> Bool {
+  used = readings.filter(reading => is_used(steps, reading))
+  legs.size == used.size and every at, leg in legs { is_leg_of(leg, used[at]) }
+}
+
+spec fn is_used(steps: [Size?], reading: Reading) -> Bool {
+  reading.shot is not none and is_reached(steps, reading.from) and is_reached(steps, reading.to)
+}
+
+spec fn is_reached(steps: [Size?], station: Size) -> Bool {
+  station < steps.size and steps[station] is not none
+}
+
+// Says that the leg is the reading just as it was written.
+spec fn is_leg_of(leg: Leg, reading: Reading) -> Bool {
   (leg.line, leg.from, leg.to) == (reading.line, reading.from, reading.to)
     and reading.shot is some(shot)
     and identical(leg.shot, shot)
+    and identical(leg.walls, reading.walls)
 }
 
 pub fn Network.count(self, fate: Fate) -> Size { @fates.count(each => each == fate) }
@@ -149,7 +162,7 @@ spec fn is_queue_of(steps: [Size?], queue: [Size]) -> Bool {
 }
 
 spec fn are_reached(steps: [Size?], stations: [Size]) -> Bool {
-  every at in stations { at < steps.size and steps[at] is not none }
+  every at in stations { is_reached(steps, at) }
 }
 
 fn neighbours_of(notebook: Notebook) -> List<List<Size>> {

@@ -1,3 +1,4 @@
+import ./caves { Tangle }
 import ./parser
 
 fn fates_in(text: Str) -> List<Fate> { link(parser.parse(text)).fates }
@@ -43,4 +44,21 @@ test "the legs are the readings that a flood from the entrances reaches" (
   }
 
   expect link(parser.parse(text)).legs.map(leg => leg.line) == lines
+}
+
+// The claims on `link` start from a Notebook. This starts from its text.
+test "each leg can be written out again as the line that it came from" (tangle: Tangle) {
+  text = tangle.text()
+  notebook = parser.parse(text)
+  for Leg { line, from, to, shot, walls } in link(notebook).legs {
+    var numbers: List<F64?> = [shot.tape, shot.compass, shot.slope]
+    if walls is some(Walls { left, right, up, down }) { numbers.extend([left, right, up, down]) }
+
+    var written = "{notebook.stations[from].name} {notebook.stations[to].name}"
+    for number in numbers {
+      written.add(if number is some(value) { " {value}" } else { " -" })
+    }
+
+    expect written == text.lines()[line - 1]
+  }
 }
