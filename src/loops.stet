@@ -1,5 +1,7 @@
 // Finds the loops, and how far each one misses before any adjustment. A way from one entrance to
 // another is a loop too, since their fixed positions close it.
+part proofs/loops
+
 import ./network { Leg, Network }
 import ./notebook { Station }
 import ./shot { Point }
@@ -37,20 +39,51 @@ pub fn Loop.misses_badly(self) -> Bool { not @allows(@miss) }
 // entrances inward, and each that joins two known stations closes a loop with the fewest legs that
 // it can. Short loops show up a misreading best.
 pub fn find(stations: [Station], network: Network) -> List<Loop> {
+  claim every listed in result { is_loop(stations, network.legs, listed.steps) }
+
   legs = network.legs
-  var maze = Maze.new(stations.size + 1), found = List<Loop>()
-  for at in inward_order(network) {
+  order = inward_order(network)
+  var maze = Maze.new(stations, legs), found = List<Loop>()
+  for done, at in order {
+    invariant identical(maze.stations, stations) and identical(maze.legs, legs)
+    invariant maze.added == order[..done]
+    invariant every listed in found { is_loop(stations, legs, listed.steps) }
+
+    prove not order[..done].has(at)
     from = place_of(stations, legs[at].from)
     to = place_of(stations, legs[at].to)
     if maze.has(from) and maze.has(to) {
-      steps = maze.shortest_way(to, from) + [Step { leg: at, is_forward: true }]
+      way = maze.shortest_way(to, from)
+      closing = Step { leg: at, is_forward: true }
+      proof closed_way_is_ring(stations, legs, way, closing)
+      steps = way + [closing]
       found.push(measure(stations, legs, in_reading_order(stations, legs, steps)))
     }
 
-    maze.add(at, from, to)
+    maze.add(at)
   }
 
   found
+}
+
+// Says that each step starts at the station where the one before it ended, that no leg is walked
+// twice, and that the steps come back to their start or go from one entrance to another.
+pub spec fn is_loop(stations: [Station], legs: [Leg], steps: [Step]) -> Bool {
+  if steps.is_empty() or not are_different_legs(legs, steps) { return false }
+  first = steps[0].start(legs)
+  last = steps[steps.size - 1].end(legs)
+  (first == last or (is_entrance(stations, first) and is_entrance(stations, last)))
+    and every at in 1..steps.size { steps[at - 1].end(legs) == steps[at].start(legs) }
+}
+
+spec fn are_different_legs(legs: [Leg], steps: [Step]) -> Bool {
+  every at, step in steps {
+    step.leg < legs.size and every earlier in 0..at { steps[earlier].leg != step.leg }
+  }
+}
+
+spec fn is_entrance(stations: [Station], station: Size) -> Bool {
+  station < stations.size and stations[station].entrance is not none
 }
 
 // All of the entrances count as this one place.
@@ -62,6 +95,8 @@ fn place_of(stations: [Station], station: Size) -> Size {
 
 // In this order, at least one end of each leg has been reached already.
 fn inward_order(network: Network) -> List<Size> {
+  claim every at, leg in result { leg < network.legs.size and not result[..at].has(leg) }
+
   depth = network.steps
   List<Size>.filled_by(network.legs.size, at => at).sorted_by(at => {
     leg = network.legs[at]
@@ -72,16 +107,25 @@ fn inward_order(network: Network) -> List<Size> {
 
 // Turns the loop to run the way of its earliest reading, from an entrance if it has one.
 fn in_reading_order(stations: [Station], legs: [Leg], take steps: List<Step>) -> List<Step> {
+  proved require is_ring(stations, legs, steps)
+  claim is_loop(stations, legs, result)
+
   if steps.min_by(step => step.leg)?.is_forward == false {
+    spec before = steps
     steps = steps.reversed().map(step => Step { ..step, is_forward: not step.is_forward })
+    proof backward_ring_is_ring(stations, legs, before, steps)
   }
 
   first = steps.find_min_by(step => (stations[step.start(legs)].entrance is none, step.leg))
     else panic("a loop has a leg")
+  proof turned_ring_is_ring(stations, legs, steps, first, steps[first..] + steps[..first])
+  proof ring_is_loop(stations, legs, steps[first..] + steps[..first])
   steps[first..] + steps[..first]
 }
 
 fn measure(stations: [Station], legs: [Leg], take steps: List<Step>) -> Loop {
+  claim result.steps == old steps
+
   var miss = Point.zero()
   for step in steps { miss += step.along(legs[step.leg].shot.offset()) }
 
@@ -96,27 +140,51 @@ fn measure(stations: [Station], legs: [Leg], take steps: List<Step>) -> Loop {
 
 // The legs that have been added so far.
 type Maze {
+  stations: [Station],
+  legs: [Leg],
   exits: List<List<(Step, Size)>>,  // for each place, the steps out of it and where they lead
+  added: ProofOnly<List<Size>> = proof_only([]),
 }
+  claim every place, exits in @exits {
+    every (step, next) in exits {
+      @added.has(step.leg) and leads(@stations, @legs, step, place, next)
+    }
+  }
 
-fn Maze.new(place_count: Size) -> Maze { Maze { exits: List.filled(place_count, []) } }
+fn Maze.new(stations: [Station], legs: [Leg]) -> Maze {
+  Maze { stations, legs, exits: List.filled(stations.size + 1, []) }
+}
 
 fn Maze.has(self, place: Size) -> Bool { place == surface or not @exits[place].is_empty() }
 
-fn Maze.add(edit self, leg: Size, from: Size, to: Size) {
+fn Maze.add(edit self, leg: Size) {
+  from = place_of(@stations, @legs[leg].from)
+  to = place_of(@stations, @legs[leg].to)
   @exits[from].push((Step { leg, is_forward: true }, to))
   @exits[to].push((Step { leg, is_forward: false }, from))
+  @added = proof_only(@added + [leg])
 }
 
 fn Maze.shortest_way(self, start: Size, goal: Size) -> List<Step> {
+  claim is_way(@stations, @legs, result, start, goal)
+  claim every step in result { @added.has(step.leg) }
+
   // For each place that's been reached, the step that led there and where it came from.
   var arrivals = Map<Size, (Step, Size)>(), queue = Deque<Size>()
+  spec var ranks = SpecMap<Size, Int>()
   queue.push_back(start)
   while start != goal and not arrivals.has(goal) {
+    invariant @is_search(start, arrivals, ranks)
+    invariant every queued in queue { queued == start or arrivals.has(queued) }
+
     place = queue.pop_front() else panic("the maze is all connected to the surface")
     for (step, next) in @exits[place] {
+      invariant @is_search(start, arrivals, ranks) and (place == start or arrivals.has(place))
+      invariant every queued in queue { queued == start or arrivals.has(queued) }
+
       if next != start and not arrivals.has(next) {
         arrivals[next] = (step, place)
+        spec ranks = ranks.with_entry(next, arrivals.size)
         queue.push_back(next)
       }
     }
@@ -124,6 +192,14 @@ fn Maze.shortest_way(self, start: Size, goal: Size) -> List<Step> {
 
   var way = List<Step>(), at = goal
   while arrivals.get(at) is some((step, previous)) {
+    invariant at == start or arrivals.has(at)
+    invariant is_way(@stations, @legs, way.reversed(), at, goal)
+    invariant every later in way {
+      rank(ranks, at) < rank(ranks, end_place(@stations, @legs, later))
+    }
+
+    proof longer_way(@stations, @legs, step, way.reversed(), goal)
+    prove (way + [step]).reversed() == [step] + way.reversed()
     way.push(step)
     at = previous
   }
