@@ -1,6 +1,6 @@
 // Finds the loops, and how far each one misses before any adjustment. A way from one entrance to
 // another is a loop too, since their fixed positions close it.
-part proofs/loops
+part proofs/loops, proofs/coverage
 
 import ./network { Leg, Network }
 import ./notebook { Station }
@@ -40,6 +40,7 @@ pub fn Loop.misses_badly(self) -> Bool { not @allows(@miss) }
 // it can. Short loops show up a misreading best.
 pub fn find(stations: [Station], network: Network) -> List<Loop> {
   claim every listed in result { is_loop(stations, network.legs, listed.steps) }
+  claim covers_every_loop(stations, network.legs, result)
 
   legs = network.legs
   order = inward_order(network)
@@ -48,7 +49,9 @@ pub fn find(stations: [Station], network: Network) -> List<Loop> {
     invariant identical(maze.stations, stations) and identical(maze.legs, legs)
     invariant maze.added == order[..done]
     invariant every listed in found { is_loop(stations, legs, listed.steps) }
+    invariant unlisted_legs_divide(stations, legs, maze.added, found)
 
+    spec before = found
     prove not order[..done].has(at)
     from = place_of(stations, legs[at].from)
     to = place_of(stations, legs[at].to)
@@ -56,13 +59,20 @@ pub fn find(stations: [Station], network: Network) -> List<Loop> {
       way = maze.shortest_way(to, from)
       closing = Step { leg: at, is_forward: true }
       proof closed_way_is_ring(stations, legs, way, closing)
-      steps = way + [closing]
-      found.push(measure(stations, legs, in_reading_order(stations, legs, steps)))
+      steps = in_reading_order(stations, legs, way + [closing])
+      prove every leg: Size {
+        if walks(steps, leg) { leg == at or maze.added.has(leg) }
+      }
+
+      prove walks(steps, at)
+      found.push(measure(stations, legs, steps))
     }
 
+    proof still_divide(stations, legs, maze.added, at, before, found)
     maze.add(at)
   }
 
+  proof unlisted_legs_are_on_no_loop(stations, legs, order, found)
   found
 }
 
@@ -74,6 +84,23 @@ pub spec fn is_loop(stations: [Station], legs: [Leg], steps: [Step]) -> Bool {
   last = steps[steps.size - 1].end(legs)
   (first == last or (is_entrance(stations, first) and is_entrance(stations, last)))
     and every at in 1..steps.size { steps[at - 1].end(legs) == steps[at].start(legs) }
+}
+
+// Says that a leg which lies on any loop of the cave lies on a listed one.
+pub spec fn covers_every_loop(stations: [Station], legs: [Leg], listed: [Loop]) -> Bool {
+  every steps: List<Step> {
+    if is_loop(stations, legs, steps) {
+      every step in steps { is_listed(listed, step.leg) }
+    }
+  }
+}
+
+spec fn is_listed(listed: [Loop], leg: Int) -> Bool {
+  any found in listed { walks(found.steps, leg) }
+}
+
+spec fn walks(steps: [Step], leg: Int) -> Bool {
+  any step in steps { step.leg == leg }
 }
 
 spec fn are_different_legs(legs: [Leg], steps: [Step]) -> Bool {
@@ -96,6 +123,7 @@ fn place_of(stations: [Station], station: Size) -> Size {
 // In this order, at least one end of each leg has been reached already.
 fn inward_order(network: Network) -> List<Size> {
   claim every at, leg in result { leg < network.legs.size and not result[..at].has(leg) }
+  claim every leg in 0..network.legs.size { result.has(leg) }
 
   depth = network.steps
   List<Size>.filled_by(network.legs.size, at => at).sorted_by(at => {
@@ -109,6 +137,7 @@ fn inward_order(network: Network) -> List<Size> {
 fn in_reading_order(stations: [Station], legs: [Leg], take steps: List<Step>) -> List<Step> {
   proved require is_ring(stations, legs, steps)
   claim is_loop(stations, legs, result)
+  claim every leg: Size { walks(result, leg) == walks(old steps, leg) }
 
   if steps.min_by(step => step.leg)?.is_forward == false {
     spec before = steps
@@ -149,6 +178,10 @@ type Maze {
     every (step, next) in exits {
       @added.has(step.leg) and leads(@stations, @legs, step, place, next)
     }
+  }
+
+  claim every at in 0..@exits.size {
+    (at == surface or not @exits[at].is_empty()) == is_known(@stations, @legs, @added, at)
   }
 
 fn Maze.new(stations: [Station], legs: [Leg]) -> Maze {

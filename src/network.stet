@@ -5,7 +5,7 @@ import ./shot { Shot }
 pub type Fate = used | excluded | not_connected
 
 // A reading that's used.
-pub data Leg { line: Size, from: Size, to: Size, shot: Shot, walls: Walls? }
+pub data Leg { line: Size, from: Size, to: Size, shot: Shot, walls: Walls? } where from != to
 
 pub fn Leg.meets(self, other: Leg) -> Bool {
   [@from, @to].any(station => station == other.from or station == other.to)

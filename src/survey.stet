@@ -30,6 +30,13 @@ pub fn Survey.of(take notebook: Notebook) -> Survey {
     if station.entrance is not none { identical(result.positions[at], station.entrance) }
   }
 
+  // Each listed loop is a loop of the cave, and every leg that's on a loop is on a listed one.
+  claim every listed in result.loops {
+    loops.is_loop(result.notebook.stations, result.network.legs, listed.steps)
+  }
+
+  claim loops.covers_every_loop(result.notebook.stations, result.network.legs, result.loops)
+
   // Every reversal that would explain a loop is a suspect.
   claim result.suspects.size == result.loops.size
   claim every at, found in result.loops {
