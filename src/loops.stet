@@ -40,6 +40,7 @@ pub fn Loop.misses_badly(self) -> Bool { not @allows(@miss) }
 // it can. Short loops show up a misreading best.
 pub fn find(stations: [Station], network: Network) -> List<Loop> {
   claim every listed in result { is_loop(stations, network.legs, listed.steps) }
+  claim every listed in result { is_measured(stations, network.legs, listed) }
   claim covers_every_loop(stations, network.legs, result)
 
   legs = network.legs
@@ -49,6 +50,7 @@ pub fn find(stations: [Station], network: Network) -> List<Loop> {
     invariant identical(maze.stations, stations) and identical(maze.legs, legs)
     invariant maze.added == order[..done]
     invariant every listed in found { is_loop(stations, legs, listed.steps) }
+    invariant every listed in found { is_measured(stations, legs, listed) }
     invariant unlisted_legs_divide(stations, legs, maze.added, found)
 
     spec before = found
@@ -84,6 +86,33 @@ pub spec fn is_loop(stations: [Station], legs: [Leg], steps: [Step]) -> Bool {
   last = steps[steps.size - 1].end(legs)
   (first == last or (is_entrance(stations, first) and is_entrance(stations, last)))
     and every at in 1..steps.size { steps[at - 1].end(legs) == steps[at].start(legs) }
+}
+
+// Says that the loop's miss is how far its legs, as they were written, lead from where they should,
+// and that it's allowed three times their expected error.
+pub spec fn is_measured(stations: [Station], legs: [Leg], listed: Loop) -> Bool {
+  steps = listed.steps
+  if not is_loop(stations, legs, steps) { return false }
+  first = stations.get(steps[0].start(legs))?.entrance
+  last = stations.get(steps[steps.size - 1].end(legs))?.entrance
+  walked = total_offset(legs, steps)
+  miss = if (first, last) is (some(from), some(to)) { walked - (to - from) } else { walked }
+  identical(listed.miss, miss)
+    and identical(listed.allowance, 3.0 * total_variance(legs, steps).sqrt())
+}
+
+spec fn total_offset(legs: [Leg], steps: [Step]) -> Point {
+  step = steps.last() else return Point.zero()
+  before = total_offset(legs, steps[..steps.size - 1])
+  leg = legs.get(step.leg) else return before
+  before + if step.is_forward { leg.shot.offset() } else { -leg.shot.offset() }
+}
+
+spec fn total_variance(legs: [Leg], steps: [Step]) -> F64 {
+  step = steps.last() else return 0.0
+  before = total_variance(legs, steps[..steps.size - 1])
+  leg = legs.get(step.leg) else return before
+  before + leg.shot.variance()
 }
 
 // Says that a leg which lies on any loop of the cave lies on a listed one.
@@ -153,17 +182,24 @@ fn in_reading_order(stations: [Station], legs: [Leg], take steps: List<Step>) ->
 }
 
 fn measure(stations: [Station], legs: [Leg], take steps: List<Step>) -> Loop {
+  proved require is_loop(stations, legs, steps)
   claim result.steps == old steps
+  claim is_measured(stations, legs, result)
 
-  var miss = Point.zero()
-  for step in steps { miss += step.along(legs[step.leg].shot.offset()) }
+  var miss = Point.zero(), variance = 0.0
+  for done, step in steps {
+    invariant identical(miss, total_offset(legs, steps[..done]))
+    invariant identical(variance, total_variance(legs, steps[..done]))
+
+    miss += step.along(legs[step.leg].shot.offset())
+    variance += legs[step.leg].shot.variance()
+  }
 
   start = stations[steps[0].start(legs)]
   end = stations[steps[steps.size - 1].end(legs)]
   if (start.entrance, end.entrance) is (some(from), some(to)) { miss -= to - from }
 
   length = steps.sum(step => legs[step.leg].shot.tape)
-  variance = steps.sum(step => legs[step.leg].shot.variance())
   Loop { steps, length, miss, allowance: tolerance * variance.sqrt() }
 }
 

@@ -33,6 +33,7 @@ pub fn Survey.of(take notebook: Notebook) -> Survey {
   // Each listed loop is a loop of the cave, and every leg that's on a loop is on a listed one.
   claim every listed in result.loops {
     loops.is_loop(result.notebook.stations, result.network.legs, listed.steps)
+      and loops.is_measured(result.notebook.stations, result.network.legs, listed)
   }
 
   claim loops.covers_every_loop(result.notebook.stations, result.network.legs, result.loops)
