@@ -1,5 +1,6 @@
 // Gives each station its one position. Where loops make the readings disagree, the error is spread
 // by least squares, with each reading weighted by how accurate it should be.
+import ./balance
 import ./network { Network, is_connection }
 import ./notebook { Notebook, Station }
 import ./shot { Point }
@@ -14,6 +15,7 @@ pub fn positions(notebook: Notebook, network: Network) -> List<Point?> {
   }
 
   claim every at in 0..result.size { (result[at] is none) == (network.steps[at] is none) }
+  claim balance.is_balanced(notebook.stations, network.legs, result)
 
   solved = springs_of(notebook.stations, network).solve()
   var placed = List<Point?>()
@@ -23,6 +25,10 @@ pub fn positions(notebook: Notebook, network: Network) -> List<Point?> {
     } else {
       placed.push(station.entrance else solved[at] else panic("a leg leads to this station"))
     }
+  }
+
+  if not balance.check(notebook.stations, network.legs, placed) {
+    panic("the springs come to rest where the legs balance")
   }
 
   placed

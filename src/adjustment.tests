@@ -1,5 +1,5 @@
 import vectors { vec3 }
-import ./caves { Tangle, survey_of }
+import ./caves { Compass, Name, Slope, Tangle, Tape, survey_of }
 
 fn is_at(point: Point, east: F64, north: F64, height: F64) -> Bool {
   (point - vec3(east, north, height)).length() < 0.000_001
@@ -57,4 +57,55 @@ test "at each station that's free to move, the weighted errors cancel" (tangle: 
   for at, station in survey.notebook.stations {
     if station.entrance is none { expect is_at(sums[at], 0.0, 0.0, 0.0) }
   }
+}
+
+type Centimetres = Int where 1 <= it <= 100
+type Degrees = Int where 0 <= it <= 10
+
+// The claims take a shot's offset and variance on trust, so this works both out for itself.
+test "each reading of a loop takes a share of the miss in proportion to its variance" (
+  readings: [(Tape, Compass, Slope, Centimetres, Degrees); 4],
+  declination: i8,
+) {
+  var text = "*entrance 0 0 0 0\n*declination {declination}\n"
+  var offsets = List<Point>(), variances = List<F64>(), miss = Point.zero()
+  for at, (tape, compass, slope, centimetres, degrees) in readings {
+    metres = F64(centimetres) / 100.0
+    text.add("*accuracy {metres} {degrees}\n{at} {(at + 1) % 4} {tape} {compass} {slope}\n")
+
+    (bearing, rise) = (F64(compass + declination).to_radians(), F64(slope).to_radians())
+    way = vec3(rise.cos() * bearing.sin(), rise.cos() * bearing.cos(), rise.sin())
+    offsets.push(way.scale(F64(tape)))
+    variances.push(metres.hypot(F64(tape * degrees).to_radians()).powi(2))
+    miss += offsets[at]
+  }
+
+  survey = survey_of(text)
+  for at, offset in offsets {
+    taken = offset - (survey.position((at + 1) % 4) - survey.position(at))
+    expect is_at(taken - miss.scale(variances[at] / variances.sum()), 0.0, 0.0, 0.0)
+  }
+}
+
+table Extreme | tape: Str | accuracy: Str | place: Str {
+  least       | "0"       | "0.001 0"     | "-100000000 -100000000 -100000000"
+  tiny        | "1e-300"  | "0.001 90"    | "1e-300 0 0"
+  usual       | "7.3"     | "0.1 1"       | "412345.6 5123456.7 312"
+  most        | "100000"  | "100 90"      | "100000000 100000000 100000000"
+}
+
+// A failed check ends the command, so it must never take rounding for a wrong answer.
+test "any mix of the largest and smallest numbers passes the check of balance" (
+  entrances: [Extreme; 2],
+  readings: [(Name, Name, Extreme, Extreme, Compass, Slope); 16],
+) {
+  var text = "*entrance 0 {entrances[0].place}\n*entrance 7 {entrances[1].place}\n"
+  for (from, to, length, care, compass, slope) in readings {
+    if from != to {
+      text.add("*accuracy {care.accuracy}\n{from} {to} {length.tape} {compass} {slope}\n")
+    }
+  }
+
+  survey = survey_of(text)
+  expect balance.check(survey.notebook.stations, survey.network.legs, survey.positions)
 }

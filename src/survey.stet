@@ -1,5 +1,6 @@
 // All that's worked out from a notebook. The report and the pictures are made from this.
 import ./adjustment
+import ./balance
 import ./loops { Loop }
 import ./network { Network }
 import ./notebook { Notebook }
@@ -29,6 +30,10 @@ pub fn Survey.of(take notebook: Notebook) -> Survey {
   claim every at, station in result.notebook.stations {
     if station.entrance is not none { identical(result.positions[at], station.entrance) }
   }
+
+  // The legs are the used readings as they were written, and the positions are their best fit.
+  claim network.are_legs_of(result.notebook.readings, result.network.steps, result.network.legs)
+  claim balance.is_balanced(result.notebook.stations, result.network.legs, result.positions)
 
   // Each listed loop is a loop of the cave, and every leg that's on a loop is on a listed one.
   claim every listed in result.loops {
