@@ -6,8 +6,28 @@ pub data Line { start: Flat, end: Flat }
 
 pub fn Line.at(self, part: F64) -> Flat { @start.mix(@end, part) }
 
+// Returns how far along the line the point is abreast of.
+pub fn Line.part_beside(self, point: Flat) -> F64 {
+  (point - @start).dot(@end - @start) / (@end - @start).length_squared()
+}
+
 // One leg's passage, as it's seen in a picture.
-pub data Tube { shape: Shape, centre: Line }
+pub data Tube {
+  shape: Shape,
+  centre: Line,
+  creases: List<F64> = [],  // how far along `centre` its floor and ceiling may change their slope
+}
+
+// Adds how far along the line it crosses each crease, within the span.
+fn Tube.find_creases(self, line: Line, span: Span, edit found: List<F64>) {
+  if @creases.is_empty() { return }
+  (start, end) = (@centre.part_beside(line.start), @centre.part_beside(line.end))
+  for crease in @creases {
+    if (crease < start) == (crease < end) { continue }
+    part = (crease - start) / (end - start)
+    if span.from < part < span.to { found.push(part) }
+  }
+}
 
 // How one tube stands to another, at a point that's inside both in the picture. Tubes that are
 // joined have no wall between them.
@@ -73,7 +93,10 @@ fn cut(
 
     // Of two tubes that share an edge, the earlier one draws it.
     inside = shape.clip(line.start, line.end, with_edges: other < own) else continue
-    for (span, standing) in sort_out(inside, part => overlap(own, other, line.at(part))) {
+    var creases = List<F64>()
+    tubes[own].find_creases(line, inside, edit creases)
+    tubes[other].find_creases(line, inside, edit creases)
+    for (span, standing) in sort_out(inside, creases, part => overlap(own, other, line.at(part))) {
       is_opening = is_wall and standing is :joined
       if is_opening { open = without(open, span) }
       if is_opening or standing is :beneath { solid = without(solid, span) }
@@ -87,23 +110,36 @@ fn cut(
 }
 
 // Splits a span where the way that the tubes stand changes, as where a ramp parts from the passage
-// above it. The change is placed by halving, to within a thousandth of the span.
-fn sort_out(span: Span, standing_at: fn(F64) -> Overlap) -> List<(Span, Overlap)> {
-  last = standing_at(span.to)
+// above it. Between two creases it can't change and change back, so it's compared at each of them.
+// A change is placed by halving, to within a thousandth of the span.
+fn sort_out(
+  span: Span,
+  take creases: List<F64>,
+  standing_at: fn(F64) -> Overlap,
+) -> List<(Span, Overlap)> {
+  creases.sort()
   var found = List<(Span, Overlap)>(), from = span.from, standing = standing_at(span.from)
-  while standing != last {
-    var same = from, changed = span.to
-    for _ in 0..10 {
-      middle = (same + changed) / 2.0
-      if standing_at(middle) == standing { same = middle } else { changed = middle }
+  var same = from
+  for at in 0..=creases.size {
+    stop = creases.get(at) else span.to
+    last = standing_at(stop)
+    while standing != last {
+      var changed = stop
+      for _ in 0..10 {
+        middle = (same + changed) / 2.0
+        if standing_at(middle) == standing { same = middle } else { changed = middle }
+      }
+
+      found.push((Span { from, to: changed }, standing))
+      from = changed
+      same = changed
+      standing = standing_at(changed)
     }
 
-    found.push((Span { from, to: changed }, standing))
-    from = changed
-    standing = standing_at(changed)
+    same = stop
   }
 
-  found.push((Span { from, to: span.to }, last))
+  found.push((Span { from, to: span.to }, standing))
   found
 }
 

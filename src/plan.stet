@@ -80,8 +80,22 @@ fn tubes_of(survey: Survey, spaces: [Room]) -> List<Tube> {
     end = survey.position(leg.to).xy()
     points = spaces[leg.from].footprint.map(point => start + point)
       + spaces[leg.to].footprint.map(point => end + point)
-    Tube { shape: Shape.around(points), centre: Line { start, end } }
+
+    // These are where `headroom` comes to an end of the leg, and levels off.
+    var creases = List<F64>()
+    if breadth(spaces, leg, end - start) is some(spread) {
+      creases = [-spread, 0.0, spread, 1.0 - spread, 1.0, 1.0 + spread]
+    }
+
+    Tube { shape: Shape.around(points), centre: Line { start, end }, creases }
   })
+}
+
+// Returns the passage's width as a share of its run on the plan, unless it's too short or steep for
+// one end to be told from the other.
+fn breadth(spaces: [Room], leg: Leg, run: Flat) -> F64? {
+  radius = max(spaces[leg.from].radius, spaces[leg.to].radius)
+  if run.length() > radius { 2.0 * radius / run.length() } else { none }
 }
 
 fn trace(survey: Survey, spaces: [Room], tubes: [Tube]) -> Outline {
@@ -123,17 +137,15 @@ fn headroom(
 ) -> Headroom {
   (from, to) = (survey.position(leg.from), survey.position(leg.to))
   (first, second) = (spaces[leg.from], spaces[leg.to])
-  run = (to - from).xy()
-  width = 2.0 * max(first.radius, second.radius)
 
   var near = 0.0, far = 1.0
   if leg.shot.is_vertical() {
     // A shaft counts as part of the level at its top, or its rim would vanish into both levels.
     near = if from.z > to.z { 0.0 } else { 1.0 }
     far = near
-  } else if run.length() > width / 2.0 {
-    part = (point - from.xy()).dot(run) / run.length_squared()
-    spread = if is_at_junction { width / run.length() } else { 0.0 }
+  } else if breadth(spaces, leg, (to - from).xy()) is some(share) {
+    part = Line { start: from.xy(), end: to.xy() }.part_beside(point)
+    spread = if is_at_junction { share } else { 0.0 }
     near = (part - spread).clamp(0.0, 1.0)
     far = (part + spread).clamp(0.0, 1.0)
   }

@@ -48,6 +48,21 @@ test "what counts is the height where they cross, and not at their ends" {
     == [0.0, 2.0]
 }
 
+test "a wall that's open to a chamber at both ends is dashed where it dips beneath" {
+  // The chamber's floor climbs at 45 degrees, and is level from a2 on. A crawl climbs half as fast,
+  // so it's under that floor from 4 m before a2 to 4 m after.
+  found = outline_of("""
+    *entrance a1 -30 0 -30
+    *walls a1 20 20 30 0
+    a1 a2 42.4264 90 45  20 20 30 0
+    *entrance b1 -6 0 -5.01
+    *walls b1 1 1 0 1
+    b1 b2 13.4164 90 26.565  1 1 0 1
+    """)
+  expect length(found.walls.dashed) == 16.0
+  expect found.centres.map(centre => length(centre.dashed)) == [0.0, 8.0]
+}
+
 test "a passage that doubles back at the foot of a pitch is dashed" {
   found = outline_of("""
     *entrance 1 0 0 0

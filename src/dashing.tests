@@ -1,0 +1,261 @@
+// Draws made-up caves, reads the walls back from the plan's SVG, and compares each with what the
+// cave's true shape says it should be. Only the outlines of the passages and the page's scale come
+// from the program. What covers what, and at which heights, is worked out here point by point.
+import random
+import vectors { vec2, vec3 }
+import ./caves { survey_of }
+import ./outline { Line }
+import ./plan
+import ./rooms
+import ./shapes { Flat, Shape }
+import ./sheet { Sheet }
+import ./shot { Point }
+
+// In so small a space, most passages cross others.
+type Across = Int where -12 <= it <= 12
+type Height = Int where -8 <= it <= 8
+type Radius = Int where 1 <= it <= 3
+type Clearance = Int where 0 <= it <= 2
+
+data Spot {
+  east: Across,
+  north: Across,
+  height: Height,
+  radius: Radius,
+  up: Clearance,
+  down: Clearance,
+}
+
+fn Spot.point(self) -> Point { vec3(F64(@east), F64(@north), F64(@height)) }
+
+data Passage { from: Spot, to: Spot, stations: [Size; 2], walls: List<Line> }
+
+// Every station is fixed, so that the cave is exactly where it's meant to be.
+fn notebook_of(spots: [Spot], legs: [(Size, Size)]) -> Text {
+  var text = ""
+  for at, Spot { east, north, height, radius, up, down } in spots {
+    text.add("*entrance {at} {east} {north} {height}\n*walls {at} {radius} {radius} {up} {down}\n")
+  }
+
+  for (from, to) in legs {
+    way = spots[to].point() - spots[from].point()
+    compass = way.x.atan2(way.y).to_degrees().floor_mod(360.0)
+    text.add("{from} {to} {way.length()} {compass} {way.z.atan2(way.xy().length()).to_degrees()}\n")
+  }
+
+  text
+}
+
+// A stroke may change its style this many metres from where it should.
+const margin: F64 = 0.05
+
+// The least and the most that a height may be.
+data Range { low: F64, high: F64 }
+
+fn range(start: Int, end: Int, parts: (F64, F64)) -> Range {
+  first = F64(start) + F64(end - start) * parts.0.clamp(0.0, 1.0)
+  second = F64(start) + F64(end - start) * parts.1.clamp(0.0, 1.0)
+  Range { low: min(first, second), high: max(first, second) }
+}
+
+// The spec doesn't say just where two passages part at a junction, or how high the floor is in one
+// that's nearly a shaft. There, any height within the passage's width will do.
+fn Passage.floor_and_ceiling(self, point: Flat, is_junction: Bool) -> (Range, Range) {
+  run = (@to.point() - @from.point()).xy()
+  radius = F64(max(@from.radius, @to.radius))
+  parts = if run.length() > 0.0 {
+    part = ((point - @from.point().xy()).dot(run) / run.length_squared()).clamp(0.0, 1.0)
+    leeway = margin + if is_junction or run.length() <= radius { 2.0 * radius } else { 0.0 }
+    (part - leeway / run.length(), part + leeway / run.length())
+  } else if @from.height == @to.height {
+    (0.0, 1.0)
+  } else {
+    top = if @from.height > @to.height { 0.0 } else { 1.0 }  // A shaft is drawn as its top.
+    (top, top)
+  }
+
+  (
+    range(@from.height - @from.down, @to.height - @to.down, parts),
+    range(@from.height + @from.up, @to.height + @to.up, parts),
+  )
+}
+
+// Returns how far inside the walls the point is, which is negative outside them.
+fn Passage.depth_of(self, point: Flat) -> F64 {
+  depths = @walls.map(wall => (wall.end - wall.start).normalize_or_zero().cross(point - wall.start))
+  depths.min() else panic("a passage has walls")
+}
+
+// The ways in which a point of a wall may be drawn. Away from any margin, there's only one.
+data Styles { solid: Bool, dashed: Bool, left_out: Bool }
+
+fn styles_at(passages: [Passage], own: Size, point: Flat) -> Styles {
+  var may_be_beneath = false, may_be_open = false, may_be_solid = true, may_be_drawn = true
+  for at, other in passages {
+    depth = other.depth_of(point)
+    if at == own or depth < -margin { continue }
+
+    is_junction = other.stations.any(station => passages[own].stations.has(station))
+    (floor, ceiling) = passages[own].floor_and_ceiling(point, is_junction)
+    (other_floor, other_ceiling) = other.floor_and_ceiling(point, is_junction)
+    may_be_lower = ceiling.low < other_floor.high
+    may_be_higher = other_ceiling.low < floor.high
+    least_rock = max(other_floor.low - ceiling.high, floor.low - other_ceiling.high)
+    if may_be_lower { may_be_beneath = true }
+    if least_rock < 0.02 { may_be_open = true }
+    if depth > margin and not may_be_higher {
+      may_be_solid = false
+      if not may_be_lower { may_be_drawn = false }
+    }
+  }
+
+  Styles { solid: may_be_solid, dashed: may_be_beneath and may_be_drawn, left_out: may_be_open }
+}
+
+fn text_between(text: Str, before: Str, after: Str) -> Str {
+  rest = text.cut_text(before).1 else panic("the picture has this part")
+  rest.cut_text(after).0
+}
+
+// Returns the walls that a viewer would see as dashed, or those seen as solid, in metres.
+fn walls_in(file: Str, page: Sheet, is_dashed: Bool) -> List<Line> {
+  origin = page.place(Flat.zero())
+  var lines = List<Line>()
+  for path in text_between(file, "<g id='walls'", "</g>").split_text("<path").list()[1..] {
+    if path.contains("stroke-dasharray='4 3'") != is_dashed { continue }
+    for stroke in text_between(path, " d='", "'").lines() {
+      points = stroke.trim_prefix("M").split('L').map(pair => {
+        [some(x), some(y)] = pair.words().map(word => word.to_float()) else panic("two numbers")
+        vec2(x - origin.x, origin.y - y).scale(1.0 / page.scale)
+      })
+
+      for at in 1..points.size { lines.push(Line { start: points[at - 1], end: points[at] }) }
+    }
+  }
+
+  lines
+}
+
+// The file's numbers are rounded to a tenth of a pixel, which is under 4 mm here.
+fn is_on(point: Flat, lines: [Line]) -> Bool {
+  lines.any(line => {
+    way = line.end - line.start
+    part = ((point - line.start).dot(way) / way.length_squared()).clamp(0.0, 1.0)
+    (line.at(part) - point).length() < 0.006
+  })
+}
+
+// Returns points along the lines, at most half a metre apart.
+fn points_along(lines: [Line]) -> List<Flat> {
+  lines.flat_map(line => {
+    count = 1 + (2.0 * (line.end - line.start).length()).to_int_clamped(0, 1000)
+    List.filled_by(count, at => line.at((F64(at) + 0.5) / F64(count)))
+  })
+}
+
+// Returns how many of the points that it tried could only be dashed.
+fn check_dashing(spots: [Spot], legs: [(Size, Size)]) -> Size {
+  survey = survey_of(notebook_of(spots, legs))
+  spaces = rooms.rooms(survey)
+  passages = legs.map(((from, to)) => {
+    shape = Shape.around([from, to].flat_map(at => {
+      spaces[at].footprint.map(point => spots[at].point().xy() + point)
+    }))
+
+    walls = List.filled_by(shape.corners.size, at => Line {
+      start: shape.corners[at],
+      end: shape.after(at),
+    })
+
+    Passage { from: spots[from], to: spots[to], stations: [from, to], walls }
+  })
+
+  corners = passages.flat_map(passage => passage.walls.map(wall => wall.start))
+  page = Sheet.around(corners + spots.map(spot => spot.point().xy()))
+  file = plan.svg(survey)
+  solid = walls_in(file, page, is_dashed: false)
+  dashed = walls_in(file, page, is_dashed: true)
+
+  // Every wall is drawn as it should be.
+  var beneath: Size = 0
+  for own, passage in passages {
+    for point in points_along(passage.walls) {
+      styles = styles_at(passages, own, point)
+      if styles.left_out { continue }
+      expect (styles.dashed and is_on(point, dashed)) or (styles.solid and is_on(point, solid))
+      if not styles.solid { beneath += 1 }
+    }
+  }
+
+  // Nothing else is drawn.
+  for point in points_along(solid) {
+    expect styles_of_walls_at(passages, point).any(styles => styles.solid)
+  }
+
+  for point in points_along(dashed) {
+    expect styles_of_walls_at(passages, point).any(styles => styles.dashed)
+  }
+
+  beneath
+}
+
+fn styles_of_walls_at(passages: [Passage], point: Flat) -> List<Styles> {
+  var found = List<Styles>()
+  for own, passage in passages {
+    if is_on(point, passage.walls) { found.push(styles_at(passages, own, point)) }
+  }
+
+  found
+}
+
+test "of two separate passages, the lower is dashed just where it runs beneath" (spots: [Spot; 4]) {
+  _ = check_dashing(spots, [(0, 1), (2, 3)])
+}
+
+test "a passage that turns back is dashed just where it runs beneath itself" (spots: [Spot; 3]) {
+  _ = check_dashing(spots, [(0, 1), (1, 2)])
+}
+
+type Name = Int where 0 <= it <= 5
+
+test "a tangled cave with a shaft is dashed just where one passage runs beneath another" (
+  drawn: [Spot; 5],
+  foot: Height,
+  joins: [(Name, Name); 5],
+) {
+  var legs: List<(Size, Size)> = [(0, 5)]
+  for (from, to) in joins {
+    if from != to { legs.push((from, to)) }
+  }
+
+  _ = check_dashing(drawn[..] + [Spot { ..drawn[0], height: foot }], legs)
+}
+
+test "a wall that dips beneath another passage for only part of their overlap is dashed there" {
+  spots = [
+    Spot { east: 1, north: 0, height: 3, radius: 2, up: 2, down: 0 },
+    Spot { east: 6, north: 6, height: 0, radius: 1, up: 0, down: 0 },
+    Spot { east: -5, north: 0, height: 8, radius: 1, up: 0, down: 2 },
+    Spot { east: 3, north: 4, height: 4, radius: 2, up: 0, down: 0 },
+  ]
+  expect check_dashing(spots, [(0, 1), (2, 3)]) > 0
+}
+
+// The tests above would pass if the model had no opinion, or if nothing ran beneath anything.
+test "in most evenly scattered caves, the model insists on some dashes" {
+  var rng = random.new(1), with_dashes = 0
+  for _ in 0..100 {
+    spots = List.filled_by(6, _ => Spot {
+      east: rng.below(25) - 12,
+      north: rng.below(25) - 12,
+      height: rng.below(17) - 8,
+      radius: rng.below(3) + 1,
+      up: rng.below(3),
+      down: rng.below(3),
+    })
+
+    if check_dashing(spots, [(0, 1), (1, 2), (3, 2), (4, 5)]) > 0 { with_dashes += 1 }
+  }
+
+  expect with_dashes > 50
+}
