@@ -143,7 +143,17 @@ fn sort_out(
   found
 }
 
+spec fn takes_in(spans: [Span], part: F64) -> Bool {
+  any span in spans { span.from <= part < span.to }
+}
+
 fn without(spans: [Span], gap: Span) -> List<Span> {
+  claim if gap.from <= gap.to {
+    every part: F64 {
+      takes_in(result, part) == (takes_in(spans, part) and not (gap.from <= part < gap.to))
+    }
+  }
+
   var left = List<Span>()
   for span in spans {
     if span.from < gap.from {

@@ -117,6 +117,11 @@ const least_rock: F64 = 0.01
 
 // One passage is beneath another if there's rock between its ceiling and the other's floor.
 fn stacking(own: Headroom, other: Headroom) -> Overlap {
+  claim if own.ceiling + 0.01 < other.floor { result is :beneath }
+
+  // It's never the upper one that's dashed, nor one that's open to the other.
+  claim if result is :beneath { own.ceiling < other.floor }
+
   if own.ceiling + least_rock < other.floor {
     :beneath
   } else if other.ceiling + least_rock < own.floor {
