@@ -1,8 +1,15 @@
 // Small caves for the tests of several modules.
 import ./parser
+import ./shot { Point }
 import ./survey { Survey }
 
 pub fn survey_of(text: Str) -> Survey { Survey.of(parser.parse(text)) }
+
+// Returns the tape, compass and slope that a perfect surveyor would write.
+pub fn shot_along(way: Point) -> Text {
+  compass = way.x.atan2(way.y).to_degrees().floor_mod(360.0)
+  "{way.length()} {compass} {way.z.atan2(way.xy().length()).to_degrees()}"
+}
 
 // With so few names, readings often make loops.
 pub type Name = Int where 0 <= it < 8

@@ -3,7 +3,7 @@
 // from the program. What covers what, and at which heights, is worked out here point by point.
 import random
 import vectors { vec2, vec3 }
-import ./caves { survey_of }
+import ./caves { shot_along, survey_of }
 import ./outline { Line }
 import ./plan
 import ./rooms
@@ -38,9 +38,7 @@ fn notebook_of(spots: [Spot], legs: [(Size, Size)]) -> Text {
   }
 
   for (from, to) in legs {
-    way = spots[to].point() - spots[from].point()
-    compass = way.x.atan2(way.y).to_degrees().floor_mod(360.0)
-    text.add("{from} {to} {way.length()} {compass} {way.z.atan2(way.xy().length()).to_degrees()}\n")
+    text.add("{from} {to} {shot_along(spots[to].point() - spots[from].point())}\n")
   }
 
   text

@@ -1,4 +1,5 @@
-import ./caves { survey_of }
+import vectors { vec3 }
+import ./caves { shot_along, survey_of }
 
 fn report_on(text: Str) -> Text { report(survey_of(text), lists_stations: false) }
 
@@ -72,4 +73,51 @@ test "a reversed slope and swapped stations are each put in words" {
   text = report_on("*entrance 1 0 0 0\n*entrance 2 0 8.66 5\n1 2 10 0 -30\n2 1 10 0 30")
   expect text.contains("line 3  1 to 2  slope 30, not -30  leaves 0.00 m\n")
   expect text.contains("line 4  2 to 1  stations swapped  leaves 0.00 m\n")
+}
+
+type Coordinate = Int where -30 <= it <= 30
+type Name = Int where 0 <= it < 6
+
+// Stations 0 and 5 are the entrances. A reading is on a loop if it's connected to one, and its ends
+// would still be joined without it, underground or by the surface.
+fn is_on_a_loop(legs: [(Name, Name)], chosen: Size) -> Bool {
+  var regions: List<Int> = [0, 1, 2, 3, 4, 0]
+  for at, (from, to) in legs {
+    if at != chosen {
+      regions = regions.map(each => if each == regions[from] { regions[to] } else { each })
+    }
+  }
+
+  regions[legs[chosen].0] == regions[0] and regions[legs[chosen].1] == regions[0]
+}
+
+test "swapped stations in a cave of many loops are reported if any loop goes through them" (
+  corners: [(Coordinate, Coordinate); 6],
+  drawn: [(Name, Name); 9],
+  choice: u8,
+) {
+  // No two are within 10 m, so that a swap always makes a loop miss badly.
+  points = List.filled_by(6, at => vec3(10.0 * F64(at), F64(corners[at].0), F64(corners[at].1)))
+  legs = drawn.filter(((from, to)) => from != to)
+  if legs.is_empty() { return }
+  planted = Int(choice) % legs.size
+
+  var text = ""
+  for at, (from, to) in legs {
+    way = if at == planted { points[from] - points[to] } else { points[to] - points[from] }
+    text.add("{from} {to} {shot_along(way)}\n")
+  }
+
+  for at in [0, 5] {
+    text.add("*entrance {at} {points[at].x} {points[at].y} {points[at].z}\n")
+  }
+
+  printed = report_on(text)
+  is_named = printed.lines().any(
+    row => row.starts_with("      line {planted + 1} ")
+      and row.contains("leaves 0.00 m")
+      and not row.contains("spoil")
+  )
+  expect is_named == is_on_a_loop(legs, planted)
+  expect printed.contains("MISSES BADLY") == is_named and not printed.contains("No one reversed")
 }
