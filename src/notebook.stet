@@ -1,4 +1,5 @@
-// A surveyor's notebook. Stations are numbered in the order that they're first named.
+// A surveyor's notebook. Stations are numbered in the order that they're first named, except
+// that those which only an excluded reading names come last.
 import ./shot { Point, Shot }
 
 // The distances from a station to the walls, facing the way that a reading was taken. Any of them

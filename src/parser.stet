@@ -31,11 +31,15 @@ table Command | operands: Str {
   accuracy    | "METRES DEGREES"
 }
 
+type Excluded { line: Size, from: Text, to: Text }
+
 type Parser {
   title: Text = "Cave survey",
   stations: List<Station> = [],
   numbers: Map<Text, Size> = Map(),
   readings: List<Reading> = [],
+  excluded: List<Excluded> = [],
+  excluded_names: Set<Text> = Set(),
   declination: F64 = 0.0,
   accuracy: Accuracy = Accuracy {},
 }
@@ -52,6 +56,7 @@ pub fn parse(bytes: [u8]) -> Notebook {
   }
 
   if not mistakes.is_empty() { fail Mistakes { all: mistakes } }
+  parser.add_excluded_readings()
   Notebook { title: parser.title, stations: parser.stations, readings: parser.readings }
 }
 
@@ -78,8 +83,11 @@ fn Parser.add_command(edit self, line: Size, command: Command, operands: [Str]) 
         vec3(number(east, :coordinate), number(north, :coordinate), number(height, :coordinate))
     }
     (:walls, [name, _, _, _, _]) => {
-      at = @numbers.get(name) else fail BadLine { message: "no line above names {name}" }
-      edit station = @stations[at]
+      if not @numbers.has(name) and not @excluded_names.has(name) {
+        fail BadLine { message: "no line above names {name}" }
+      }
+
+      edit station = @stations[@station(name)]
       if station.walls is not none { fail BadLine { message: "{name} already has a *walls line" } }
       station.walls = parse_walls(operands[1..])
     }
@@ -89,7 +97,9 @@ fn Parser.add_command(edit self, line: Size, command: Command, operands: [Str]) 
     }
     // The rest isn't read, since it may have been excluded for being illegible.
     (:exclude, [from, to, ..]) => {
-      @readings.push(Reading { line, from: @station(from), to: @station(to), shot: none })
+      @excluded.push(Excluded { line, from, to })
+      @excluded_names.add(from)
+      @excluded_names.add(to)
     }
     (:declination, [degrees]) => @declination = number(degrees, :declination)
     (:accuracy, [length, angle]) => {
@@ -130,6 +140,16 @@ fn Parser.add_reading(edit self, line: Size, words: [Str]) {
 
   walls: Walls? = if words.size == 9 { parse_walls(words[5..]) } else { none }
   @readings.push(Reading { line, from: @station(words[0]), to: @station(words[1]), shot, walls })
+}
+
+// This comes last so that an excluded reading can't change any other station's number. The numbers
+// decide which entrance the side view starts from, and which labels get room.
+fn Parser.add_excluded_readings(edit self) {
+  for Excluded { line, from, to } in replace(edit @excluded, []) {
+    @readings.push(Reading { line, from: @station(from), to: @station(to), shot: none })
+  }
+
+  @readings.sort_by_int(reading => reading.line)
 }
 
 // Returns the station's number, and adds it if it's new.

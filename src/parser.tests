@@ -96,6 +96,17 @@ test "*exclude can't be mistaken for a way to strike out another line" {
     == ["2: put *exclude at the start of the reading's own line"]
 }
 
+test "an excluded reading keeps its place, but its stations are numbered last" {
+  notebook = parse("*exclude 9 2 smudged\n1 2 5 0 0")
+  expect notebook.stations.map(station => station.name) == ["1", "2", "9"]
+  expect notebook.readings.map(reading => (reading.line, reading.from, reading.to))
+    == [(1, 2, 1), (2, 0, 1)]
+}
+
+test "excluding a reading doesn't spoil its stations' *walls lines" {
+  expect mistakes_in("*exclude 1 2 smudged\n*walls 1 1 1 1 1\n*walls 2 1 1 1 1") == []
+}
+
 test "a station can't be fixed twice, or have two *walls lines" {
   expect mistakes_in("*entrance 1 0 0 0\n*entrance 1 5 0 0\n*walls 1 1 1 1 1\n*walls 1 2 2 2 2")
     == ["2: 1 is already fixed", "4: 1 already has a *walls line"]

@@ -64,3 +64,21 @@ test "the largest and smallest numbers that a notebook allows can be drawn" {
     expect file.size < 100_000 and not file.contains("NaN") and not file.contains("Infinity")
   }
 }
+
+test "an excluded reading has no effect on either picture, wherever it's written" (
+  tangle: Tangle,
+  row: caves.Row,
+  choice: u8,
+) {
+  text = tangle.text()
+  var lines = text.lines().map(line => "{line}\n")
+  lines.insert(Int(choice) % (lines.size + 1), "*exclude {row.line()}\n")
+  (survey, with_excluded) = (survey_of(text), survey_of(lines.join("")))
+  expect plan.svg(with_excluded) == plan.svg(survey)
+  expect svg(with_excluded) == svg(survey)
+}
+
+test "an excluded reading doesn't make the side view start from another entrance" {
+  text = "*entrance a 0 0 0\na b 10 90 -30\nb c 30 90 0\n*entrance c 38.66 0 -5"
+  expect svg(survey_of("*exclude c d 1 1 1\n{text}")) == svg(survey_of(text))
+}
