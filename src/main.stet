@@ -19,6 +19,10 @@ Options is cli.Cli {
   notebook as "NOTEBOOK", plan as "--plan FILE", side as "--side FILE"
 }
 
+// There's no way to change a file but the one that `run`'s claim covers.
+claim never uses files except [io.reader, io.Reader.read_all, io.is_same_file, io.save_or_print]
+claim never uses io.save_or_print except [run]
+
 fn run(options: Options) {
   // The notebook is never overwritten.
   claim before io.save_or_print(out, _) {

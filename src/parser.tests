@@ -118,3 +118,35 @@ test "a damaged notebook is read or refused, with no panic" (position: u16, new_
   if new_byte is some(byte) { bytes[at] = byte } else { bytes.truncate(at) }
   _ = mistakes_in(bytes)
 }
+
+table Sample    | text: Str              | is_reading: Bool | is_mistake: Bool {
+  blank         | " "                    | false            | false
+  comment       | "# 1 2 5 0 0"          | false            | false
+  title         | "*title 1 2 5 0"       | false            | false
+  reading       | "1 2 5 0 0 # wet"      | true             | false
+  with_walls    | "2 3 5 - up 1 - 1 1"   | true             | false
+  excluded      | "*exclude 3 4 smudged" | true             | false
+  lone_word     | "sump"                 | false            | true
+  spare_word    | "1 2 5 0 0 1"          | false            | true
+  spare_wall    | "1 2 5 0 0 1 1 1 1 1"  | false            | true
+  bad_wall      | "1 2 5 0 0 1 1 1 x"    | false            | true
+  spare_operand | "*declination 1 2"     | false            | true
+  no_operand    | "*title"               | false            | true
+  lone_star     | "*"                    | false            | true
+}
+
+test "no line is skipped in silence, whatever comes before it" (samples: List<Sample>) {
+  // The second pass has no mistakes, so that the readings are seen too.
+  for lines in [samples, samples.filter(sample => not sample.is_mistake)] {
+    numbers = List<Size>.filled_by(lines.size, at => at + 1)
+    wrong = numbers.filter(line => lines[line - 1].is_mistake)
+    notebook = parse(lines.map(sample => sample.text).join("\n")) catch e {
+      expect e.all.map(mistake => mistake.line) == wrong and not wrong.is_empty()
+      continue
+    }
+
+    expect wrong.is_empty()
+    expect notebook.readings.map(reading => reading.line)
+      == numbers.filter(line => lines[line - 1].is_reading)
+  }
+}
