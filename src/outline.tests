@@ -45,3 +45,19 @@ test "a ramp is dashed from where it parts from the passage above" {
 
   expect length(outline.walls.dashed) == 16.0 and length(outline.walls.solid) == 32.0
 }
+
+test "two tubes are compared at the creases of each" {
+  var tubes = [block(0.0, -1.0, 10.0, 1.0), block(-1.0, -2.0, 11.0, 2.0)]
+  tubes[each(0, 1)].creases = [0.8, 0.2, 0.5]
+  outline = trace(tubes, (own, _, point) => {
+    if not (2.0 < (point.x - 5.0).abs() < 4.0) {
+      :joined
+    } else if own == 0 {
+      :beneath
+    } else {
+      :on_top
+    }
+  })
+
+  expect outline.walls.dashed.map(line => length([line])) == [2.0, 2.0, 2.0, 2.0]
+}

@@ -117,3 +117,20 @@ test "a shaft is tinted as its top, and the key gives the range of heights" {
   expect floors_drawn[0].contains(sheet.tint(0.0)) and floors_drawn[1].contains(sheet.tint(1.0))
   expect [">85 m<", ">100 m<", ">pitch 15 m<"].all(words => file.contains(words))
 }
+
+// If one bent anywhere else, a dip beneath another passage could be missed there.
+test "a floor and a ceiling are straight between a tube's creases" {
+  survey = survey_of("*entrance 1 0 0 0\n1 2 {each(5, 20)} 30 -40  3 2 4 1")
+  spaces = rooms.rooms(survey)
+  tube = tubes_of(survey, spaces)[0]
+  is_at_junction = each(false, true)
+  stops = (tube.creases + [-9.0, 9.0]).sorted_by(part => part)
+  for at in 1..stops.size {
+    found = [stops[at - 1], (stops[at - 1] + stops[at]) / 2.0, stops[at]].map(part => {
+      headroom(survey, spaces, survey.network.legs[0], tube.centre.at(part), is_at_junction)
+    })
+
+    expect found[1].floor.is_near((found[0].floor + found[2].floor) / 2.0, 0.000_001)
+    expect found[1].ceiling.is_near((found[0].ceiling + found[2].ceiling) / 2.0, 0.000_001)
+  }
+}
