@@ -5,6 +5,8 @@
   entrance. Such a station gets no position and isn't drawn, and its readings are listed.
 - SPEC.md doesn't say when a loop "misses badly". Here that's by more than three times the error
   that its readings should add up to.
+- SPEC.md doesn't say which of a cave's many loops to test. Only the listed ones are, so a longer
+  loop could miss badly, unreported, while each of the short ones that make it up is just allowed.
 - SPEC.md doesn't say what a "reversed reading" is. Three slips are tried: a compass that's 180
   degrees out, a slope with the wrong sign, and both at once, which is the two stations swapped.
 
@@ -32,10 +34,12 @@
   `*accuracy` from 1 mm to 100 m. A reading can't go from a station to itself.
 - A station can be fixed only once, and have only one `*walls` line. The last `*title` counts.
 - An excluded reading needs two stations and something after them, which isn't checked.
+- `--stations` lists stations in the order that they're first named, but those that only excluded
+  readings name come last.
 - The length surveyed is the sum of the used tapes, so a leg that's read twice counts twice.
 - A wall that wasn't measured is drawn 0.5 m away. A station that's measured twice takes in both.
-- On the plan, a passage is beneath another if its ceiling is below the other's floor. Otherwise
-  they're drawn open to each other. A shaft is drawn as part of the level at its top.
+- On the plan, a passage is beneath another if its ceiling is over 1 cm below the other's floor.
+  Otherwise they're drawn open to each other. A shaft is drawn as part of the level at its top.
 - In the side view, each loop is cut, and the loose end says which station it goes on to. Where
   distant passages overlap, the lower is dashed, or the later one if they're level. Caves that
   aren't joined are set side by side.

@@ -50,23 +50,48 @@ the reading was taken.
 
 ## What's proved
 
-These hold for any notebook, once its text has been read:
+These hold for any notebook, once its text has been read. They're about the survey that the report
+and the pictures are made from. It isn't proved that the command finishes, or that it never panics.
 
 - Each station that's connected to an entrance gets exactly one position, and no other station gets
   one. An entrance's position is exactly the one that it was fixed at.
-- Every reading is counted once, and rightly, as used, excluded or not connected. Each leg that's
-  handed to the adjustment is a reading just as it was written, and never an excluded one.
-- A loop that misses badly has as suspects all the single reversals that would bring it within its
-  allowance, and no others. A loop that closes has none. Finding the loops, and the arithmetic of a
-  miss and a reversal, are only tested.
+- Every reading is counted once, and rightly, as used, excluded or not connected. The map's legs are
+  the used readings, each one once and just as it was written, with its walls.
+- Each listed loop is unbroken, uses no reading twice, and comes back to its start or runs from one
+  entrance to another. A reading that lies on any such loop of the cave lies on a listed one.
+- A listed loop's miss is where its readings lead as they were written, and its allowance is three
+  times their expected error.
+- A listed loop that misses badly has as suspects all the single reversals that would bring it
+  within its allowance, and no others. One that closes has none. What a reversal does to a miss, and
+  comparing a miss with its allowance, are only tested.
+- Given two passages' heights at a point, the plan takes one to be beneath whenever there's more
+  than a centimetre of rock between its ceiling and the other's floor, and never unless that ceiling
+  is below that floor. Finding those heights, and drawing the dashes, are only tested.
 
-Before each picture is saved, the command checks that its file isn't the notebook. It's proved that
-no save skips that check.
+The proofs and the check below take two formulas on trust, which are only tested: where a tape,
+compass and slope lead, and a reading's expected error.
+
+## What's checked on every run
+
+- Every position is a finite number, and each station that's free to move is at the weighted mean
+  of where its readings, as they were written, would put it from its neighbours. That's the
+  condition for least squares. Rounding is allowed a micrometre, plus 10⁻¹⁵ × the number of legs ×
+  (the length surveyed + the largest entrance coordinate). It's proved that no report or picture is
+  made from positions that fail this check: the command would panic. That they always pass is only
+  tested.
+- Before each picture is saved, the command checks that its file isn't the notebook. It's proved
+  that no save skips that check, and that the command changes files in no other way.
 
 ## What's only tested
 
-Reading the notebook, that the positions are the least-squares answer, the order of the suspects,
-the report's wording and both pictures, including what's dashed.
+- That a wall on the plan is dashed wherever it runs beneath another passage, and nowhere else. The
+  walls of generated caves are read back from the SVG, and compared with a separate model of what
+  lies over what, to within 5 cm. At a junction, and in a passage that's nearly a shaft, the model
+  allows a passage's width. It takes the passages' outlines from the program.
+- That an excluded reading changes neither picture.
+- That the listed loops are short, and just as many as it takes to make up the others.
+- Reading the notebook, and naming each line that makes no sense.
+- The order of the suspects, the report's wording, the rest of the plan, and the side view.
 
 A cave of 100,000 stations takes about ten seconds with both pictures. The slowest case is the side
 view of a level maze, whose passages all land on one another: about a minute for 40,000 junctions.
