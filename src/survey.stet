@@ -14,40 +14,38 @@ pub type Survey {
   pub readonly loops: List<Loop>,
   pub readonly suspects: List<List<Suspect>>,  // for each loop, the likeliest first
 }
+  claim @positions.size == @notebook.stations.size
+
+  // Each station that's connected to an entrance has a position, and no other has.
+  claim network.is_connection(@notebook, @network.steps)
+  claim every at, position in @positions { (position is none) == (@network.steps[at] is none) }
+
+  // A fixed entrance never moves.
+  claim every at, station in @notebook.stations {
+    if station.entrance is not none { identical(@positions[at], station.entrance) }
+  }
+
+  // The legs are the used readings as they were written, and the positions are their best fit.
+  claim network.are_legs_of(@notebook.readings, @network.steps, @network.legs)
+  claim balance.is_balanced(@notebook.stations, @network.legs, @positions)
+
+  // Each listed loop is a loop of the cave, and every leg that's on a loop is on a listed one.
+  claim every listed in @loops {
+    loops.is_loop(@notebook.stations, @network.legs, listed.steps)
+      and loops.is_measured(@notebook.stations, @network.legs, listed)
+  }
+
+  claim loops.covers_every_loop(@notebook.stations, @network.legs, @loops)
+
+  // Every reversal that would explain a loop is a suspect.
+  claim @suspects.size == @loops.size
+  claim every at, found in @loops {
+    suspects.are_suspects_of(@network.legs, found, @suspects[at])
+  }
 
 pub fn Survey.of(take notebook: Notebook) -> Survey {
   claim identical(result.notebook, old notebook)
   claim identical(result.network, network.link(old notebook))
-  claim result.positions.size == result.notebook.stations.size
-
-  // Each station that's connected to an entrance has a position, and no other has.
-  claim network.is_connection(result.notebook, result.network.steps)
-  claim every at, position in result.positions {
-    (position is none) == (result.network.steps[at] is none)
-  }
-
-  // A fixed entrance never moves.
-  claim every at, station in result.notebook.stations {
-    if station.entrance is not none { identical(result.positions[at], station.entrance) }
-  }
-
-  // The legs are the used readings as they were written, and the positions are their best fit.
-  claim network.are_legs_of(result.notebook.readings, result.network.steps, result.network.legs)
-  claim balance.is_balanced(result.notebook.stations, result.network.legs, result.positions)
-
-  // Each listed loop is a loop of the cave, and every leg that's on a loop is on a listed one.
-  claim every listed in result.loops {
-    loops.is_loop(result.notebook.stations, result.network.legs, listed.steps)
-      and loops.is_measured(result.notebook.stations, result.network.legs, listed)
-  }
-
-  claim loops.covers_every_loop(result.notebook.stations, result.network.legs, result.loops)
-
-  // Every reversal that would explain a loop is a suspect.
-  claim result.suspects.size == result.loops.size
-  claim every at, found in result.loops {
-    suspects.are_suspects_of(result.network.legs, found, result.suspects[at])
-  }
 
   linked = network.link(notebook)
   positions = adjustment.positions(notebook, linked)
