@@ -121,3 +121,17 @@ test "swapped stations in a cave of many loops are reported if any loop goes thr
   expect is_named == is_on_a_loop(legs, planted)
   expect printed.contains("MISSES BADLY") == is_named and not printed.contains("No one reversed")
 }
+
+test "a rough reading across a loop doesn't hide a reversal in it" {
+  text = report_on("""
+    *entrance a 0 0 0
+    a b 10 0 0
+    b c 4 270 0
+    c d 10.8 201.8 0
+    d e 3 0 0
+    e a 3 180 0
+    *accuracy 1 20
+    a c 10.8 21.8 0
+    """)
+  expect text.contains("line 3  b to c  compass 90, not 270")
+}
