@@ -1,5 +1,6 @@
 import vectors { vec3 }
 import ./caves { shot_along, survey_of }
+import ./shot { Point }
 
 fn report_on(text: Str) -> Text { report(survey_of(text), lists_stations: false) }
 
@@ -91,6 +92,15 @@ fn is_on_a_loop(legs: [(Name, Name)], chosen: Size) -> Bool {
   regions[legs[chosen].0] == regions[0] and regions[legs[chosen].1] == regions[0]
 }
 
+// Says that reversing the line is said to close a loop exactly, and to spoil none.
+fn names_line(printed: Str, line: Size) -> Bool {
+  printed.lines().any(
+    row => row.starts_with("      line {line} ")
+      and row.contains("leaves 0.00 m")
+      and not row.contains("spoil")
+  )
+}
+
 test "swapped stations in a cave of many loops are reported if any loop goes through them" (
   corners: [(Coordinate, Coordinate); 6],
   drawn: [(Name, Name); 9],
@@ -113,11 +123,7 @@ test "swapped stations in a cave of many loops are reported if any loop goes thr
   }
 
   printed = report_on(text)
-  is_named = printed.lines().any(
-    row => row.starts_with("      line {planted + 1} ")
-      and row.contains("leaves 0.00 m")
-      and not row.contains("spoil")
-  )
+  is_named = names_line(printed, planted + 1)
   expect is_named == is_on_a_loop(legs, planted)
   expect printed.contains("MISSES BADLY") == is_named and not printed.contains("No one reversed")
 }
@@ -134,4 +140,55 @@ test "a rough reading across a loop doesn't hide a reversal in it" {
     a c 10.8 21.8 0
     """)
   expect text.contains("line 3  b to c  compass 90, not 270")
+}
+
+// Returns the readings of a way that goes straight between two stations, in equal legs.
+fn readings_along(from: Str, to: Str, way: Point, count: Size, prefix: Str) -> List<Text> {
+  names = [copy from] + List.filled_by(count - 1, at => "{prefix}.{at}") + [copy to]
+  List.filled_by(
+    count,
+    at => "{names[at]} {names[at + 1]} {shot_along(way.scale(1.0 / F64(count)))}\n",
+  )
+}
+
+type LegCount = Int where 1 <= it <= 3
+
+test "a reversal on a loop of careful readings is reported, whatever rough ones there are" (
+  corners: [(Coordinate, Coordinate); 6],
+  careful: [(Name, Name, LegCount); 8],
+  rough: [(Name, Name); 4],
+  choice: u8,
+) {
+  points = List.filled_by(6, at => vec3(10.0 * F64(at), F64(corners[at].0), F64(corners[at].1)))
+  ways = careful.filter(((from, to, _)) => from != to)
+  if ways.is_empty() { return }
+  planted = Int(choice) % ways.size
+
+  var lines: List<Text> = ["*accuracy 0.1 0\n"], planted_line = 0
+  for at, (from, to, count) in ways {
+    var readings = readings_along("{from}", "{to}", points[to] - points[from], count, "{at}")
+    if at == planted {
+      words = readings[0].words().list()
+      readings[0] = "{words[1]} {words[0]} {words[2..].join(" ")}\n"
+      planted_line = lines.size + 1
+    }
+
+    lines.append(readings)
+  }
+
+  // A loop with one of these is allowed 300 m, which would hide any reversal.
+  lines.push("*accuracy 100 0\n")
+  for (from, to) in rough {
+    if from != to {
+      lines.push("{from} {to} {shot_along(points[to] - points[from])}\n")
+    }
+  }
+
+  for at in [0, 5] {
+    lines.push("*entrance {at} {points[at].x} {points[at].y} {points[at].z}\n")
+  }
+
+  if is_on_a_loop(ways.map(((from, to, _)) => (from, to)), planted) {
+    expect names_line(report_on(lines.join("")), planted_line)
+  }
 }
