@@ -25,7 +25,7 @@
 - A reading's expected error is the square root of `length² + (tape × angle)²`, from `*accuracy`
   with the angle in radians. It's taken to be the same in every direction.
 - A way from one entrance to another counts as a loop. Only as many loops are listed as it takes to
-  make up all the others, and they're chosen to be short.
+  make up all the others, and they're chosen to have small allowances.
 - A suspect that would spoil a loop that closes is listed last. Before that come those that explain
   the most loops, and then those that leave the smallest miss.
 - The pictures mark a bad loop in orange. They mark its suspects in red, except those that would

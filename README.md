@@ -89,9 +89,11 @@ compass and slope lead, and a reading's expected error.
   lies over what, to within 5 cm. At a junction, and in a passage that's nearly a shaft, the model
   allows a passage's width. It takes the passages' outlines from the program.
 - That an excluded reading changes neither picture.
-- That the listed loops are short, and just as many as it takes to make up the others.
+- That the listed loops are just as many as it takes to make up the others, and that much rougher
+  readings don't hide a reversal on a loop of careful ones.
 - Reading the notebook, and naming each line that makes no sense.
 - The order of the suspects, the report's wording, the rest of the plan, and the side view.
 
 A cave of 100,000 stations takes about ten seconds with both pictures. The slowest case is the side
 view of a level maze, whose passages all land on one another: about a minute for 40,000 junctions.
+Finding that maze's loops takes half a minute if it also has 2,000 roughly surveyed ones.

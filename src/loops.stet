@@ -36,8 +36,8 @@ pub fn Loop.allows(self, miss: Point) -> Bool { miss.length() <= @allowance }
 pub fn Loop.misses_badly(self) -> Bool { not @allows(@miss) }
 
 // Returns a set of loops from which any other can be put together. Legs are added from the
-// entrances inward, and each that joins two known stations closes a loop with the fewest legs that
-// it can. Short loops show up a misreading best.
+// entrances inward, and each that joins two known stations closes the loop with the least expected
+// error that it can. That loop has the smallest allowance, so it shows up a misreading best.
 pub fn find(stations: [Station], network: Network) -> List<Loop> {
   claim every listed in result { is_loop(stations, network.legs, listed.steps) }
   claim every listed in result { is_measured(stations, network.legs, listed) }
@@ -55,7 +55,7 @@ pub fn find(stations: [Station], network: Network) -> List<Loop> {
     from = place_of(stations, legs[at].from)
     to = place_of(stations, legs[at].to)
     if maze.has(from) and maze.has(to) {
-      way = maze.shortest_way(to, from)
+      way = maze.surest_way(to, from)
       closing = Step { leg: at, is_forward: true }
       proof closed_way_is_ring(stations, legs, way, closing)
       steps = in_reading_order(stations, legs, way + [closing])
@@ -231,27 +231,43 @@ fn Maze.add(edit self, leg: Size) {
   @added = proof_only(@added + [leg])
 }
 
-fn Maze.shortest_way(self, start: Size, goal: Size) -> List<Step> {
+// A step that a search could take next. `variance` is that of the whole way to its end.
+type Lead { step: Step, from: Size, to: Size, variance: F64 }
+
+fn is_surer(a: Lead, b: Lead) -> Bool { (a.variance, a.step.leg) < (b.variance, b.step.leg) }
+
+fn Maze.add_leads(self, from: Size, so_far: F64, edit found: Heap<Lead>) {
+  claim every lead in found.items() {
+    (lead.from == from and @is_lead(lead))
+      or any earlier in (old found).items() { identical(earlier, lead) }
+  }
+
+  for (step, to) in @exits[from] {
+    variance = so_far + @legs[step.leg].shot.variance()
+    found.push(Lead { step, from, to, variance }, is_surer)
+  }
+}
+
+// Returns the way whose legs have the least variance in all.
+fn Maze.surest_way(self, start: Size, goal: Size) -> List<Step> {
   claim is_way(@stations, @legs, result, start, goal)
   claim every step in result { @added.has(step.leg) }
 
   // For each place that's been reached, the step that led there and where it came from.
-  var arrivals = Map<Size, (Step, Size)>(), queue = Deque<Size>()
+  var arrivals = Map<Size, (Step, Size)>(), leads_on = Heap<Lead>()
   spec var ranks = SpecMap<Size, Int>()
-  queue.push_back(start)
+  @add_leads(start, 0.0, edit leads_on)
   while start != goal and not arrivals.has(goal) {
     invariant @is_search(start, arrivals, ranks)
-    invariant every queued in queue { queued == start or arrivals.has(queued) }
+    invariant every lead in leads_on.items() {
+      (lead.from == start or arrivals.has(lead.from)) and @is_lead(lead)
+    }
 
-    place = queue.pop_front() else panic("the maze is all connected to the surface")
-    for (step, next) in @exits[place] {
-      invariant @is_search(start, arrivals, ranks) and (place == start or arrivals.has(place))
-
-      if next != start and not arrivals.has(next) {
-        arrivals[next] = (step, place)
-        spec ranks = ranks.with_entry(next, arrivals.size)
-        queue.push_back(next)
-      }
+    lead = leads_on.pop(is_surer) else panic("the maze is all connected to the surface")
+    if lead.to != start and not arrivals.has(lead.to) {
+      arrivals[lead.to] = (lead.step, lead.from)
+      spec ranks = ranks.with_entry(lead.to, arrivals.size)
+      @add_leads(lead.to, lead.variance, edit leads_on)
     }
   }
 

@@ -41,6 +41,10 @@ spec fn Maze.is_search(
   }
 }
 
+spec fn Maze.is_lead(self, lead: Lead) -> Bool {
+  @added.has(lead.step.leg) and leads(@stations, @legs, lead.step, lead.from, lead.to)
+}
+
 // Each step starts at the place where the last one ended, and no two end at the same place.
 spec fn is_chain(stations: [Station], legs: [Leg], steps: [Step]) -> Bool {
   (every step in steps { step.leg < legs.size })
