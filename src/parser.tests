@@ -150,3 +150,8 @@ test "no line is skipped in silence, whatever comes before it" (samples: List<Sa
       == numbers.filter(line => lines[line - 1].is_reading)
   }
 }
+
+test "a second file that's joined on with its byte-order mark goes on from the same station" {
+  notebook = parse("\u{feff}1 2 5 0 0\n\u{feff}2 3 5 90 0\n3 1 7 225 0")
+  expect notebook.stations.map(station => station.name) == ["1", "2", "3"]
+}
