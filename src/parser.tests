@@ -1,3 +1,5 @@
+import unicode
+
 fn mistakes_in(text: [u8]) -> List<Text> {
   _ = parse(text) catch e {
     return e.all.map(mistake => "{mistake.line}: {mistake.message}")
@@ -154,4 +156,46 @@ test "no line is skipped in silence, whatever comes before it" (samples: List<Sa
 test "a second file that's joined on with its byte-order mark goes on from the same station" {
   notebook = parse("\u{feff}1 2 5 0 0\n\u{feff}2 3 5 90 0\n3 1 7 225 0")
   expect notebook.stations.map(station => station.name) == ["1", "2", "3"]
+}
+
+table Unseen       | text: Str {
+  nothing          | ""
+  byte_order_mark  | "\u{feff}"
+  zero_width_space | "\u{200b}"
+  joiner           | "\u{200d}"
+  soft_hyphen      | "\u{ad}"
+}
+
+table Gap  | text: Str {
+  space    | " "
+  no_break | "\u{a0}"
+  padded   | "\u{a0} "
+  wide     | "\u{3000}"
+  hollow   | " \u{200b} "
+}
+
+// Each word has something unseen on both sides and a gap after it, and its accents may be split.
+test "notebooks that look alike are read alike" (changes: [(Unseen, Unseen, Gap, Bool); 7]) {
+  plain = """
+    *entrance Entrée 0 0 0
+    Entrée Höhle 5 0 0
+    *walls Höhle 1 1 - 1
+    # a comment
+    *exclude Höhle Lac smudged
+    *walls Lac 1 1 1 1
+    Höhle Entrée 5 - down
+    """
+  var typed = "", count = 0
+  for line in plain.lines() {
+    for word in line.words() {
+      (before, after, gap, is_split) = changes[count % 7]
+      spelling = if is_split { unicode.nfd(word) } else { copy word }
+      typed.add("{before.text}{spelling}{after.text}{gap.text}")
+      count += 1
+    }
+
+    typed.add("\n")
+  }
+
+  expect parse(typed) == parse(plain)
 }
