@@ -32,6 +32,8 @@
   spoil another loop or that explain fewer loops than the best.
 - A tape or a wall's distance is at most 100 km, a coordinate at most 100,000 km, and the length in
   `*accuracy` from 1 mm to 100 m. A reading can't go from a station to itself.
+- Invisible characters, such as a byte-order mark, are ignored except in the title. Any kind of
+  space parts two words, and an accent is the same however it's typed.
 - A station can be fixed only once, and have only one `*walls` line. The last `*title` counts.
 - An excluded reading needs two stations and something after them, which isn't checked.
 - `--stations` lists stations in the order that they're first named, but those that only excluded

@@ -1,4 +1,5 @@
 // Reads a notebook's text. README.md describes the format.
+import unicode
 import vectors { vec3 }
 import ./notebook { Notebook, Reading, Station, Walls }
 import ./shot { Accuracy, Shot }
@@ -45,8 +46,7 @@ type Parser {
 }
 
 pub fn parse(bytes: [u8]) -> Notebook {
-  unmarked = bytes.strip_prefix("\u{feff}") else bytes
-  lines = unmarked.replace("\r\n", "\n").replace("\r", "\n")
+  lines = bytes.replace("\r\n", "\n").replace("\r", "\n")
 
   var parser = Parser {}, mistakes = List<Mistake>()
   for index, line in lines.split('\n').list() {
@@ -62,15 +62,30 @@ pub fn parse(bytes: [u8]) -> Notebook {
 
 fn Parser.add_line(edit self, line: Size, bytes: [u8]) {
   text = bytes.cut('#').0.utf8() else fail BadLine { message: "the line isn't UTF-8" }
-  words = text.words().list()
-  if words.any(word => word.char_list().any(c => c.is_unsafe_to_print())) {
+  if text.words().any(word => word.char_list().any(c => c.is_unsafe_to_print())) {
     fail BadLine { message: "the line has a control character" }
   }
 
+  typed = unicode.words(text).filter(word => not word.char_list().all(unicode.is_default_ignorable))
+  seen = typed.map(as_seen)
+  words = seen.map(word => word[..])
   first = words.first() else return
   name = first.strip_prefix("*") else return @add_reading(line, words)
   command = Command.from_name(name) else fail BadLine { message: "there's no command {first}" }
-  @add_command(line, command, words[1..])
+
+  // A title is never compared, and some scripts need their invisible joiners.
+  @add_command(line, command, if command is :title { typed[1..] } else { words[1..] })
+}
+
+// Drops what can't be seen, such as a byte-order mark, and joins accents to their letters, so that
+// one station can't be taken for two.
+fn as_seen(word: Str) -> Text {
+  var visible = ""
+  for c in word.chars {
+    if not unicode.is_default_ignorable(c) { visible.push_char(c) }
+  }
+
+  unicode.nfc(visible)
 }
 
 fn Parser.add_command(edit self, line: Size, command: Command, operands: [Str]) {

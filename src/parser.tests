@@ -199,3 +199,7 @@ test "notebooks that look alike are read alike" (changes: [(Unseen, Unseen, Gap,
 
   expect parse(typed) == parse(plain)
 }
+
+test "a title keeps its joiners" {
+  expect parse("\u{feff}*title a\u{200c}b").title == "a\u{200c}b"
+}
