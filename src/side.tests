@@ -82,3 +82,16 @@ test "an excluded reading doesn't make the side view start from another entrance
   text = "*entrance a 0 0 0\na b 10 90 -30\nb c 30 90 0\n*entrance c 38.66 0 -5"
   expect svg(survey_of("*exclude c d 1 1 1\n{text}")) == svg(survey_of(text))
 }
+
+test "a passage that's laid across a shaft is dashed, whichever way the shaft was read" {
+  found = outline_of("""
+    *entrance 0 0 0 0
+    0 1 5 0 0
+    1 2 20 0 0
+    {each("2 3 20 - down", "3 2 20 - up")}
+    3 4 40 0 0
+    1 5 14 80 -45
+    5 6 30 80 0
+    """)
+  expect not found.centres[5].dashed.is_empty() and found.centres[2].dashed.is_empty()
+}
