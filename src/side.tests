@@ -95,3 +95,34 @@ test "a passage that's laid across a shaft is dashed, whichever way the shaft wa
     """)
   expect not found.centres[5].dashed.is_empty() and found.centres[2].dashed.is_empty()
 }
+
+type Depth = Int where 1 <= it <= 30
+
+data Way { from: u8, tape: caves.Tape, compass: caves.Compass, slope: caves.Slope, depth: Depth }
+
+// Each way leads from an earlier station to the top of a shaft.
+fn dashes_among_shafts(ways: [Way], is_read_upward: Bool) -> List<F64> {
+  var text = "*entrance 0 0 0 0\n"
+  for at, way in ways {
+    (top, foot) = (2 * at + 1, 2 * at + 2)
+    text.add("{Int(way.from) % top} {top} {way.tape} {way.compass} {way.slope}\n")
+    text.add(
+      if is_read_upward {
+        "{foot} {top} {way.depth} - up\n"
+      } else {
+        "{top} {foot} {way.depth} - down\n"
+      }
+    )
+  }
+
+  outline_of(text).centres
+    .map(centre => centre.dashed.sum(line => (line.end - line.start).length()))
+}
+
+test "any branching cave is dashed the same, whichever way its shafts were read" (ways: [Way; 6]) {
+  upward = dashes_among_shafts(ways, is_read_upward: true)
+  for at, downward in dashes_among_shafts(ways, is_read_upward: false) {
+    // Each end of a dash is only placed to within a thousandth of the leg.
+    expect upward[at].is_near(downward, 0.1)
+  }
+}
