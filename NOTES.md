@@ -43,8 +43,8 @@
 - On the plan, a passage is beneath another if its ceiling is over 1 cm below the other's floor.
   Otherwise they're drawn open to each other. A shaft is drawn as part of the level at its top.
 - In the side view, each loop is cut, and the loose end says which station it goes on to. Where
-  distant passages overlap, the lower is dashed, or the later one if they're level. Caves that
-  aren't joined are set side by side.
+  distant passages overlap, the lower is dashed, or the later one if they're level. A shaft
+  counts as its top. Caves that aren't joined are set side by side.
 - A label is left out if there's no room for it. The scale is at least 6 pixels to the metre, so a
   large cave gets a large page.
 - If `--plan` and `--side` name one file, the plan is saved and the side view is refused.

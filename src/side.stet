@@ -2,6 +2,7 @@
 import markup
 import vectors { vec2 }
 import ./marks { Label }
+import ./network { Leg }
 import ./outline { Line, Outline, Tube }
 import ./rooms { Room, least_radius }
 import ./shapes { Flat, Shape, ellipse }
@@ -57,8 +58,10 @@ fn trace(survey: Survey, spaces: [Room], tubes: [Tube]) -> Outline {
   })
 
   outline.trace(tubes, (own, other, point) => {
-    (own_part, other_part) =
-      (part_along(tubes[own].centre, point), part_along(tubes[other].centre, point))
+    (own_part, other_part) = (
+      part_along(legs[own], tubes[own].centre, point),
+      part_along(legs[other], tubes[other].centre, point),
+    )
     apart = (on_plan[own].at(own_part) - on_plan[other].at(other_part)).length()
     if legs[own].meets(legs[other]) or apart <= radii[own] + radii[other] { return :joined }
 
@@ -68,9 +71,14 @@ fn trace(survey: Survey, spaces: [Room], tubes: [Tube]) -> Outline {
 }
 
 // Returns how far along the line it's straight above or below the point, or else nearest to that.
-fn part_along(line: Line, point: Flat) -> F64 {
+// As on the plan, a shaft counts as its top, even if a loop has left it leaning.
+fn part_along(leg: Leg, line: Line, point: Flat) -> F64 {
   run = line.end.x - line.start.x
-  if run == 0.0 { 0.0 } else { ((point.x - line.start.x) / run).clamp(0.0, 1.0) }
+  if leg.shot.is_vertical() or run == 0.0 {
+    return if line.start.y >= line.end.y { 0.0 } else { 1.0 }
+  }
+
+  ((point.x - line.start.x) / run).clamp(0.0, 1.0)
 }
 
 fn loose_ends(survey: Survey, unrolled: Unrolled, tubes: [Tube]) -> List<Label> {
