@@ -203,3 +203,8 @@ test "notebooks that look alike are read alike" (changes: [(Unseen, Unseen, Gap,
 test "a title keeps its joiners" {
   expect parse("\u{feff}*title a\u{200c}b").title == "a\u{200c}b"
 }
+
+test "a mistake in a reading isn't blamed on its station's *walls line too" {
+  expect mistakes_in("1 2 5 400 0\n*walls 1 1 1 1 1")
+    == ["1: the compass must be a number from 0 to 360, not 400"]
+}
