@@ -208,3 +208,24 @@ test "a mistake in a reading isn't blamed on its station's *walls line too" {
   expect mistakes_in("1 2 5 400 0\n*walls 1 1 1 1 1")
     == ["1: the compass must be a number from 0 to 360, not 400"]
 }
+
+table Damage | ending: Str {
+  spare_word | " 1"
+  bad_number | "x"
+  control    | " \u{1b}"
+}
+
+test "a damaged line is the only one that's named" {
+  var lines: List<Text> = [
+    "*entrance 1 0 0 0",
+    "*walls 1 1 1 1 1",
+    "1 2 5 0 0",
+    "*walls 2 1 1 1 1",
+    "3 2 5 0 0 1 1 1 1",
+    "*walls 3 1 1 1 1",
+  ]
+  at = each(0..6)
+  lines[at].add(each(Damage.all).ending)
+  found = mistakes_in(lines.join("\n"))
+  expect found.size == 1 and found[0].starts_with("{at + 1}: ")
+}
