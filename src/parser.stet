@@ -40,7 +40,7 @@ type Parser {
   numbers: Map<Text, Size> = Map(),
   readings: List<Reading> = [],
   excluded: List<Excluded> = [],
-  excluded_names: Set<Text> = Set(),
+  other_names: Set<Text> = Set(),  // from lines that are excluded or refused
   declination: F64 = 0.0,
   accuracy: Accuracy = Accuracy {},
 }
@@ -52,6 +52,9 @@ pub fn parse(bytes: [u8]) -> Notebook {
   for index, line in lines.split('\n').list() {
     parser.add_line(index + 1, line) catch bad {
       mistakes.push(Mistake { line: index + 1, message: bad.message })
+
+      // The line still names its stations, so a *walls line below it isn't at fault.
+      parser.other_names.extend(unicode.words(line.utf8_lossy()).first_items(2).map(as_seen))
     }
   }
 
@@ -98,7 +101,7 @@ fn Parser.add_command(edit self, line: Size, command: Command, operands: [Str]) 
         vec3(number(east, :coordinate), number(north, :coordinate), number(height, :coordinate))
     }
     (:walls, [name, _, _, _, _]) => {
-      if not @numbers.has(name) and not @excluded_names.has(name) {
+      if not @numbers.has(name) and not @other_names.has(name) {
         fail BadLine { message: "no line above names {name}" }
       }
 
@@ -113,8 +116,8 @@ fn Parser.add_command(edit self, line: Size, command: Command, operands: [Str]) 
     // The rest isn't read, since it may have been excluded for being illegible.
     (:exclude, [from, to, ..]) => {
       @excluded.push(Excluded { line, from, to })
-      @excluded_names.add(from)
-      @excluded_names.add(to)
+      @other_names.add(from)
+      @other_names.add(to)
     }
     (:declination, [degrees]) => @declination = number(degrees, :declination)
     (:accuracy, [length, angle]) => {
