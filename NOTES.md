@@ -5,8 +5,22 @@
   entrance. Such a station gets no position and isn't drawn, and its readings are listed.
 - SPEC.md doesn't say when a loop "misses badly". Here that's by more than three times the error
   that its readings should add up to.
-- SPEC.md doesn't say which of a cave's many loops to test. Only the listed ones are, so a longer
-  loop could miss badly, unreported, while each of the short ones that make it up is just allowed.
+- SPEC.md doesn't say which of a cave's many loops to test. Only the listed ones are, and that
+  leaves two cases. Should more loops be tested, at the cost of a longer report?
+  - A long loop can miss badly, unreported, while each of the short ones that make it up is just
+    allowed. That can hide a stretched tape, or now and then a reversal that's barely over.
+  - A loop through two entrances is listed as two ways between them. If an entrance is fixed a few
+    metres out, both miss badly, and a reading that's reversed in one of them isn't named.
+- SPEC.md doesn't say where a chamber ends. A station's room is drawn level, and nearly as long as
+  it's wide. So where a wide passage slopes steeply in short legs, it overhangs the legs below: their
+  centre line is dashed, and their walls too if they're narrower, even if the passage is straight.
+  Should they be drawn open to it? That would hide a crawl that really does run under a chamber.
+- SPEC.md doesn't say what a station may be called. `A1` and `a1` are two stations, as are `1` and
+  `01`, so that slip can leave a loop open with no warning. `-` is one station, though other
+  programs write it for every shot to a wall. A reading can't start from a station called `entrance`,
+  since that looks like a command without its star. Should any of these change?
+- SPEC.md doesn't say how the side view shows passages that cross. It compares two only at the ends
+  of their overlap, so if they meet just in the middle, one is dashed all the way. Is that enough?
 - SPEC.md doesn't say what a "reversed reading" is. Three slips are tried: a compass that's 180
   degrees out, a slope with the wrong sign, and both at once, which is the two stations swapped.
 
@@ -40,6 +54,8 @@
   readings name come last.
 - The length surveyed is the sum of the used tapes, so a leg that's read twice counts twice.
 - A wall that wasn't measured is drawn 0.5 m away. A station that's measured twice takes in both.
+- A vertical reading's left and right face the way of the station's first reading that isn't
+  vertical, even if it has a compass.
 - On the plan, a passage is beneath another if its ceiling is over 1 cm below the other's floor.
   Otherwise they're drawn open to each other. A shaft is drawn as part of the level at its top.
 - In the side view, each loop is cut, and the loose end says which station it goes on to. Where

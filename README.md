@@ -34,10 +34,10 @@ no sense, and with 2 for a wrong option or a file that can't be read or saved.
     3 4         6.2   310     +3
     *exclude 4 5 7.1  1?0      0
 
-Lengths are in metres and angles in degrees. A station's name is any word, and `#` begins a comment.
-A slope of `up` or `down` needs no compass. The four distances to the walls are optional, with `-`
-for one that's missing. They're measured at the reading's **second** station, facing the way that
-the reading was taken.
+Lengths are in metres and angles in degrees. A station's name is any word but a command's, and its
+capitals count. `#` begins a comment. A slope of `up` or `down` needs no compass. The four distances
+to the walls are optional, with `-` for one that's missing. They're measured at the reading's
+**second** station, facing the way that the reading was taken.
 
 | Command | What it does |
 |-|-|
@@ -58,7 +58,8 @@ and the pictures are made from. It isn't proved that the command finishes, or th
 - Every reading is counted once, and rightly, as used, excluded or not connected. The map's legs are
   the used readings, each one once and just as it was written, with its walls.
 - Each listed loop is unbroken, uses no reading twice, and comes back to its start or runs from one
-  entrance to another. A reading that lies on any such loop of the cave lies on a listed one.
+  entrance to another. A reading that lies on any such loop of the cave lies on a listed one. Only
+  the listed loops are judged, so one that isn't listed could still miss badly.
 - A listed loop's miss is where its readings lead as they were written, and its allowance is three
   times their expected error.
 - A listed loop that misses badly has as suspects all the single reversals that would bring it
@@ -87,7 +88,8 @@ compass and slope lead, and a reading's expected error.
 - That a wall on the plan is dashed wherever it runs beneath another passage, and nowhere else. The
   walls of generated caves are read back from the SVG, and compared with a separate model of what
   lies over what, to within 5 cm. At a junction, and in a passage that's nearly a shaft, the model
-  allows a passage's width. It takes the passages' outlines from the program.
+  allows a passage's width. It takes the passages' outlines from the program, and like the program
+  takes their rounded ends to be level.
 - That an excluded reading changes neither picture.
 - That the listed loops are just as many as it takes to make up the others, and that much rougher
   readings don't hide a reversal on a loop of careful ones.
