@@ -279,7 +279,6 @@ fn Maze.surest_way(self, start: Size, goal: Size) -> List<Step> {
       rank(ranks, at) < rank(ranks, end_place(@stations, @legs, later))
     }
 
-    proof longer_way(@stations, @legs, step, way.reversed(), goal)
     prove (way + [step]).reversed() == [step] + way.reversed()
     way.push(step)
     at = previous

@@ -73,15 +73,6 @@ spec fn is_ring(stations: [Station], legs: [Leg], steps: [Step]) -> Bool {
     and start_place(stations, legs, steps[0]) == end_place(stations, legs, steps[steps.size - 1])
 }
 
-proof fn longer_way(stations: [Station], legs: [Leg], step: Step, way: [Step], to: Int) {
-  require step.leg < legs.size, is_way(stations, legs, way, end_place(stations, legs, step), to)
-  require every later in [step] + way {
-    end_place(stations, legs, later) != start_place(stations, legs, step)
-  }
-
-  claim is_way(stations, legs, [step] + way, start_place(stations, legs, step), to)
-}
-
 proof fn closed_way_is_ring(stations: [Station], legs: [Leg], way: [Step], closing: Step) {
   require is_way(
     stations,
