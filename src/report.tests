@@ -192,3 +192,122 @@ test "a reversal on a loop of careful readings is reported, whatever rough ones 
     expect names_line(report_on(lines.join("")), planted_line)
   }
 }
+
+test "a second entrance that's a few metres out doesn't hide a reversal" {
+  text = report_on("""
+    *entrance a 0 0 100
+    *entrance c 16 9 100
+    a b 12 90 0
+    b c 9 180 0
+    c a 15 233 0
+    """)
+  expect text == """
+    Cave survey
+    3 stations, 36.00 m surveyed, 0.00 m from top to bottom
+
+    Readings: 3 (3 used, 0 excluded, 0 not connected to an entrance)
+
+    Loops: 3 (3 missing badly)
+      Loop 1 MISSES BADLY: 4.02 m out in 15.00 m, with 0.84 m allowed
+        c a (entrance to entrance)
+        No one reversed reading would explain it.
+      Loop 2 MISSES BADLY: 18.44 m out in 21.00 m, with 0.89 m allowed
+        a b c (entrance to entrance)
+        No one reversed reading would explain it.
+      Loop 3 MISSES BADLY: 18.03 m out in 36.00 m, with 1.23 m allowed
+        a b c a
+        One reversed reading would explain it. The likeliest is first:
+          line 4  b to c  compass 0, not 180  leaves 0.03 m
+    Nothing was corrected. Check the readings, and mend or *exclude the wrong one.
+
+    """
+}
+
+test "a loop through two entrances counts among those that a reversal explains" {
+  text = report_on("""
+    *entrance a 0 0 100
+    *entrance c 12 9 100
+    a b 12 90 0
+    b c 9 180 0
+    c a 15 233 0
+    """)
+  expect text == """
+    Cave survey
+    3 stations, 36.00 m surveyed, 0.00 m from top to bottom
+
+    Readings: 3 (3 used, 0 excluded, 0 not connected to an entrance)
+
+    Loops: 3 (2 missing badly)
+      Loop 1 closes: 0.03 m out in 15.00 m, with 0.84 m allowed
+        c a (entrance to entrance)
+      Loop 2 MISSES BADLY: 18.00 m out in 21.00 m, with 0.89 m allowed
+        a b c (entrance to entrance)
+        One reversed reading would explain it. The likeliest is first:
+          line 4  b to c  compass 0, not 180  leaves 0.00 m, and explains 2 loops
+      Loop 3 MISSES BADLY: 18.03 m out in 36.00 m, with 1.23 m allowed
+        a b c a
+        One reversed reading would explain it. The likeliest is first:
+          line 4  b to c  compass 0, not 180  leaves 0.03 m, and explains 2 loops
+    Nothing was corrected. Check the readings, and mend or *exclude the wrong one.
+
+    """
+}
+
+test "a loop through two entrances isn't listed if it closes" {
+  text = report_on("""
+    *entrance a 0 0 100
+    *entrance c 16 9 100
+    a b 12 90 0
+    b c 9 0 0
+    c a 15 233 0
+    """)
+  expect text == """
+    Cave survey
+    3 stations, 36.00 m surveyed, 0.00 m from top to bottom
+
+    Readings: 3 (3 used, 0 excluded, 0 not connected to an entrance)
+
+    Loops: 2 (2 missing badly)
+      Loop 1 MISSES BADLY: 4.02 m out in 15.00 m, with 0.84 m allowed
+        c a (entrance to entrance)
+        No one reversed reading would explain it.
+      Loop 2 MISSES BADLY: 4.00 m out in 21.00 m, with 0.89 m allowed
+        a b c (entrance to entrance)
+        No one reversed reading would explain it.
+    Nothing was corrected. Check the readings, and mend or *exclude the wrong one.
+
+    """
+}
+
+test "an entrance that's off the loop doesn't hide a reversal in it either" {
+  text = report_on("""
+    *entrance top 0 0 100
+    *entrance low 24 12 100
+    top 1 3 90 0
+    1 2 16 90 0
+    2 3 12 180 0
+    3 4 20 270 0
+    4 1 12.6 162 0
+    3 low 2 90 0
+    """)
+  expect text == """
+    Cave survey
+    6 stations, 65.60 m surveyed, 0.00 m from top to bottom
+
+    Readings: 6 (6 used, 0 excluded, 0 not connected to an entrance)
+
+    Loops: 3 (3 missing badly)
+      Loop 1 MISSES BADLY: 24.19 m out in 33.00 m, with 1.22 m allowed
+        top 1 2 3 low (entrance to entrance)
+        No one reversed reading would explain it.
+      Loop 2 MISSES BADLY: 2.89 m out in 37.60 m, with 1.39 m allowed
+        top 1 4 3 low (entrance to entrance)
+        No one reversed reading would explain it.
+      Loop 3 MISSES BADLY: 23.98 m out in 60.60 m, with 1.73 m allowed
+        1 2 3 4 1
+        One reversed reading would explain it. The likeliest is first:
+          line 5  2 to 3  compass 0, not 180  leaves 0.11 m
+    Nothing was corrected. Check the readings, and mend or *exclude the wrong one.
+
+    """
+}
