@@ -1,5 +1,5 @@
 import vectors { vec3 }
-import ./caves { survey_of }
+import ./caves { shot_along, survey_of }
 
 fn suspects_in(text: Str) -> List<List<(Size, Reversal)>> {
   survey = survey_of(text)
@@ -107,5 +107,34 @@ test "a reversal that's planted in a true loop is always named" (
       suspect => suspect.step.leg == planted and suspect.miss_left < 0.001
     )
     expect survey.suspects[0][0].miss_left < 0.001
+  }
+}
+
+type Name = Int where 0 <= it < 6
+type Error = Int where -9 <= it <= 9
+
+test "a reversal that's named with one entrance is still named with more, wherever they're put" (
+  corners: [(Coordinate, Coordinate); 6],
+  joins: [(Name, Name); 8],
+  choice: u8,
+  entrances: [(Name, Error, Error, Error); 3],
+) {
+  points = List.filled_by(6, at => vec3(10.0 * F64(at), F64(corners[at].0), F64(corners[at].1)))
+  legs = joins.filter(((from, to)) => from != to)
+  var text = ""
+  for at, (from, to) in legs {
+    way = points[to] - points[from]
+    text.add("{from} {to} {shot_along(if at == Int(choice) % legs.size { -way } else { way })}\n")
+  }
+
+  // The entrances come last, so the first one needn't be the first that's named.
+  var fixed = Set<Name>(), named_with_one = List<(Size, Reversal)>()
+  for at, (name, east, north, up) in entrances {
+    if not fixed.add(name) { continue }
+    place = points[name] + vec3(F64(east), F64(north), F64(up))
+    text.add("*entrance {name} {place.x} {place.y} {place.z}\n")
+    named = suspects_in(text).flat_map(suspects => copy suspects)
+    if at == 0 { named_with_one = named }
+    expect named_with_one.all(suspect => named.has(suspect))
   }
 }
