@@ -5,12 +5,10 @@
   entrance. Such a station gets no position and isn't drawn, and its readings are listed.
 - SPEC.md doesn't say when a loop "misses badly". Here that's by more than three times the error
   that its readings should add up to.
-- SPEC.md doesn't say which of a cave's many loops to test. Only the listed ones are, and that
-  leaves two cases. Should more loops be tested, at the cost of a longer report?
+- SPEC.md doesn't say which of a cave's many loops to test. Only the listed ones are. Should more
+  loops be tested, at the cost of a longer report?
   - A long loop can miss badly, unreported, while each of the short ones that make it up is just
     allowed. That can hide a stretched tape, or now and then a reversal that's barely over.
-  - A loop through two entrances is listed as two ways between them. If an entrance is fixed a few
-    metres out, both miss badly, and a reading that's reversed in one of them isn't named.
 - SPEC.md doesn't say where a chamber ends. A station's room is drawn level, and nearly as long as
   it's wide. So where a wide passage slopes steeply in short legs, it overhangs the legs below: their
   centre line is dashed, and their walls too if they're narrower, even if the passage is straight.
@@ -34,12 +32,16 @@
 5. A loop's error is spread over its readings, and the less certain ones take more of it.
 6. On the plan, a wall is dashed where it runs beneath another passage, and nowhere else.
 7. My notebook is never overwritten, and a line that makes no sense is never skipped in silence.
+8. A reversal that's named with only a cave's first entrance fixed is still named when I fix more,
+   wherever I put them.
 
 ## Other rules
 - A reading's expected error is the square root of `length² + (tape × angle)²`, from `*accuracy`
   with the angle in radians. It's taken to be the same in every direction.
-- A way from one entrance to another counts as a loop. Only as many loops are listed as it takes to
-  make up all the others, and they're chosen to have small allowances.
+- A way from one entrance to another counts as a loop. The list begins with as many loops as it
+  takes to make up all the others, and they're chosen to have small allowances.
+- A loop that's listed after those, for a cave's first entrance alone, is numbered, counted, marked
+  and weighed for "explains" and "would spoil" like any other.
 - A suspect that would spoil a loop that closes is listed last. Before that come those that explain
   the most loops, and then those that leave the smallest miss.
 - The pictures mark a bad loop in orange. They mark its suspects in red, except those that would

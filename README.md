@@ -48,6 +48,14 @@ to the walls are optional, with `-` for one that's missing. They're measured at 
 | `*accuracy METRES DEGREES` | Sets the usual error of the readings below. It starts as `0.1 1`. |
 | `*title WORDS` | Names the cave. |
 
+## Which loops are judged
+
+The report lists enough loops to make up all the others, and counts a way between two entrances as
+one. An entrance that's fixed a few metres out makes such ways miss, which could hide a reversal. So
+after them come any other loops that would be listed, and miss badly, if only each cave's first
+entrance were fixed. A cave is what the used readings join, and its first entrance is the one with
+the earliest `*entrance` line. These loops change no position.
+
 ## What's proved
 
 These hold for any notebook, once its text has been read. They're about the survey that the report
@@ -91,8 +99,10 @@ compass and slope lead, and a reading's expected error.
   allows a passage's width. It takes the passages' outlines from the program, and like the program
   takes their rounded ends to be level.
 - That an excluded reading changes neither picture.
-- That the listed loops are just as many as it takes to make up the others, and that much rougher
-  readings don't hide a reversal on a loop of careful ones.
+- That the list begins with just as many loops as it takes to make up the others, and that much
+  rougher readings don't hide a reversal on a loop of careful ones.
+- That the first entrances' bad loops follow, each once, so that a reversal which is named with only
+  those fixed is still named with more. Rounding decides a miss that exactly equals its allowance.
 - Reading the notebook, and naming each line that makes no sense.
 - The order of the suspects, the report's wording, the rest of the plan, and the side view.
 

@@ -3,7 +3,7 @@
 part proofs/loops, proofs/coverage
 
 import ./network { Leg, Network }
-import ./notebook { Station }
+import ./notebook { Notebook, Station }
 import ./shot { Point }
 
 // A loop misses badly if it's out by more than this many times its expected error.
@@ -35,10 +35,43 @@ pub fn Loop.allows(self, miss: Point) -> Bool { miss.length() <= @allowance }
 
 pub fn Loop.misses_badly(self) -> Bool { not @allows(@miss) }
 
+// This is the same wherever the loop is started from.
+fn Loop.sorted_legs(self) -> List<Size> { @steps.map(step => step.leg).sorted() }
+
+// Returns the loops to be judged. An entrance that's fixed in the wrong place makes the ways to it
+// miss, which can hide a reversal on them. So after the cave's basic loops come any others that
+// would miss badly with only its first entrance fixed.
+pub fn find(notebook: Notebook, linked: Network) -> List<Loop> {
+  claim every listed in result { is_loop(notebook.stations, linked.legs, listed.steps) }
+  claim every listed in result { is_measured(notebook.stations, linked.legs, listed) }
+  claim covers_every_loop(notebook.stations, linked.legs, result)
+
+  basic = basic_loops(notebook.stations, linked)
+  basic + hidden_loops(notebook, linked, basic)
+}
+
+// Returns the loops of the first entrances alone that miss badly, and aren't among `listed`.
+fn hidden_loops(notebook: Notebook, linked: Network, listed: [Loop]) -> List<Loop> {
+  claim every hidden in result { is_measured(notebook.stations, linked.legs, hidden) }
+
+  simpler = network.with_first_entrances(notebook, linked.legs)
+  if simpler.entrances == notebook.entrances { return [] }
+
+  relinked = Network { ..linked, steps: network.link(simpler).steps }
+  known = Set.of(listed.map(each => each.sorted_legs()))
+  var found = List<Loop>()
+  for Loop { steps, .. } in basic_loops(simpler.stations, relinked) {
+    other = measure(notebook.stations, linked.legs, steps)
+    if other.misses_badly() and not known.has(other.sorted_legs()) { found.push(other) }
+  }
+
+  found
+}
+
 // Returns a set of loops from which any other can be put together. Legs are added from the
 // entrances inward, and each that joins two known stations closes the loop with the least expected
 // error that it can. That loop has the smallest allowance, so it shows up a misreading best.
-pub fn find(stations: [Station], network: Network) -> List<Loop> {
+fn basic_loops(stations: [Station], network: Network) -> List<Loop> {
   claim every listed in result { is_loop(stations, network.legs, listed.steps) }
   claim every listed in result { is_measured(stations, network.legs, listed) }
   claim covers_every_loop(stations, network.legs, result)

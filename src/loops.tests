@@ -1,5 +1,5 @@
 import vectors { vec3 }
-import ./caves { Tangle, survey_of }
+import ./caves { Name, Row, Tangle, survey_of }
 
 test "a loop's miss is where its readings end up" {
   survey = survey_of("*entrance 1 0 0 0\n1 2 10 0 0\n3 2 10 270 0\n3 4 10 180 0\n4 1 10.4 270 0")
@@ -37,10 +37,11 @@ test "there's one new loop for each reading that places no new station" (tangle:
   survey = survey_of(tangle.text())
   entrances = survey.notebook.stations.count(station => station.entrance is not none)
   free = survey.positions.count(position => position is not none) - entrances
-  expect survey.loops.size == survey.network.legs.size - free
+  basic = basic_loops(survey.notebook.stations, survey.network)
+  expect basic.size == survey.network.legs.size - free and survey.loops[..basic.size] == basic
 
   var seen = Set<Size>()
-  for found in survey.loops {
+  for found in basic {
     used = found.steps.map(step => step.leg)
     expect not used.all(leg => seen.has(leg)) and Set.of(used).size == used.size
     seen.extend(used)
@@ -60,4 +61,38 @@ test "a loop is unbroken, and the adjustment takes up exactly its miss" (tangle:
 
     expect left.length() < 0.000_001
   }
+}
+
+fn legs_of(found: Loop) -> Set<Size> { Set.of(found.steps.map(step => step.leg)) }
+
+test "the bad loops of each cave's first entrance are listed once, after the others" (
+  rows: [Row; 9],
+  drawn: [(Name, i8); 5],
+  is_two_caves: Bool,
+) {
+  var all = "", cave_of = List.filled_by(8, name => name)
+  for row in rows {
+    if row.from == row.to or (is_two_caves and row.from % 2 != row.to % 2) {
+      all.add("*exclude ")
+    } else {
+      cave_of = cave_of.map(cave => if cave == cave_of[row.from] { cave_of[row.to] } else { cave })
+    }
+
+    all.add("{row.line()}\n")
+  }
+
+  var firsts = copy all, fixed = Set<Name>(), entered = Set<Int>()
+  for (name, east) in drawn {
+    line = "*entrance {name} {east} 0 0\n"
+    if fixed.add(name) { all.add(line) }
+    if entered.add(cave_of[name]) { firsts.add(line) }
+  }
+
+  survey = survey_of(all)
+  var expected = basic_loops(survey.notebook.stations, survey.network).map(legs_of)
+  for found in survey_of(firsts).loops {
+    if found.misses_badly() { expected.push_unique(legs_of(found)) }
+  }
+
+  expect survey.loops.map(legs_of) == expected
 }

@@ -1,4 +1,5 @@
 // Links the readings to the entrances, and decides which of them make up the map.
+import graph { UnionFind }
 import ./notebook { Notebook, Reading, Walls }
 import ./shot { Shot }
 
@@ -85,6 +86,25 @@ pub fn Network.legs_at_stations(self) -> List<List<Size>> {
   }
 
   found
+}
+
+// Returns the notebook as it would be if only the first entrance of each cave were fixed. A cave is
+// what the legs join.
+pub fn with_first_entrances(notebook: Notebook, legs: [Leg]) -> Notebook {
+  claim result.stations.size == notebook.stations.size
+  claim every at, station in result.stations {
+    if station.entrance is not none { notebook.stations[at].entrance is not none }
+  }
+
+  var caves = UnionFind.new()
+  for leg in legs { _ = caves.union(leg.from, leg.to) }
+
+  var stations = copy notebook.stations, entrances = List<Size>(), entered = Set<Size>()
+  for at in notebook.entrances {
+    if entered.add(caves.find(at)) { entrances.push(at) } else { stations[at].entrance = none }
+  }
+
+  Notebook { ..notebook, stations, entrances }
 }
 
 // Says that the stations with steps are exactly those that are connected to an entrance.

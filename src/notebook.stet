@@ -22,8 +22,12 @@ pub data Reading {
 
 pub fn Reading.is_excluded(self) -> Bool { @shot is none }
 
-pub data Notebook { title: Text, stations: List<Station>, readings: List<Reading> }
-  where readings.all(reading => reading.from < stations.size and reading.to < stations.size)
+pub data Notebook {
+  title: Text,
+  stations: List<Station>,
+  entrances: List<Size>,  // the fixed stations, in the order of their *entrance lines
+  readings: List<Reading>,
+} where readings.all(reading => reading.from < stations.size and reading.to < stations.size)
 
 // Returns a reading's two stations, as in "A1 to A2".
 pub fn Notebook.ends(self, from: Size, to: Size) -> Text {

@@ -38,6 +38,7 @@ type Parser {
   title: Text = "Cave survey",
   stations: List<Station> = [],
   numbers: Map<Text, Size> = Map(),
+  entrances: List<Size> = [],
   readings: List<Reading> = [],
   excluded: List<Excluded> = [],
   other_names: Set<Text> = Set(),  // from lines that are excluded or refused
@@ -60,7 +61,12 @@ pub fn parse(bytes: [u8]) -> Notebook {
 
   if not mistakes.is_empty() { fail Mistakes { all: mistakes } }
   parser.add_excluded_readings()
-  Notebook { title: parser.title, stations: parser.stations, readings: parser.readings }
+  Notebook {
+    title: parser.title,
+    stations: parser.stations,
+    entrances: parser.entrances,
+    readings: parser.readings,
+  }
 }
 
 fn Parser.add_line(edit self, line: Size, bytes: [u8]) {
@@ -99,6 +105,7 @@ fn Parser.add_command(edit self, line: Size, command: Command, operands: [Str]) 
       if station.entrance is not none { fail BadLine { message: "{name} is already fixed" } }
       station.entrance =
         vec3(number(east, :coordinate), number(north, :coordinate), number(height, :coordinate))
+      @entrances.push(@numbers[name])
     }
     (:walls, [name, _, _, _, _]) => {
       if not @numbers.has(name) and not @other_names.has(name) {

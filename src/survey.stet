@@ -49,7 +49,7 @@ pub fn Survey.of(take notebook: Notebook) -> Survey {
 
   linked = network.link(notebook)
   positions = adjustment.positions(notebook, linked)
-  found = loops.find(notebook.stations, linked)
+  found = loops.find(notebook, linked)
   suspected = suspects.find(linked.legs, found)
   Survey { notebook, network: linked, positions, loops: found, suspects: suspected }
 }
