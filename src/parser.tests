@@ -229,3 +229,8 @@ test "a damaged line is the only one that's named" {
   found = mistakes_in(lines.join("\n"))
   expect found.size == 1 and found[0].starts_with("{at + 1}: ")
 }
+
+test "shots to a wall are refused, and don't meet at a station called -" {
+  expect mistakes_in("*entrance 1 0 0 0\n1 2 10 90 0\n1 - 2 0 0\n2 - 2 180 0\n")
+    == ["3: a station needs a name, not -", "4: a station needs a name, not -"]
+}
