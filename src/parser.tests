@@ -234,3 +234,23 @@ test "shots to a wall are refused, and don't meet at a station called -" {
   expect mistakes_in("*entrance 1 0 0 0\n1 2 10 90 0\n1 - 2 0 0\n2 - 2 180 0\n")
     == ["3: a station needs a name, not -", "4: a station needs a name, not -"]
 }
+
+// Every place where a line can name a station.
+table Slot      | before: Str       | after: Str        | is_checked: Bool {
+  from          | ""                | " other 5 0 0"    | true
+  to            | "other "          | " 5 - up - 1 - 1" | true
+  entrance      | "*entrance "      | " 0 0 0"          | true
+  walls         | "*walls "         | " 1 - 1 1"        | true
+  excluded_from | "*exclude "       | " other smudged"  | false
+  excluded_to   | "*exclude other " | " 5 0 0"          | false
+}
+
+fn Slot.line(self, name: Str) -> Text { "{@before}{name}{@after}\n" }
+
+test "only an excluded reading may have - for a station, though a name may have one in it" {
+  slot = each(Slot.all)
+  (name, is_dash) = each(("-", true), ("\u{feff}-", true), ("-1", false), ("a-b", false))
+  found = mistakes_in(Slot.excluded_to.line(name) + slot.line(name))
+  expect found.join("\n")
+    == if is_dash and slot.is_checked { "2: a station needs a name, not -" } else { "" }
+}
