@@ -14,9 +14,8 @@
   centre line is dashed, and their walls too if they're narrower, even if the passage is straight.
   Should they be drawn open to it? That would hide a crawl that really does run under a chamber.
 - SPEC.md doesn't say what a station may be called. `A1` and `a1` are two stations, as are `1` and
-  `01`, so that slip can leave a loop open with no warning. `-` is one station, though other
-  programs write it for every shot to a wall. A reading can't start from a station called `entrance`,
-  since that looks like a command without its star. Should any of these change?
+  `01`, so that slip can leave a loop open with no warning. A reading can't start from a station
+  called `entrance`, since that looks like a command without its star. Should any of these change?
 - SPEC.md doesn't say how the side view shows passages that cross. It compares two only at the ends
   of their overlap, so if they meet just in the middle, one is dashed all the way. Is that enough?
 - SPEC.md doesn't say what a "reversed reading" is. Three slips are tried: a compass that's 180

@@ -34,10 +34,11 @@ no sense, and with 2 for a wrong option or a file that can't be read or saved.
     3 4         6.2   310     +3
     *exclude 4 5 7.1  1?0      0
 
-Lengths are in metres and angles in degrees. A station's name is any word but a command's, and its
-capitals count. `#` begins a comment. A slope of `up` or `down` needs no compass. The four distances
-to the walls are optional, with `-` for one that's missing. They're measured at the reading's
-**second** station, facing the way that the reading was taken.
+Lengths are in metres and angles in degrees. `#` begins a comment. A slope of `up` or `down` needs
+no compass. The four distances to the walls are optional, with `-` for one that's missing. They're
+measured at the reading's **second** station, facing the way that the reading was taken.
+
+A station's name is any word but `-`, so exclude any shots to a wall.
 
 | Command | What it does |
 |-|-|

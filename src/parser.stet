@@ -98,6 +98,8 @@ fn as_seen(word: Str) -> Text {
 }
 
 fn Parser.add_command(edit self, line: Size, command: Command, operands: [Str]) {
+  if command is :entrance | :walls { check_names(operands.first_items(1)) }
+
   match (command, operands) {
     (:title, [_, ..]) => @title = operands.join(" ")
     (:entrance, [name, east, north, height]) => {
@@ -143,6 +145,7 @@ fn Parser.add_reading(edit self, line: Size, words: [Str]) {
     fail BadLine { message: "a command needs a star, as in *{words[0]}" }
   }
 
+  check_names(words.first_items(2))
   if words.size != 5 and words.size != 9 {
     fail BadLine { message: "expected FROM TO TAPE COMPASS SLOPE, and perhaps LEFT RIGHT UP DOWN" }
   }
@@ -165,6 +168,11 @@ fn Parser.add_reading(edit self, line: Size, words: [Str]) {
 
   walls: Walls? = if words.size == 9 { parse_walls(words[5..]) } else { none }
   @readings.push(Reading { line, from: @station(words[0]), to: @station(words[1]), shot, walls })
+}
+
+fn check_names(names: [Str]) {
+  // Other programs write this for the far end of every shot to a wall.
+  if names.has("-") { fail BadLine { message: "a station needs a name, not -" } }
 }
 
 // This comes last so that an excluded reading can't change any other station's number. The numbers
