@@ -254,3 +254,14 @@ test "only an excluded reading may have - for a station, though a name may have 
   expect found.join("\n")
     == if is_dash and slot.is_checked { "2: a station needs a name, not -" } else { "" }
 }
+
+test "a slip of capitals is refused, and doesn't leave a loop open" {
+  found = mistakes_in("""
+    *entrance A1 0 0 0
+    A1 A2 10 90 0
+    A2 A3 10 180 0
+    A3 A4 10 270 0
+    A4 a1 10 180 0
+    """)
+  expect found == ["5: a1 differs from A1 only in capitals"]
+}
