@@ -265,3 +265,39 @@ test "a slip of capitals is refused, and doesn't leave a loop open" {
     """)
   expect found == ["5: a1 differs from A1 only in capitals"]
 }
+
+table Spelling | text: Str | station: Int {
+  capital      | "Höhle"   | 0
+  small        | "höhle"   | 0
+  accent       | "hÖhle"   | 0
+  no_accent    | "hohle"   | 1
+  greek        | "ΒΥΘΟΣ"   | 2
+  final_sigma  | "βυθος"   | 2
+  sharp_s      | "maße"    | 3
+  double_s     | "masse"   | 4
+}
+
+test "the first line to spell a station settles its capitals, unless it's excluded" (
+  lines: [(Slot, Spelling); 8],
+) {
+  var text = "", settled = Map<Int, Spelling>(), expected = List<Text>()
+  for at, (slot, spelling) in lines {
+    text.add(slot.line(spelling.text))
+    if not slot.is_checked { continue }
+    first = settled.get_or_insert(spelling.station, spelling)
+    if first != spelling {
+      expected.push("{at + 1}: {spelling.text} differs from {first.text} only in capitals")
+    }
+  }
+
+  expect mistakes_in(text).filter(mistake => mistake.contains("capitals")) == expected
+}
+
+test "a reading can't spell one station both ways" {
+  expect mistakes_in("A1 a1 5 0 0") == ["1: a1 differs from A1 only in capitals"]
+}
+
+test "a refused line still settles its other station's capitals" {
+  expect mistakes_in("A B 5 0 0\n{each("a", "-")} C 5 0 0\nB c 5 0 0")[1..]
+    == ["3: c differs from C only in capitals"]
+}
