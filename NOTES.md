@@ -13,8 +13,8 @@
   it's wide. So where a wide passage slopes steeply in short legs, it overhangs the legs below: their
   centre line is dashed, and their walls too if they're narrower, even if the passage is straight.
   Should they be drawn open to it? That would hide a crawl that really does run under a chamber.
-- SPEC.md doesn't say what a station may be called. `A1` and `a1` are two stations, as are `1` and
-  `01`, so that slip can leave a loop open with no warning. A reading can't start from a station
+- SPEC.md doesn't say what a station may be called. `1` and `01` are two stations, so that
+  slip can leave a loop open with no warning. A reading can't start from a station
   called `entrance`, since that looks like a command without its star. Should any of these change?
 - SPEC.md doesn't say how the side view shows passages that cross. It compares two only at the ends
   of their overlap, so if they meet just in the middle, one is dashed all the way. Is that enough?
@@ -49,6 +49,9 @@
   `*accuracy` from 1 mm to 100 m. A reading can't go from a station to itself.
 - Invisible characters, such as a byte-order mark, are ignored except in the title. Any kind of
   space parts two words, and an accent is the same however it's typed.
+- A station's first spelling settles its capitals, even if its line is refused for something else.
+  A reading from `A1` to `a1` is refused too. Capitals are paired as Unicode does by default, so `ß`
+  isn't `ss`, and Turkish `İ` isn't `i`.
 - A station can be fixed only once, and have only one `*walls` line. The last `*title` counts.
 - An excluded reading needs two stations and something after them, which isn't checked.
 - `--stations` lists stations in the order that they're first named, but those that only excluded

@@ -38,7 +38,9 @@ Lengths are in metres and angles in degrees. `#` begins a comment. A slope of `u
 no compass. The four distances to the walls are optional, with `-` for one that's missing. They're
 measured at the reading's **second** station, facing the way that the reading was taken.
 
-A station's name is any word but `-`, so exclude any shots to a wall.
+A station's name is any word but `-`, so exclude any shots to a wall. A line is refused if it spells a
+station differently from an earlier line only in its capitals. An excluded reading's names aren't
+checked, and settle no spelling.
 
 | Command | What it does |
 |-|-|

@@ -38,6 +38,7 @@ type Parser {
   title: Text = "Cave survey",
   stations: List<Station> = [],
   numbers: Map<Text, Size> = Map(),
+  spellings: Map<Text, Text> = Map(),  // each name as it was first written, by its folded form
   entrances: List<Size> = [],
   readings: List<Reading> = [],
   excluded: List<Excluded> = [],
@@ -98,7 +99,7 @@ fn as_seen(word: Str) -> Text {
 }
 
 fn Parser.add_command(edit self, line: Size, command: Command, operands: [Str]) {
-  if command is :entrance | :walls { check_names(operands.first_items(1)) }
+  if command is :entrance | :walls { @check_names(operands.first_items(1)) }
 
   match (command, operands) {
     (:title, [_, ..]) => @title = operands.join(" ")
@@ -145,7 +146,7 @@ fn Parser.add_reading(edit self, line: Size, words: [Str]) {
     fail BadLine { message: "a command needs a star, as in *{words[0]}" }
   }
 
-  check_names(words.first_items(2))
+  @check_names(words.first_items(2))
   if words.size != 5 and words.size != 9 {
     fail BadLine { message: "expected FROM TO TAPE COMPASS SLOPE, and perhaps LEFT RIGHT UP DOWN" }
   }
@@ -170,9 +171,17 @@ fn Parser.add_reading(edit self, line: Size, words: [Str]) {
   @readings.push(Reading { line, from: @station(words[0]), to: @station(words[1]), shot, walls })
 }
 
-fn check_names(names: [Str]) {
+// The first line to name a station settles its capitals, even if that line is refused.
+fn Parser.check_names(edit self, names: [Str]) {
+  settled = names.map(name => copy @spellings.get_or_insert(unicode.fold_simple(name), name))
+
   // Other programs write this for the far end of every shot to a wall.
   if names.has("-") { fail BadLine { message: "a station needs a name, not -" } }
+  for at, name in names {
+    if name != settled[at] {
+      fail BadLine { message: "{name} differs from {settled[at]} only in capitals" }
+    }
+  }
 }
 
 // This comes last so that an excluded reading can't change any other station's number. The numbers
