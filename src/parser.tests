@@ -301,3 +301,8 @@ test "a refused line still settles its other station's capitals" {
   expect mistakes_in("A B 5 0 0\n{each("a", "-")} C 5 0 0\nB c 5 0 0")[1..]
     == ["3: c differs from C only in capitals"]
 }
+
+test "an excluded command is refused, and isn't counted as a reading" {
+  expect mistakes_in("*entrance 1 0 0 0\n*exclude *entrance 2 0 0 0\n1 2 10 0 0\n")
+    == ["2: *exclude is only for readings; put # before a command"]
+}
