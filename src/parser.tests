@@ -306,3 +306,9 @@ test "an excluded command is refused, and isn't counted as a reading" {
   expect mistakes_in("*entrance 1 0 0 0\n*exclude *entrance 2 0 0 0\n1 2 10 0 0\n")
     == ["2: *exclude is only for readings; put # before a command"]
 }
+
+test "no word that begins with a star can be excluded, whatever follows it" {
+  name = each(Command.all.map(command => copy command.name) + ["fix", ""])
+  expect mistakes_in("*exclude {each(Unseen.all).text}*{name}{" 1".repeat(each(0..10))}")
+    == ["1: *exclude is only for readings; put # before a command"]
+}
