@@ -45,7 +45,7 @@ checked, and settle no spelling.
 | Command | What it does |
 |-|-|
 | `*entrance STATION EAST NORTH HEIGHT` | Fixes a station. There can be several entrances. |
-| `*exclude READING` | Counts the reading on this line, but leaves it out of the map. |
+| `*exclude READING` | Counts the reading on this line, but leaves it out of the map. To leave out a command, put `#` before it. |
 | `*walls STATION LEFT RIGHT UP DOWN` | Gives the walls at a station that's named above, facing the way that its first non-vertical reading was taken. |
 | `*declination DEGREES` | Is added to the compass in the readings below. East is positive. |
 | `*accuracy METRES DEGREES` | Sets the usual error of the readings below. It starts as `0.1 1`. |

@@ -119,6 +119,9 @@ fn Parser.add_command(edit self, line: Size, command: Command, operands: [Str]) 
       if station.walls is not none { fail BadLine { message: "{name} already has a *walls line" } }
       station.walls = parse_walls(operands[1..])
     }
+    (:exclude, [first, ..]) if first.starts_with("*") => fail BadLine {
+      message: "*exclude is only for readings; put # before a command",
+    }
     // Taking this as a new reading would leave the one that was meant in the map.
     (:exclude, [_, _]) => fail BadLine {
       message: "put *exclude at the start of the reading's own line",
