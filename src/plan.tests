@@ -134,3 +134,41 @@ test "a floor and a ceiling are straight between a tube's creases" {
     expect found[1].ceiling.is_near((found[0].ceiling + found[2].ceiling) / 2.0, 0.000_001)
   }
 }
+
+// Says that nothing is dashed, and that no wall is drawn inside a passage.
+fn is_all_open(text: Str) -> Bool {
+  survey = survey_of(text)
+  found = outline_of(text)
+  for Tube { shape, .. } in tubes_of(survey, rooms.rooms(survey)) {
+    for wall in found.walls.solid {
+      depths = List.filled_by(shape.corners.size, at => {
+        corner = shape.corners[at]
+        (shape.after(at) - corner).normalize_or_zero().cross(wall.at(0.5) - corner)
+      })
+
+      if depths.all(depth => depth > 0.001) { return false }
+    }
+  }
+
+  found.walls.dashed.is_empty() and found.centres.all(centre => centre.dashed.is_empty())
+}
+
+// A passage runs east, and widens to 12 m at station 1.
+const chamber = "*entrance 0 0 0 100\n*walls 0 1 1 1 1\n0 1 10 90 0 6 6 3 1\n"
+
+fn ramp(first: Int, count: Size, reading: Str) -> Text {
+  List.filled_by(count, at => "{first + at} {first + at + 1} {reading}\n").join("")
+}
+
+test "a chamber is open to a ramp that leads down out of it, or up" {
+  expect is_all_open(chamber + ramp(1, 3, "4 90 {each(-35, 70)} 1 1 1 1") + "*exclude 1 - 6 0 0")
+}
+
+test "a chamber is open to a ramp that comes down into it" {
+  way_in = "*entrance 0 0 0 0\n" + ramp(0, 3, "4 90 -60 1 1 1 1")
+  expect is_all_open(way_in + "3 4 4 90 -60 6 6 1 1\n4 5 10 90 0 1 1 1 1")
+}
+
+test "a lone straight ramp isn't dashed beneath itself" {
+  expect is_all_open("*entrance 0 0 0 0\n" + ramp(0, 8, "3 90 -45 4 4 1 1"))
+}
