@@ -172,3 +172,49 @@ test "a chamber is open to a ramp that comes down into it" {
 test "a lone straight ramp isn't dashed beneath itself" {
   expect is_all_open("*entrance 0 0 0 0\n" + ramp(0, 8, "3 90 -45 4 4 1 1"))
 }
+
+type Metres = Int where 0 <= it <= 8
+type Slope = Int where -89 <= it <= 89
+
+data Stretch { tape: Metres, slope: Slope, walls: [Metres; 4], is_backward: Bool, order: u8 }
+
+// The readings are written in any order, and taken either way.
+fn straight_passage(bearing: Int, stretches: [Stretch]) -> Text {
+  var lines = List<(u8, Text)>()
+  for at, Stretch { tape, slope, walls, is_backward, order } in stretches {
+    reading = if is_backward {
+      "{at + 1} {at} {tape} {(bearing + 180) % 360} {-slope}"
+    } else {
+      "{at} {at + 1} {tape} {bearing} {slope}"
+    }
+
+    lines.push((order, "{reading} {walls.map(wall => "{wall}").join(" ")}\n"))
+  }
+
+  "*entrance 0 0 0 0\n" + lines.sorted().map(line => copy line.1).join("")
+}
+
+test "no straight passage is dashed beneath itself, or walled off" (
+  bearing: caves.Compass,
+  stretches: [Stretch; 8],
+) {
+  expect is_all_open(straight_passage(bearing, stretches))
+}
+
+type Turn = Int where 25 <= it <= 75
+type Pitch = Int where -60 <= it <= 60
+
+test "a chamber is open to each of two ramps that wind away from it" (
+  left: [(Turn, Pitch); 4],
+  right: [(Turn, Pitch); 4],
+) {
+  var text = ""
+  for (side, sign, legs) in [("l", -1, left), ("r", 1, right)] {
+    for at, (turn, slope) in legs {
+      from = if at == 0 { "1" } else { "{side}{at}" }
+      text.add("{from} {side}{at + 1} 3 {90 + sign * turn} {slope}\n")
+    }
+  }
+
+  expect is_all_open(chamber + text) and is_all_open(text + chamber)
+}
