@@ -9,10 +9,11 @@
   loops be tested, at the cost of a longer report?
   - A long loop can miss badly, unreported, while each of the short ones that make it up is just
     allowed. That can hide a stretched tape, or now and then a reversal that's barely over.
-- SPEC.md doesn't say where a chamber ends. A station's room is drawn level, and nearly as long as
-  it's wide. So where a wide passage slopes steeply in short legs, it overhangs the legs below: their
-  centre line is dashed, and their walls too if they're narrower, even if the passage is straight.
-  Should they be drawn open to it? That would hide a crawl that really does run under a chamber.
+- Only rounded ends are opened to a ramp. One that leaves a chamber by its side, or under the
+  widening mouth of another leg, can still be dashed and walled off, and one that leaves its end at
+  a right angle is only half open. Should a chamber's sides be opened too?
+- A straight ramp that's surveyed a second time, with other stations, counts as another route. So
+  one survey can be dashed under the other's rounded ends. Should rule 9 cover that?
 - SPEC.md doesn't say what a station may be called. `1` and `01` are two stations, so that
   slip can leave a loop open with no warning. A reading can't start from a station
   called `entrance`, since that looks like a command without its star. Should any of these change?
@@ -29,10 +30,12 @@
 4. If reversing one reading would explain a loop that misses badly, I'm told which. The map still
    uses that reading as I wrote it.
 5. A loop's error is spread over its readings, and the less certain ones take more of it.
-6. On the plan, a wall is dashed where it runs beneath another passage, and nowhere else.
+6. On the plan, a wall is dashed where it runs beneath another passage, and nowhere else. A rounded
+   end is open to a passage that leads steadily away from its station, so neither is beneath.
 7. My notebook is never overwritten, and a line that makes no sense is never skipped in silence.
 8. A reversal that's named with only a cave's first entrance fixed is still named when I fix more,
    wherever I put them.
+9. On the plan, a straight passage with no shaft is never dashed beneath itself, or walled off.
 
 ## Other rules
 - A reading's expected error is the square root of `length² + (tape × angle)²`, from `*accuracy`
@@ -62,6 +65,10 @@
   vertical, even if it has a compass.
 - On the plan, a passage is beneath another if its ceiling is over 1 cm below the other's floor.
   Otherwise they're drawn open to each other. A shaft is drawn as part of the level at its top.
+- A reading with a tape of 0 doesn't stop a passage from leading steadily away, unless it's
+  vertical. A reading between two of its stations leads away too, even if they're equally far.
+- A leg that doubles back over or under one of a station's legs doesn't lead away from that station,
+  even if it's so long that it ends farther off than it began.
 - In the side view, each loop is cut, and the loose end says which station it goes on to. Where
   distant passages overlap, the lower is dashed, or the later one if they're level. A shaft
   counts as its top. Caves that aren't joined are set side by side.

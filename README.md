@@ -59,6 +59,18 @@ after them come any other loops that would be listed, and miss badly, if only ea
 entrance were fixed. A cave is what the used readings join, and its first entrance is the one with
 the earliest `*entrance` line. These loops change no position.
 
+## Where a chamber ends
+
+The rounded end that the plan draws past a station is only a guess, so it's open to any passage that
+leads steadily away from that station, up or down. Such a passage has no vertical reading, and each
+of its stations is farther from that one, on the plan, than the one before. So a straight passage
+with no shaft is never dashed beneath itself, or walled off.
+
+The limit is that a crawl which leads steadily away is drawn open, even if it really does run under
+the chamber's floor. And only the rounded end is opened. A passage is dashed where it runs under the
+legs themselves, as when it doubles back or leaves by a chamber's side, or if it gets under a chamber
+by a shaft or another route.
+
 ## What's proved
 
 These hold for any notebook, once its text has been read. They're about the survey that the report
@@ -78,7 +90,8 @@ and the pictures are made from. It isn't proved that the command finishes, or th
   comparing a miss with its allowance, are only tested.
 - Given two passages' heights at a point, the plan takes one to be beneath whenever there's more
   than a centimetre of rock between its ceiling and the other's floor, and never unless that ceiling
-  is below that floor. Finding those heights, and drawing the dashes, are only tested.
+  is below that floor. Finding those heights, overruling them at a rounded end, and drawing the
+  dashes are only tested.
 
 The proofs and the check below take two formulas on trust, which are only tested: where a tape,
 compass and slope lead, and a reading's expected error.
@@ -100,7 +113,10 @@ compass and slope lead, and a reading's expected error.
   walls of generated caves are read back from the SVG, and compared with a separate model of what
   lies over what, to within 5 cm. At a junction, and in a passage that's nearly a shaft, the model
   allows a passage's width. It takes the passages' outlines from the program, and like the program
-  takes their rounded ends to be level.
+  takes their rounded ends to be level. It insists that one is open to a passage that leads away
+  only where that never turns back and no third passage lies. Elsewhere in that end it allows either.
+- That straight passages, and ramps that lead out of a chamber's end, have no dashes and no walls
+  across them, and that a passage which doubles back is dashed.
 - That an excluded reading changes neither picture.
 - That the list begins with just as many loops as it takes to make up the others, and that much
   rougher readings don't hide a reversal on a loop of careful ones.

@@ -30,6 +30,13 @@ fn Spot.point(self) -> Point { vec3(F64(@east), F64(@north), F64(@height)) }
 
 data Passage { from: Spot, to: Spot, stations: [Size; 2], walls: List<Line> }
 
+fn Passage.run(self) -> Flat { (@to.point() - @from.point()).xy() }
+
+// Returns each end's station, with its spot and the spot at the other end.
+fn Passage.ends(self) -> [(Size, Spot, Spot); 2] {
+  [(@stations[0], @from, @to), (@stations[1], @to, @from)]
+}
+
 // Every station is fixed, so that the cave is exactly where it's meant to be.
 fn notebook_of(spots: [Spot], legs: [(Size, Size)]) -> Text {
   var text = ""
@@ -59,7 +66,7 @@ fn range(start: Int, end: Int, parts: (F64, F64)) -> Range {
 // The spec doesn't say just where two passages part at a junction, or how high the floor is in one
 // that's nearly a shaft. There, any height within the passage's width will do.
 fn Passage.floor_and_ceiling(self, point: Flat, is_junction: Bool) -> (Range, Range) {
-  run = (@to.point() - @from.point()).xy()
+  run = @run()
   radius = F64(max(@from.radius, @to.radius))
   parts = if run.length() > 0.0 {
     part = ((point - @from.point().xy()).dot(run) / run.length_squared()).clamp(0.0, 1.0)
@@ -84,6 +91,60 @@ fn Passage.depth_of(self, point: Flat) -> F64 {
   depths.min() else panic("a passage has walls")
 }
 
+// Returns the passages that lead steadily away from a station. With `is_plain`, it leaves out any
+// that keep their distance, or come nearer on their way out and so might be doubling back.
+fn leading_away(passages: [Passage], station: Size, spot: Spot, is_plain: Bool) -> Set<Size> {
+  var reached = Set<Size>.of([station]), found = Set<Size>()
+  for _ in passages {
+    for at, passage in passages {
+      if passage.run().length() == 0.0 and passage.from.height != passage.to.height { continue }
+      for (start, first, second) in passage.ends() {
+        (near, far) = ((first.point() - spot.point()).xy(), (second.point() - spot.point()).xy())
+        is_steady = if is_plain {
+          far != near and near.dot(far - near) >= 0.0
+        } else {
+          far == near
+            or far.length() > near.length()
+            or passage.stations.all(end => reached.has(end))
+        }
+
+        if reached.has(start) and is_steady {
+          reached.extend(passage.stations)
+          found.add(at)
+        }
+      }
+    }
+  }
+
+  found
+}
+
+// Returns whether a rounded end of `own` may be open to `way` at the point, and whether it must be.
+// It needn't be where a third passage lies, since the way may run under that one's leg.
+fn opening(passages: [Passage], own: Size, way: Size, point: Flat) -> (Bool, Bool) {
+  var may = false, must = false
+  for (station, spot, other_end) in passages[own].ends() {
+    offset = point - spot.point().xy()
+    past = offset.dot((spot.point() - other_end.point()).xy().normalize_or_zero())
+    is_in_shared_end = offset.length() < F64(spot.radius) + margin and passages.any(passage => {
+      passage.ends().any(((end, _, far)) => {
+        end == station
+          and offset.dot((spot.point() - far.point()).xy().normalize_or_zero()) > -margin
+      })
+    })
+
+    if past > -margin or is_in_shared_end {
+      if leading_away(passages, station, spot, is_plain: false).has(way) { may = true }
+    }
+
+    if past > margin and passages.count(passage => passage.depth_of(point) > -margin) == 2 {
+      if leading_away(passages, station, spot, is_plain: true).has(way) { must = true }
+    }
+  }
+
+  (may, must)
+}
+
 // The ways in which a point of a wall may be drawn. Away from any margin, there's only one.
 data Styles { solid: Bool, dashed: Bool, left_out: Bool }
 
@@ -92,6 +153,13 @@ fn styles_at(passages: [Passage], own: Size, point: Flat) -> Styles {
   for at, other in passages {
     depth = other.depth_of(point)
     if at == own or depth < -margin { continue }
+
+    for (may, must) in [opening(passages, own, at, point), opening(passages, at, own, point)] {
+      if may { may_be_open = true }
+      if must and depth > margin {
+        return Styles { solid: false, dashed: false, left_out: true }
+      }
+    }
 
     is_junction = other.stations.any(station => passages[own].stations.has(station))
     (floor, ceiling) = passages[own].floor_and_ceiling(point, is_junction)

@@ -8,9 +8,13 @@ pub type Fate = used | excluded | not_connected
 // A reading that's used.
 pub data Leg { line: Size, from: Size, to: Size, shot: Shot, walls: Walls? } where from != to
 
-pub fn Leg.meets(self, other: Leg) -> Bool {
-  [@from, @to].any(station => station == other.from or station == other.to)
+pub fn Leg.has_end(self, station: Size) -> Bool { station == @from or station == @to }
+
+pub fn Leg.other_end(self, station: Size) -> Size {
+  if station == @from { @to } else { @from }
 }
+
+pub fn Leg.meets(self, other: Leg) -> Bool { other.has_end(@from) or other.has_end(@to) }
 
 pub data Network {
   // For each station, the fewest readings that lead to it from an entrance, if any do.

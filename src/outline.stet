@@ -46,23 +46,30 @@ pub data Outline {
 }
 
 // `overlap` is given the positions of two tubes in the list, and says how the first stands.
-pub fn trace(tubes: [Tube], overlap: fn(Size, Size, Flat) -> Overlap) -> Outline {
+// `openings` returns any parts of a line along which they're joined, whatever `overlap` says.
+pub fn trace(
+  tubes: [Tube],
+  overlap: fn(Size, Size, Flat) -> Overlap,
+  openings: fn(Size, Size, Line) -> List<Span> = no_openings,
+) -> Outline {
   tree = BoxTree.of(tubes.map(tube => tube.shape.bounds))
   var walls = Strokes {}, centres = List<Strokes>()
   for own, tube in tubes {
     others = tree.touching(tube.shape.bounds).filter(other => other != own)
     for at, corner in tube.shape.corners {
       wall = Line { start: corner, end: tube.shape.after(at) }
-      walls.add(wall, cut(tubes, own, others, wall, is_wall: true, overlap))
+      walls.add(wall, cut(tubes, own, others, wall, is_wall: true, overlap, openings))
     }
 
     var centre = Strokes {}
-    centre.add(tube.centre, cut(tubes, own, others, tube.centre, is_wall: false, overlap))
+    centre.add(tube.centre, cut(tubes, own, others, tube.centre, is_wall: false, overlap, openings))
     centres.push(centre)
   }
 
   Outline { walls, centres }
 }
+
+pub fn no_openings(_own: Size, _other: Size, _line: Line) -> List<Span> { [] }
 
 // The parts of one line that are drawn.
 type Parts { solid: List<Span>, dashed: List<Span> }
@@ -83,6 +90,7 @@ fn cut(
   line: Line,
   is_wall: Bool,
   overlap: fn(Size, Size, Flat) -> Overlap,
+  openings: fn(Size, Size, Line) -> List<Span>,
 ) -> Parts {
   bounds = Bounds.around([line.start, line.end])
   var open: List<Span> = [Span { from: 0.0, to: 1.0 }]  // not inside a tube that it's joined to
@@ -96,7 +104,14 @@ fn cut(
     var creases = List<F64>()
     tubes[own].find_creases(line, inside, edit creases)
     tubes[other].find_creases(line, inside, edit creases)
-    for (span, standing) in sort_out(inside, creases, part => overlap(own, other, line.at(part))) {
+    var standings = sort_out(inside, creases, part => overlap(own, other, line.at(part)))
+    if standings.any(((_, standing)) => standing is not :joined) {
+      for gap in openings(own, other, line) {
+        if gap.within(inside) is some(span) { standings = joined_along(standings, span) }
+      }
+    }
+
+    for (span, standing) in standings {
       is_opening = is_wall and standing is :joined
       if is_opening { open = without(open, span) }
       if is_opening or standing is :beneath { solid = without(solid, span) }
@@ -141,6 +156,20 @@ fn sort_out(
 
   found.push((Span { from, to: span.to }, standing))
   found
+}
+
+fn joined_along(standings: [(Span, Overlap)], gap: Span) -> List<(Span, Overlap)> {
+  var found: List<(Span, Overlap)> = [(gap, :joined)]
+  for (span, standing) in standings {
+    for left in without([span], gap) { found.push((left, standing)) }
+  }
+
+  found
+}
+
+pub fn without_all(take spans: List<Span>, gaps: [Span]) -> List<Span> {
+  for gap in gaps { spans = without(spans, gap) }
+  spans
 }
 
 spec fn takes_in(spans: [Span], part: F64) -> Bool {

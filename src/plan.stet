@@ -5,6 +5,7 @@ import ./marks { Label }
 import ./network { Leg }
 import ./outline { Line, Outline, Overlap, Tube }
 import ./rooms { Room }
+import ./rounded_ends { RoundedEnds }
 import ./shapes { Flat, Shape }
 import ./sheet { Sheet }
 import ./survey { Survey }
@@ -99,14 +100,24 @@ fn breadth(spaces: [Room], leg: Leg, run: Flat) -> F64? {
 }
 
 fn trace(survey: Survey, spaces: [Room], tubes: [Tube]) -> Outline {
+  var ends = RoundedEnds.of(survey, spaces, (a, b, point) => standing(survey, spaces, a, b, point))
+  outline.trace(
+    tubes,
+    (own, other, point) => standing(survey, spaces, own, other, point),
+    (own, other, line) => [(own, other), (other, own)].flat_map(((leg, way)) => {
+      ends.openings(leg, way, line, (a, b, point) => standing(survey, spaces, a, b, point))
+    }),
+  )
+}
+
+// Says how one leg stands to another at a point, going by their heights alone.
+fn standing(survey: Survey, spaces: [Room], own: Size, other: Size, point: Flat) -> Overlap {
   legs = survey.network.legs
-  outline.trace(tubes, (own, other, point) => {
-    meet = legs[own].meets(legs[other])
-    stacking(
-      headroom(survey, spaces, legs[own], point, meet),
-      headroom(survey, spaces, legs[other], point, meet),
-    )
-  })
+  meet = legs[own].meets(legs[other])
+  stacking(
+    headroom(survey, spaces, legs[own], point, meet),
+    headroom(survey, spaces, legs[other], point, meet),
+  )
 }
 
 // The heights between which a passage is open.

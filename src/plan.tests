@@ -218,3 +218,61 @@ test "a chamber is open to each of two ramps that wind away from it" (
 
   expect is_all_open(chamber + text) and is_all_open(text + chamber)
 }
+
+test "a straight ramp isn't dashed beneath a reading that skips some of its stations" {
+  count = each(2..=8)
+  check = "0 {count} {3 * count} 90 -45"
+  expect is_all_open("*entrance 0 0 0 0\n" + ramp(0, 8, "3 90 -45 4 4 1 1") + check)
+}
+
+test "a straight ramp isn't dashed because its passage goes on to double back beneath it" {
+  way_back = each("8 9 30 270 -10 4 4 1 1", ramp(8, 8, "3 270 -20 4 4 1 1")[..])
+  found = outline_of("*entrance 0 0 0 0\n" + ramp(0, 8, "3 90 -45 4 4 1 1") + way_back)
+  expect found.centres[..8].all(centre => centre.dashed.is_empty())
+  expect found.centres[8..].sum(centre => length(centre.dashed)) > 8.0
+}
+
+// Checks that some line is dashed, and that each is drawn as the heights alone would have it.
+fn check_nothing_is_opened(text: Str) {
+  survey = survey_of(text)
+  spaces = rooms.rooms(survey)
+  by_height = outline.trace(tubes_of(survey, spaces), (own, other, point) => {
+    standing(survey, spaces, own, other, point)
+  })
+
+  lengths = [outline_of(text), by_height].map(found => {
+    (found.centres + [found.walls]).map(lines => (length(lines.solid), length(lines.dashed)))
+  })
+
+  expect lengths[0] == lengths[1] and lengths[0].any(((_, dashed)) => dashed > 0.0)
+}
+
+test "a passage that doubles back under or over the legs is dashed, however far it goes" {
+  wide = "*entrance 0 0 0 0\n*walls 0 4 4 1 1\n" + ramp(0, 2, "{each(3, 10)} 90 0 4 4 1 1")
+  way_on = each("", "2 on 10 90 0 4 4 1 1\n")
+  (count, tape) = each((4, 3), (9, 3), (2, 12), (1, 70))
+  crawl = ramp(2, count, "{tape} {each(270, 265)} {each(-45, 45)} 1 1 1 1")
+  check_nothing_is_opened(wide + way_on + crawl)
+}
+
+test "a passage that gets under a chamber's end by a shaft or another route is dashed" {
+  check_nothing_is_opened(
+    chamber + each(
+      "1 2 6 - down\n2 3 12 90 0",
+      "1 2 2 90 0\n2 3 6 - down\n3 4 12 90 0",
+      "1 2 14 0 0\n2 3 9 90 -70\n3 4 20 180 0",
+      "*entrance 2 11 -10 90\n2 3 20 0 0",
+    )
+  )
+}
+
+test "a chamber's other passages don't close the ramp that leads out of it" {
+  other = each("1 side 10 0 0 1 1 1 1\n", "1 pit 9 - down\n", "1 same 0 0 0\n")
+  cave = chamber + ramp(1, 3, "4 90 -35 1 1 1 1")
+  expect is_all_open(cave + other) and is_all_open(other + cave)
+}
+
+test "a ramp stays open through a sharp bend, so long as each station is farther away" {
+  bend = chamber + "1 2 4 90 -35\n" + ramp(2, 3, "4 {each(0, 350, 190)} -35")
+  expect is_all_open(bend)
+}

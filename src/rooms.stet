@@ -13,6 +13,7 @@ pub const least_radius: F64 = 0.05
 
 pub data Room {
   footprint: List<Flat>,  // seen from above, with the station at the origin
+  sides: List<Flat>,      // the points of the footprint at which its left and right walls are
   radius: F64,            // half of its width
   up: F64,
   down: F64,
@@ -59,7 +60,7 @@ fn room(station: Size, own_walls: Walls?, legs: [Leg]) -> Room {
     0.8
   }
 
-  var footprint = List<Flat>(), radius = 0.0
+  var footprint = List<Flat>(), sides = List<Flat>(), radius = 0.0
   for section in sections {
     left = section.walls.left else unmeasured
     right = section.walls.right else unmeasured
@@ -67,10 +68,11 @@ fn room(station: Size, own_walls: Walls?, legs: [Leg]) -> Room {
     leftward = section.facing.perpendicular()
     centre = leftward.scale((left - right) / 2.0)
     footprint.append(ellipse(centre, leftward.scale(half), section.facing.scale(half * roundness)))
+    sides.extend([centre + leftward.scale(half), centre - leftward.scale(half)])
     radius = max(radius, half)
   }
 
-  Room { footprint, radius, up, down, roundness }
+  Room { footprint, sides, radius, up, down, roundness }
 }
 
 // Returns the way that the surveyor faced, unless the leg has no length on the plan.

@@ -30,6 +30,11 @@ pub fn Bounds.size(self) -> Flat { @high - @low }
 // A stretch of a line, which runs from 0 at its start to 1 at its end.
 pub data Span { from: F64, to: F64 }
 
+pub fn Span.within(self, other: Span) -> Span? {
+  (from, to) = (max(@from, other.from), min(@to, other.to))
+  if from <= to { Span { from, to } } else { none }
+}
+
 // A convex polygon whose corners run anticlockwise.
 pub type Shape { pub readonly corners: List<Flat>, pub readonly bounds: Bounds }
 
@@ -77,6 +82,22 @@ pub fn Shape.clip(self, start: Flat, end: Flat, with_edges: Bool) -> Span? {
   }
 
   Span { from, to }
+}
+
+// Returns the corners of the area that the two shapes share, some of them twice.
+pub fn Shape.overlap_corners(self, other: Shape) -> List<Flat> {
+  @edge_ends_inside(other) + other.edge_ends_inside(self)
+}
+
+fn Shape.edge_ends_inside(self, other: Shape) -> List<Flat> {
+  var found = List<Flat>()
+  for at, start in @corners {
+    end = @after(at)
+    span = other.clip(start, end, with_edges: true) else continue
+    found.extend([start.mix(end, span.from), start.mix(end, span.to)])
+  }
+
+  found
 }
 
 // Returns points around an ellipse, given its two radii as vectors.

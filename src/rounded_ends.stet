@@ -1,0 +1,179 @@
+// The rounded end that the plan draws past a station is only a guess. Whatever the heights say,
+// it's open to any passage that leads steadily away from that station.
+import ./box_tree { BoxTree }
+import ./network { Leg }
+import ./outline { Line, Overlap, without_all }
+import ./rooms { Room }
+import ./shapes { Flat, Shape, Span }
+import ./survey { Survey }
+
+// Distances that differ by less than this are the same.
+const rounding: F64 = 0.000_001
+
+// How many searches are remembered. The same ones are wanted again soon, or not at all.
+const most_remembered = 100_000
+
+pub type RoundedEnds {
+  survey: read Survey,
+  legs: [Leg],
+  legs_at: List<List<Size>>,  // for each station
+  rooms: List<Shape?>,  // for each station that has a position
+  trunks: List<Shape>,  // for each leg, its passage without the rounded ends
+  crossings: List<List<Size>>,  // for each leg, those whose trunks run over or under its own
+  reached: Map<(Size, Size), Bool> = Map(),  // recent answers of `is_reached_steadily`
+}
+
+// `overlap` says how one leg stands to another at a point, going by their heights alone.
+pub fn RoundedEnds.of(
+  survey: Survey,
+  spaces: [Room],
+  overlap: fn(Size, Size, Flat) -> Overlap,
+) -> RoundedEnds {
+  legs = survey.network.legs
+  trunks = legs.map(leg => trunk(survey, spaces, leg))
+  tree = BoxTree.of(trunks.map(shape => shape.bounds))
+  crossings = List.filled_by(legs.size, own => {
+    tree.touching(trunks[own].bounds).filter(other => {
+      other != own
+        and has_run(legs[own])
+        and has_run(legs[other])
+        and trunks[own].overlap_corners(trunks[other])
+          .any(at => overlap(own, other, at) is not :joined)
+    })
+  })
+
+  placed = List<Shape?>.filled_by(spaces.size, at => {
+    place = (try survey.positions[at]).xy()
+    Shape.around(spaces[at].footprint.map(point => place + point))
+  })
+
+  legs_at = survey.network.legs_at_stations()
+  RoundedEnds { survey, legs, legs_at, rooms: placed, trunks, crossings }
+}
+
+// A trunk widens to the walls at each station, unless the leg is too short to leave that room.
+fn trunk(survey: Survey, spaces: [Room], leg: Leg) -> Shape {
+  run = (survey.position(leg.to) - survey.position(leg.from)).xy()
+  radius = min(spaces[leg.from].radius, spaces[leg.to].radius)
+  across = run.normalize_or_zero().perpendicular().scale(radius)
+  Shape.around([leg.from, leg.to].flat_map(at => {
+    var sides: List<Flat> = [across, -across]
+    if run.length() > spaces[at].radius { sides.extend(spaces[at].sides) }
+    sides.map(side => survey.position(at).xy() + side)
+  }))
+}
+
+// Says that the reading goes somewhere on the plan.
+fn has_run(leg: Leg) -> Bool { leg.shot.tape > 0.0 and not leg.shot.is_vertical() }
+
+// Returns the parts of the line at which a rounded end of the leg `own` is open to the leg `way`.
+pub fn RoundedEnds.openings(
+  edit self,
+  own: Size,
+  way: Size,
+  line: Line,
+  overlap: fn(Size, Size, Flat) -> Overlap,
+) -> List<Span> {
+  var found = List<Span>()
+  for station in [@legs[own].from, @legs[own].to] {
+    if @leads_away(station, way) { found.append(@in_rounded_end(@legs[own], station, line)) }
+  }
+
+  // Where the end lies within a leg that the way runs over or under, it's no longer a guess.
+  for crossed in @crossings[way] {
+    if found.is_empty() { break }
+    for surveyed in @in_trunk(crossed, line) {
+      for part in found.filter_map(span => span.within(surveyed)) {
+        middle = line.at((part.from + part.to) / 2.0)
+        if overlap(own, crossed, middle) is :joined { found = without_all(found, [part]) }
+      }
+    }
+  }
+
+  found
+}
+
+fn RoundedEnds.in_trunk(self, at: Size, line: Line) -> List<Span> {
+  leg = @legs[at]
+  inside = @trunks[at].clip(line.start, line.end, with_edges: true) else return []
+  without_all([inside], @past(leg, leg.from, line) + @past(leg, leg.to, line))
+}
+
+// Every leg at a station is drawn around its whole room, and so shares the others' rounded ends.
+fn RoundedEnds.in_rounded_end(self, leg: Leg, station: Size, line: Line) -> List<Span> {
+  var found = List<Span>()
+  if not leg.shot.is_vertical() {
+    found = @past(leg, station, line)
+  } else if @survey.position(station).z < @survey.position(leg.other_end(station)).z {
+    return found  // A shaft is drawn at the level of its top.
+  }
+
+  inside = @rooms[station]?.clip(line.start, line.end, with_edges: true) else return found
+  var rest: List<Span> = [inside]
+  for at in @legs_at[station] {
+    rest = without_all(rest, @past(@legs[at], station, line))
+    if rest.is_empty() { break }
+  }
+
+  found + without_all([inside], rest)
+}
+
+// Returns the part of the line, if any, that's past this end of the leg.
+fn RoundedEnds.past(self, leg: Leg, station: Size, line: Line) -> List<Span> {
+  if not has_run(leg) { return [Span { from: 0.0, to: 1.0 }] }
+
+  place = @place(station)
+  onward = place - @place(leg.other_end(station))
+  (start, end) = ((line.start - place).dot(onward), (line.end - place).dot(onward))
+  match (start >= 0.0, end >= 0.0) {
+    (true, true) => [Span { from: 0.0, to: 1.0 }]
+    (true, false) => [Span { from: 0.0, to: start / (start - end) }]
+    (false, true) => [Span { from: start / (start - end), to: 1.0 }]
+    (false, false) => []
+  }
+}
+
+// Says that the leg is part of a passage that leads steadily away from the station.
+fn RoundedEnds.leads_away(edit self, station: Size, leg: Size) -> Bool {
+  @may_lead_away(station, leg)
+    and @is_reached_steadily(station, @legs[leg].from)
+    and @is_reached_steadily(station, @legs[leg].to)
+}
+
+// A shaft doesn't. Nor does a leg that doubles back over or under one of the station's own, even if
+// it's so long that it ends farther away than it began.
+fn RoundedEnds.may_lead_away(self, station: Size, leg: Size) -> Bool {
+  Leg { from, to, shot, .. } = @legs[leg]
+  part = Line { start: @place(from), end: @place(to) }.part_beside(@place(station))
+  doubles_back = 0.0 < part < 1.0 and @crossings[leg].any(other => @legs[other].has_end(station))
+  not shot.is_vertical() and not doubles_back
+}
+
+fn RoundedEnds.is_reached_steadily(edit self, station: Size, goal: Size) -> Bool {
+  if @reached.get((station, goal)) is some(known) { return known }
+  answer = @search_back(station, goal)
+  if @reached.size == most_remembered { @reached.clear() }
+  @reached[(station, goal)] = answer
+  answer
+}
+
+// Starting from the goal, this never has to look farther from the station than that.
+fn RoundedEnds.search_back(self, station: Size, goal: Size) -> Bool {
+  origin = @place(station)
+  var waiting: List<Size> = [goal], seen = Set<Size>()
+  while waiting.pop() is some(at) {
+    if at == station or @reached.get((station, at)) == true { return true }
+    for leg in @legs_at[at] {
+      before = @legs[leg].other_end(at)
+      gain = (@place(at) - origin).length() - (@place(before) - origin).length()
+
+      // A reading of no length only gives one spot a second name.
+      is_steady = gain > rounding or @legs[leg].shot.tape == 0.0
+      if is_steady and @may_lead_away(station, leg) and seen.add(before) { waiting.push(before) }
+    }
+  }
+
+  false
+}
+
+fn RoundedEnds.place(self, station: Size) -> Flat { @survey.position(station).xy() }
