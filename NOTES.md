@@ -1,26 +1,11 @@
 # Notes
 
 ## Open questions
-- SPEC.md gives each station one position, but nothing fixes a station that isn't connected to an
-  entrance. Such a station gets no position and isn't drawn, and its readings are listed.
-- SPEC.md doesn't say when a loop "misses badly". Here that's by more than three times the error
-  that its readings should add up to.
-- SPEC.md doesn't say which of a cave's many loops to test. Only the listed ones are. Should more
-  loops be tested, at the cost of a longer report?
-  - A long loop can miss badly, unreported, while each of the short ones that make it up is just
-    allowed. That can hide a stretched tape, or now and then a reversal that's barely over.
 - Only rounded ends are opened to a ramp. One that leaves a chamber by its side, or under the
   widening mouth of another leg, can still be dashed and walled off, and one that leaves its end at
   a right angle is only half open. Should a chamber's sides be opened too?
 - A straight ramp that's surveyed a second time, with other stations, counts as another route. So
   one survey can be dashed under the other's rounded ends. Should rule 9 cover that?
-- SPEC.md doesn't say what a station may be called. `1` and `01` are two stations, so that
-  slip can leave a loop open with no warning. A reading can't start from a station
-  called `entrance`, since that looks like a command without its star. Should any of these change?
-- SPEC.md doesn't say how the side view shows passages that cross. It compares two only at the ends
-  of their overlap, so if they meet just in the middle, one is dashed all the way. Is that enough?
-- SPEC.md doesn't say what a "reversed reading" is. Three slips are tried: a compass that's 180
-  degrees out, a slope with the wrong sign, and both at once, which is the two stations swapped.
 
 ## Rules that must always hold
 1. Each station that's connected to an entrance has exactly one position, so every loop closes.
@@ -38,6 +23,14 @@
 9. On the plan, a straight passage with no shaft is never dashed beneath itself, or walled off.
 
 ## Other rules
+- A station with no way to an entrance gets no position and isn't drawn. Its readings are listed.
+- A loop misses badly if it's out by more than three times its readings' expected error.
+- Three reversals are tried: a compass that's 180 degrees out, a slope with the wrong sign, and both
+  at once, which is the two stations swapped.
+- Only the listed loops are judged.
+- `1` and `01` are two stations. A reading can't start from a station called `entrance`, or by any
+  other command's name, since that looks like a command without its star.
+- The side view compares two passages only at the ends of their overlap.
 - A reading's expected error is the square root of `length² + (tape × angle)²`, from `*accuracy`
   with the angle in radians. It's taken to be the same in every direction.
 - A way from one entrance to another counts as a loop. The list begins with as many loops as it

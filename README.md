@@ -71,6 +71,19 @@ the chamber's floor. And only the rounded end is opened. A passage is dashed whe
 legs themselves, as when it doubles back or leaves by a chamber's side, or if it gets under a chamber
 by a shaft or another route.
 
+## Other limits
+
+- A station with no way to an entrance gets no position, and isn't drawn.
+- A loop only misses badly past three times its expected error, so a smaller mistake goes unreported.
+- Only the listed loops are judged. A long loop can miss badly while each of the short ones that
+  make it up is just allowed, which can hide a stretched tape or a reversal that's barely over.
+- Only three slips are tried, on one reading at a time: a compass that's 180 degrees out, a slope
+  with the wrong sign, and swapped stations.
+- `1` and `01` are two stations, so that slip can leave a loop open with no warning.
+- A reading can't start from a station called `entrance`, or by any other command's name.
+- The side view compares two passages only at the ends of their overlap. If they meet just in the
+  middle, one is dashed all the way.
+
 ## What's proved
 
 These hold for any notebook, once its text has been read. They're about the survey that the report
@@ -128,3 +141,5 @@ compass and slope lead, and a reading's expected error.
 A cave of 100,000 stations takes about ten seconds with both pictures. The slowest case is the side
 view of a level maze, whose passages all land on one another: about a minute for 40,000 junctions.
 Finding that maze's loops takes half a minute if it also has 2,000 roughly surveyed ones.
+The plan also slows down if one station's walls take in thousands of sloping legs: three seconds for
+10,000 of them, and four times as long for twice as many.
