@@ -1,19 +1,21 @@
 # Notes
 
 ## Open questions
-- Only rounded ends are opened to a ramp. One that leaves a chamber by its side, or under the
-  widening mouth of another leg, can still be dashed and walled off, and one that leaves its end at
-  a right angle is only half open. Should a chamber's sides be opened too?
-- A straight ramp that's surveyed a second time, with other stations, counts as another route. So
-  one survey can be dashed under the other's rounded ends. Should rule 9 cover that?
+- A backsight is "two readings with one tape". If its leg is also read on another line, that tape
+  counts twice in the mean, as it would with the readings one to a line. Should it count once?
+- A reading of a leg that agrees isn't tried alone on a bad loop, since the others vouch for it.
+  That narrows rule 4: on a nearly level leg, such as `1/1`, one wrong sign can agree and still tip
+  a loop just over its allowance. Should such a reading be tried too?
+- A repeat under a finer `*accuracy` becomes its leg's surest reading, and so shrinks allowances even
+  if its numbers are the same. Rule 12 doesn't take that for an exact repeat. Should it?
 
 ## Rules that must always hold
 1. Each station that's connected to an entrance has exactly one position, so every loop closes.
 2. A fixed entrance never moves.
 3. Every reading is counted once: as used, as excluded by the surveyor, or as not connected to an
    entrance. An excluded reading has no effect on the map.
-4. If reversing one reading would explain a loop that misses badly, I'm told which. The map still
-   uses that reading as I wrote it.
+4. If reversing one leg's readings together, or one reading of a disagreeing leg, would explain a
+   loop that misses badly, I'm told which. The map still uses the readings as I wrote them.
 5. A loop's error is spread over its readings, and the less certain ones take more of it.
 6. On the plan, a wall is dashed where it runs beneath another passage, and nowhere else. A rounded
    end is open to a passage that leads steadily away from its station, so neither is beneath.
@@ -21,12 +23,29 @@
 8. A reversal that's named with only a cave's first entrance fixed is still named when I fix more,
    wherever I put them.
 9. On the plan, a straight passage with no shaft is never dashed beneath itself, or walled off.
+10. Each station is where least squares puts it from the separate readings. Writing two on one line,
+    or taking several as a leg, moves nothing.
+11. Readings that disagree are never averaged without my being told, even where there's no loop.
+12. Adding an exact backsight or repeat after a leg's only reading changes neither the length
+    surveyed, nor which loops are listed, nor their misses and allowances, beyond rounding.
 
 ## Other rules
+- A line with a backsight is two readings with one tape, and its walls belong to the first. It needs
+  a slash in both the compass and the slope, but one `-` will do for the compass if both slopes are
+  vertical, however they're written. An excluded line counts as one reading.
+- All the used readings between two stations are one leg, with the first one's direction and place
+  in the order. It leads to their mean, weighted as in the adjustment. Loops are made of legs.
+- A leg disagrees if two of its readings end farther apart than three times the root of their summed
+  squared expected errors. The report gives the pair that's most metres over, or the earliest such.
+- A disagreeing leg's suspects are the reversals of one reading that would make it agree. Those that
+  would spoil a loop come last. Otherwise they go by most loops closed, smallest gap as printed,
+  earliest reading, and then compass, slope, stations.
 - A station with no way to an entrance gets no position and isn't drawn. Its readings are listed.
-- A loop misses badly if it's out by more than three times its readings' expected error.
+- A loop misses badly if it's out by more than three times its legs' expected error. A leg has that
+  of its surest reading.
 - Three reversals are tried: a compass that's 180 degrees out, a slope with the wrong sign, and both
-  at once, which is the two stations swapped.
+  at once, which is the two stations swapped. A leg's readings are reversed together in any way that
+  one of them could be.
 - Only the listed loops are judged.
 - `1` and `01` are two stations. A reading can't start from a station called `entrance`, or by any
   other command's name, since that looks like a command without its star.
@@ -41,6 +60,10 @@
   the most loops, and then those that leave the smallest miss.
 - The pictures mark a bad loop in orange. They mark its suspects in red, except those that would
   spoil another loop or that explain fewer loops than the best.
+- A disagreeing leg is orange, or red if it has a suspect that spoils no loop or a loop marks it red.
+  The pictures' warning counts these legs, and the key explains their colour.
+- A leg is drawn once, with the walls of all its readings, each facing as it was taken. It's a shaft
+  if any of them is vertical. Reading it again makes no loose end, and doesn't round off a dead end.
 - A tape or a wall's distance is at most 100 km, a coordinate at most 100,000 km, and the length in
   `*accuracy` from 1 mm to 100 m. A reading can't go from a station to itself.
 - Invisible characters, such as a byte-order mark, are ignored except in the title. Any kind of
@@ -52,14 +75,17 @@
 - An excluded reading needs two stations and something after them, which isn't checked.
 - `--stations` lists stations in the order that they're first named, but those that only excluded
   readings name come last.
-- The length surveyed is the sum of the used tapes, so a leg that's read twice counts twice.
+- The length surveyed is the sum of the legs' lengths, and each is the plain mean of its tapes.
 - A wall that wasn't measured is drawn 0.5 m away. A station that's measured twice takes in both.
 - A vertical reading's left and right face the way of the station's first reading that isn't
   vertical, even if it has a compass.
 - On the plan, a passage is beneath another if its ceiling is over 1 cm below the other's floor.
   Otherwise they're drawn open to each other. A shaft is drawn as part of the level at its top.
-- A reading with a tape of 0 doesn't stop a passage from leading steadily away, unless it's
-  vertical. A reading between two of its stations leads away too, even if they're equally far.
+- A leg whose length is 0, or whose readings cancel on the plan, doesn't stop a passage from leading
+  steadily away, unless it's a shaft. A leg between two of the passage's stations leads away too,
+  even if they're equally far.
+- A chamber's sides aren't opened, and a ramp that's surveyed again with other stations is another
+  route, which rule 9 doesn't cover.
 - A leg that doubles back over or under one of a station's legs doesn't lead away from that station,
   even if it's so long that it ends farther off than it began.
 - In the side view, each loop is cut, and the loose end says which station it goes on to. Where
