@@ -12,6 +12,7 @@ pub data Station {
   walls: Walls? = none,     // from a *walls line
 }
 
+// A line with a backsight is two of these.
 pub data Reading {
   line: Size,
   from: Size,

@@ -158,10 +158,33 @@ fn Parser.add_reading(edit self, line: Size, words: [Str]) {
     fail BadLine { message: "the reading goes from {words[0]} to itself" }
   }
 
+  (compass, back_compass) = words[3].cut('/')
+  (slope, back_slope) = words[4].cut('/')
+  back: Shot? = match (back_compass, back_slope) {
+    (none, none) => none
+    (some(bearing), some(rise)) if not [compass, slope, bearing, rise].has("") => {
+      @shot(words[2], bearing, rise)
+    }
+    (none, some(rise)) if compass == "-" and is_vertical(slope) and is_vertical(rise) => {
+      @shot(words[2], compass, rise)
+    }
+    else => fail BadLine { message: "a backsight needs a compass and a slope" }
+  }
+
+  shot = @shot(words[2], compass, slope)
+  walls: Walls? = if words.size == 9 { parse_walls(words[5..]) } else { none }
+  (from, to) = (@station(words[0]), @station(words[1]))
+  @readings.push(Reading { line, from, to, shot, walls })
+  if back is not none {
+    @readings.push(Reading { line, from: to, to: from, shot: back })
+  }
+}
+
+fn Parser.shot(self, tape: Str, compass: Str, slope: Str) -> Shot {
   shot = Shot {
-    tape: number(words[2], :tape),
-    compass: optional_number(words[3], :compass),
-    slope: parse_slope(words[4]),
+    tape: number(tape, :tape),
+    compass: optional_number(compass, :compass),
+    slope: parse_slope(slope),
     declination: @declination,
     accuracy: @accuracy,
   }
@@ -170,8 +193,7 @@ fn Parser.add_reading(edit self, line: Size, words: [Str]) {
     fail BadLine { message: "only a vertical reading can leave out the compass" }
   }
 
-  walls: Walls? = if words.size == 9 { parse_walls(words[5..]) } else { none }
-  @readings.push(Reading { line, from: @station(words[0]), to: @station(words[1]), shot, walls })
+  shot
 }
 
 // The first line to name a station settles its capitals, even if that line is refused.
@@ -211,6 +233,10 @@ fn parse_slope(word: Str) -> F64 {
     "down" => -90.0
     else => number(word, :slope)
   }
+}
+
+fn is_vertical(slope: Str) -> Bool {
+  (parse_slope(slope).abs() == 90.0) catch _ { false }
 }
 
 fn parse_walls(words: [Str]) -> Walls {

@@ -115,7 +115,7 @@ test "a station can't be fixed twice, or have two *walls lines" {
 }
 
 test "a damaged notebook is read or refused, with no panic" (position: u16, new_byte: u8?) {
-  var bytes = copy every_kind_of_line.bytes
+  var bytes = concat([every_kind_of_line, "\n3 5 4 90/271 -5/+4\n5 6 3 - down/up"])
   at = Int(position) % bytes.size
   if new_byte is some(byte) { bytes[at] = byte } else { bytes.truncate(at) }
   _ = mistakes_in(bytes)
@@ -311,4 +311,50 @@ test "no word that begins with a star can be excluded, whatever follows it" {
   name = each(Command.all.map(command => copy command.name) + ["fix", ""])
   expect mistakes_in("*exclude {each(Unseen.all).text}*{name}{" 1".repeat(each(0..10))}")
     == ["1: *exclude is only for readings; put # before a command"]
+}
+
+test "a backsight is a second reading the other way, with the same tape and no walls" {
+  (both, first, second) = each(
+    ("90/271 -5/+4", "90 -5", "271 +4"),
+    ("- down/up", "- down", "- up"),
+    ("-/- down/up", "- down", "- up"),
+    ("- -90/down", "- down", "- down"),
+    ("-/45 down/88", "- down", "45 88"),
+  )
+  start = "*declination 2\n*accuracy 0.02 0.5\n"
+  apart = parse("{start}a b 12 {first} 1 2 3 4\nb a 12 {second}")
+  expect parse("{start}a b 12 {both} 1 2 3 4")
+    == Notebook { ..apart, readings: apart.readings.map(reading => Reading { ..reading, line: 3 }) }
+}
+
+test "half a backsight is refused" {
+  angles = each(
+    "90/270 -5",
+    "90 -5/5",
+    "- -5/5",
+    "- down/85",
+    "- 85/down",
+    "90 down/up",
+    "-/- down",
+    "90/ -5/5",
+    "90/270 /5",
+    "- down/",
+  )
+  expect mistakes_in("*entrance a 0 0 100\na b 12 {angles}\n")
+    == ["2: a backsight needs a compass and a slope"]
+}
+
+test "both halves of a backsight are checked like any reading" {
+  expect mistakes_in("a b 5 361/1 0/0\na b 5 0/180 0/91\na b 5 0/1/2 0/0\na b 5 0/- 0/0") == [
+    "1: the compass must be a number from 0 to 360, not 361",
+    "2: the slope must be a number from -90 to 90, not 91",
+    "3: the compass must be a number from 0 to 360, not 1/2",
+    "4: only a vertical reading can leave out the compass",
+  ]
+}
+
+test "a slash in an excluded line, or in a name, makes no second reading" {
+  expect parse(
+    each("*exclude a b 5 0/180 0/0", "*exclude a b 5 0/180 0", "a/1 a/2 5 0 0")
+  ).readings.size == 1
 }
