@@ -15,7 +15,7 @@ pub fn positions(notebook: Notebook, network: Network) -> List<Point?> {
   }
 
   claim every at in 0..result.size { (result[at] is none) == (network.steps[at] is none) }
-  claim balance.is_balanced(notebook.stations, network.legs, result)
+  claim balance.is_balanced(notebook.stations, network.used, result)
 
   solved = springs_of(notebook.stations, network).solve()
   var placed = List<Point?>()
@@ -23,12 +23,12 @@ pub fn positions(notebook: Notebook, network: Network) -> List<Point?> {
     if network.steps[at] is none {
       placed.push(none)
     } else {
-      placed.push(station.entrance else solved[at] else panic("a leg leads to this station"))
+      placed.push(station.entrance else solved[at] else panic("a reading leads to this station"))
     }
   }
 
-  if not balance.check(notebook.stations, network.legs, placed) {
-    panic("the springs come to rest where the legs balance")
+  if not balance.check(notebook.stations, network.used, placed) {
+    panic("the springs come to rest where the readings balance")
   }
 
   placed
@@ -37,13 +37,13 @@ pub fn positions(notebook: Notebook, network: Network) -> List<Point?> {
 // An entrance isn't one of the points that move. It only anchors its neighbours.
 fn springs_of(stations: [Station], network: Network) -> Springs {
   var springs = Springs.new(stations.size)
-  for leg in network.legs {
-    offset = leg.shot.offset()
-    weight = 1.0 / leg.shot.variance()
-    match (stations[leg.from].entrance, stations[leg.to].entrance) {
-      (none, none) => springs.join(leg.from, leg.to, offset, weight)
-      (some(from), none) => springs.anchor(leg.to, from + offset, weight)
-      (none, some(to)) => springs.anchor(leg.from, to - offset, weight)
+  for reading in network.used {
+    offset = reading.shot.offset()
+    weight = 1.0 / reading.shot.variance()
+    match (stations[reading.from].entrance, stations[reading.to].entrance) {
+      (none, none) => springs.join(reading.from, reading.to, offset, weight)
+      (some(from), none) => springs.anchor(reading.to, from + offset, weight)
+      (none, some(to)) => springs.anchor(reading.from, to - offset, weight)
       (some(_), some(_)) => {}
     }
   }

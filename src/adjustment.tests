@@ -47,11 +47,11 @@ test "an excluded reading has no effect on any position" (tangle: Tangle) {
 test "at each station that's free to move, the weighted errors cancel" (tangle: Tangle) {
   survey = survey_of(tangle.text())
   var sums = List.filled(survey.positions.size, Point.zero())
-  for leg in survey.network.legs {
-    error = survey.position(leg.to) - survey.position(leg.from) - leg.shot.offset()
-    weight = 1.0 / (0.01 + (leg.shot.tape * 0.017_453_292_519_943_3).powi(2))
-    sums[leg.to] += error.scale(weight)
-    sums[leg.from] -= error.scale(weight)
+  for reading in survey.network.used {
+    error = survey.position(reading.to) - survey.position(reading.from) - reading.shot.offset()
+    weight = 1.0 / (0.01 + (reading.shot.tape * 0.017_453_292_519_943_3).powi(2))
+    sums[reading.to] += error.scale(weight)
+    sums[reading.from] -= error.scale(weight)
   }
 
   for at, station in survey.notebook.stations {
@@ -107,5 +107,5 @@ test "any mix of the largest and smallest numbers passes the check of balance" (
   }
 
   survey = survey_of(text)
-  expect balance.check(survey.notebook.stations, survey.network.legs, survey.positions)
+  expect balance.check(survey.notebook.stations, survey.network.used, survey.positions)
 }

@@ -3,7 +3,7 @@ import ./caves { Tangle, survey_of }
 import ./survey { Survey }
 
 fn Survey.accepts(self, positions: [Point?]) -> Bool {
-  check(@notebook.stations, @network.legs, positions)
+  check(@notebook.stations, @network.used, positions)
 }
 
 test "a station that's a hundredth of a millimetre out of place is caught" (tangle: Tangle) {

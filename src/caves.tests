@@ -27,8 +27,17 @@ pub data Row {
   walls: [Wall?; 4]?,  // left, right, up and down
 }
 
-pub fn Row.line(self) -> Text {
-  var line = "{@from} {@to} {@tape} {@compass} {@slope}"
+// Returns the exact backsight.
+pub fn Row.backward(self) -> Row {
+  Row { ..self, from: @to, to: @from, compass: (@compass + 180) % 360, slope: -@slope, walls: none }
+}
+
+pub fn Row.line(self, backsight: Row? = none) -> Text {
+  var line = match backsight {
+    none => "{@from} {@to} {@tape} {@compass} {@slope}"
+    some(back) => "{@from} {@to} {@tape} {@compass}/{back.compass} {@slope}/{back.slope}"
+  }
+
   if @walls is some(walls) {
     for wall in walls {
       line.add(if wall is some(metres) { " {metres}" } else { " -" })
@@ -41,16 +50,37 @@ pub fn Row.line(self) -> Text {
 // A cave whose readings needn't agree at all. Station 0 is always an entrance.
 pub data Tangle { other_entrances: List<(Name, i8, i8, i8)>, rows: List<Row> }
 
-pub fn Tangle.text(self) -> Text {
+// Keeps only the first row between any two stations.
+pub fn Tangle.read_once(self) -> Tangle {
+  var joined = Set<(Int, Int)>()
+  rows = @rows.filter(row => joined.add((min(row.from, row.to), max(row.from, row.to))))
+  Tangle { ..self, rows }
+}
+
+// The ways to read a row again, with no error.
+pub type Rereading = no_more | backsight | repeat | backward_at_end
+
+// The rows take turns at the ways in `again`.
+pub fn Tangle.text(self, again: [Rereading] = [:no_more]) -> Text {
   var text = "*entrance 0 0 0 0\n", fixed = Set<Int>.of([0])
   for (name, east, north, height) in @other_entrances.first_items(2) {
     if not fixed.has(name) { text.add("*entrance {name} {east} {north} {height}\n") }
     fixed.add(name)
   }
 
-  for row in @rows.first_items(30) {
-    if row.from != row.to { text.add("{row.line()}\n") }
+  var end = ""
+  for at, row in @rows.first_items(30) {
+    if row.from == row.to { continue }
+    match again[at % again.size] {
+      :no_more => text.add("{row.line()}\n")
+      :backsight => text.add("{row.line(row.backward())}\n")
+      :repeat => text.add("{row.line()}\n".repeat(2))
+      :backward_at_end => {
+        text.add("{row.line()}\n")
+        end.add("{row.backward().line()}\n")
+      }
+    }
   }
 
-  text
+  text + end
 }

@@ -2,14 +2,15 @@
 // another is a loop too, since their fixed positions close it.
 part proofs/loops, proofs/coverage
 
-import ./network { Leg, Network }
+import ./leg { Leg }
+import ./network { Network }
 import ./notebook { Notebook, Station }
 import ./shot { Point }
 
 // A loop misses badly if it's out by more than this many times its expected error.
 const tolerance: F64 = 3.0
 
-// One of the network's legs, walked with or against the way that it was read.
+// One of the network's legs, walked with or against the way that it was first read.
 pub data Step { leg: Size, is_forward: Bool }
 
 pub fn Step.start(self, legs: [Leg]) -> Size {
@@ -57,7 +58,7 @@ fn hidden_loops(notebook: Notebook, linked: Network, listed: [Loop]) -> List<Loo
   simpler = network.with_first_entrances(notebook, linked.legs)
   if simpler.entrances == notebook.entrances { return [] }
 
-  relinked = Network { ..linked, steps: network.link(simpler).steps }
+  relinked = Network { ..linked, steps: network.steps_from_entrances(simpler) }
   known = Set.of(listed.map(each => each.sorted_legs()))
   var found = List<Loop>()
   for Loop { steps, .. } in basic_loops(simpler.stations, relinked) {
@@ -118,8 +119,8 @@ pub spec fn is_loop(stations: [Station], legs: [Leg], steps: [Step]) -> Bool {
     and every at in 1..steps.size { steps[at - 1].end(legs) == steps[at].start(legs) }
 }
 
-// Says that the loop's miss is how far its legs, as they were written, lead from where they should,
-// and that it's allowed three times their expected error.
+// Says that the loop's miss is how far its legs, before any adjustment, lead from where they
+// should, and that it's allowed three times their expected error.
 pub spec fn is_measured(stations: [Station], legs: [Leg], listed: Loop) -> Bool {
   steps = listed.steps
   if not is_loop(stations, legs, steps) { return false }
@@ -135,14 +136,14 @@ spec fn total_offset(legs: [Leg], steps: [Step]) -> Point {
   step = steps.last() else return Point.zero()
   before = total_offset(legs, steps[..steps.size - 1])
   leg = legs.get(step.leg) else return before
-  before + if step.is_forward { leg.shot.offset() } else { -leg.shot.offset() }
+  before + if step.is_forward { leg.offset } else { -leg.offset }
 }
 
 spec fn total_variance(legs: [Leg], steps: [Step]) -> F64 {
   step = steps.last() else return 0.0
   before = total_variance(legs, steps[..steps.size - 1])
   leg = legs.get(step.leg) else return before
-  before + leg.shot.variance()
+  before + leg.variance
 }
 
 // Says that a leg which lies on any loop of the cave lies on a listed one.
@@ -221,15 +222,15 @@ fn measure(stations: [Station], legs: [Leg], take steps: List<Step>) -> Loop {
     invariant identical(miss, total_offset(legs, steps[..done]))
     invariant identical(variance, total_variance(legs, steps[..done]))
 
-    miss += step.along(legs[step.leg].shot.offset())
-    variance += legs[step.leg].shot.variance()
+    miss += step.along(legs[step.leg].offset)
+    variance += legs[step.leg].variance
   }
 
   start = stations[steps[0].start(legs)]
   end = stations[steps[steps.size - 1].end(legs)]
   if (start.entrance, end.entrance) is (some(from), some(to)) { miss -= to - from }
 
-  length = steps.sum(step => legs[step.leg].shot.tape)
+  length = steps.sum(step => legs[step.leg].length)
   Loop { steps, length, miss, allowance: tolerance * variance.sqrt() }
 }
 
@@ -276,7 +277,7 @@ fn Maze.add_leads(self, from: Size, so_far: F64, edit found: Heap<Lead>) {
   }
 
   for (step, to) in @exits[from] {
-    variance = so_far + @legs[step.leg].shot.variance()
+    variance = so_far + @legs[step.leg].variance
     found.push(Lead { step, from, to, variance }, is_surer)
   }
 }

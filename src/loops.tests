@@ -56,7 +56,7 @@ test "a loop is unbroken, and the adjustment takes up exactly its miss" (tangle:
     for at, step in found.steps {
       if at > 0 { expect found.steps[at - 1].end(legs) == step.start(legs) }
       adjusted = survey.position(step.end(legs)) - survey.position(step.start(legs))
-      left += adjusted - step.along(legs[step.leg].shot.offset())
+      left += adjusted - step.along(legs[step.leg].offset)
     }
 
     expect left.length() < 0.000_001

@@ -1,25 +1,15 @@
 // Links the readings to the entrances, and decides which of them make up the map.
 import graph { UnionFind }
-import ./notebook { Notebook, Reading, Walls }
-import ./shot { Shot }
+import ./leg { Leg, UsedReading, are_legs_of, legs_of }
+import ./notebook { Notebook, Reading }
 
 pub type Fate = used | excluded | not_connected
-
-// A reading that's used.
-pub data Leg { line: Size, from: Size, to: Size, shot: Shot, walls: Walls? } where from != to
-
-pub fn Leg.has_end(self, station: Size) -> Bool { station == @from or station == @to }
-
-pub fn Leg.other_end(self, station: Size) -> Size {
-  if station == @from { @to } else { @from }
-}
-
-pub fn Leg.meets(self, other: Leg) -> Bool { other.has_end(@from) or other.has_end(@to) }
 
 pub data Network {
   // For each station, the fewest readings that lead to it from an entrance, if any do.
   steps: List<Size?>,
   fates: List<Fate>,  // for each reading
+  used: List<UsedReading>,
   legs: List<Leg>,
 }
 
@@ -34,33 +24,34 @@ pub fn link(notebook: Notebook) -> Network {
     }
   }
 
-  claim result.legs.size == result.count(:used)
-  claim are_legs_of(notebook.readings, result.steps, result.legs)
+  claim result.used.size == result.count(:used)
+  claim are_used_of(notebook.readings, result.steps, result.used)
+  claim are_legs_of(result.used, result.legs)
   claim result.count(:used) + result.count(:excluded) + result.count(:not_connected)
     == notebook.readings.size
 
   steps = steps_from_entrances(notebook)
-  var fates = List<Fate>(), legs = List<Leg>()
+  var fates = List<Fate>(), used = List<UsedReading>()
   for done, Reading { line, from, to, shot, walls } in notebook.readings {
-    invariant are_legs_of(notebook.readings[..done], steps, legs)
+    invariant are_used_of(notebook.readings[..done], steps, used)
 
     match shot {
       none => fates.push(:excluded)
       some(_) if steps[from] is none => fates.push(:not_connected)
       some(measured) => {
         fates.push(:used)
-        legs.push(Leg { line, from, to, shot: measured, walls })
+        used.push(UsedReading { line, from, to, shot: measured, walls })
       }
     }
   }
 
-  Network { steps, fates, legs }
+  Network { steps, fates, legs: legs_of(used), used }
 }
 
-// Says that the legs are the used readings, one for one and in the notebook's order.
-pub spec fn are_legs_of(readings: [Reading], steps: [Size?], legs: [Leg]) -> Bool {
+// Says that `kept` has the used readings, one for one and in the notebook's order.
+pub spec fn are_used_of(readings: [Reading], steps: [Size?], kept: [UsedReading]) -> Bool {
   used = readings.filter(reading => is_used(steps, reading))
-  legs.size == used.size and every at, leg in legs { is_leg_of(leg, used[at]) }
+  kept.size == used.size and every at, reading in kept { is_as_written(reading, used[at]) }
 }
 
 spec fn is_used(steps: [Size?], reading: Reading) -> Bool {
@@ -71,12 +62,11 @@ spec fn is_reached(steps: [Size?], station: Size) -> Bool {
   station < steps.size and steps[station] is not none
 }
 
-// Says that the leg is the reading just as it was written.
-spec fn is_leg_of(leg: Leg, reading: Reading) -> Bool {
-  (leg.line, leg.from, leg.to) == (reading.line, reading.from, reading.to)
+spec fn is_as_written(used: UsedReading, reading: Reading) -> Bool {
+  (used.line, used.from, used.to) == (reading.line, reading.from, reading.to)
     and reading.shot is some(shot)
-    and identical(leg.shot, shot)
-    and identical(leg.walls, reading.walls)
+    and identical(used.shot, shot)
+    and identical(used.walls, reading.walls)
 }
 
 pub fn Network.count(self, fate: Fate) -> Size { @fates.count(each => each == fate) }
@@ -143,7 +133,7 @@ spec fn joins(reading: Reading, a: Int, b: Int) -> Bool {
     and ((reading.from == a and reading.to == b) or (reading.from == b and reading.to == a))
 }
 
-fn steps_from_entrances(notebook: Notebook) -> List<Size?> {
+pub fn steps_from_entrances(notebook: Notebook) -> List<Size?> {
   claim is_connection(notebook, result)
 
   neighbours = neighbours_of(notebook)

@@ -1,4 +1,5 @@
 import ./caves { Tangle }
+import ./notebook { Walls }
 import ./parser
 
 fn fates_in(text: Str) -> List<Fate> { link(parser.parse(text)).fates }
@@ -19,7 +20,7 @@ test "with no entrance, nothing is connected" {
 
 type Name = Int where 0 <= it < 8
 
-test "the legs are the readings that a flood from the entrances reaches" (
+test "the used readings are those that a flood from the entrances reaches" (
   entrances: Set<Name>,
   drawn: List<(Name, Name, Bool)>,
 ) {
@@ -43,14 +44,14 @@ test "the legs are the readings that a flood from the entrances reaches" (
     if not is_excluded and flooded.has(from) { lines.push(at + 1) }
   }
 
-  expect link(parser.parse(text)).legs.map(leg => leg.line) == lines
+  expect link(parser.parse(text)).used.map(reading => reading.line) == lines
 }
 
 // The claims on `link` start from a Notebook. This starts from its text.
-test "each leg can be written out again as the line that it came from" (tangle: Tangle) {
+test "each used reading can be written out again as the line that it came from" (tangle: Tangle) {
   text = tangle.text()
   notebook = parser.parse(text)
-  for Leg { line, from, to, shot, walls } in link(notebook).legs {
+  for UsedReading { line, from, to, shot, walls } in link(notebook).used {
     var numbers: List<F64?> = [shot.tape, shot.compass, shot.slope]
     if walls is some(Walls { left, right, up, down }) { numbers.extend([left, right, up, down]) }
 

@@ -2,7 +2,7 @@
 import markup
 import vectors { vec2 }
 import ./marks { Label }
-import ./network { Leg }
+import ./leg { Leg }
 import ./outline { Line, Outline, Overlap, Tube }
 import ./rooms { Room }
 import ./rounded_ends { RoundedEnds }
@@ -28,9 +28,9 @@ pub fn svg(survey: Survey) -> Text {
 
 // A plan can't show how deep a shaft is, so it's written beside it.
 fn pitches(survey: Survey) -> List<Label> {
-  survey.network.legs.filter(leg => leg.shot.is_vertical()).map(leg => Label {
+  survey.network.legs.filter(leg => leg.is_shaft).map(leg => Label {
     at: survey.position(leg.from).xy(),
-    words: "pitch {leg.shot.tape.round_to(1)} m",
+    words: "pitch {leg.length.round_to(1)} m",
     kind: :note,
   })
 }
@@ -41,7 +41,7 @@ fn floors(survey: Survey, page: Sheet, tubes: [Tube]) -> Html {
   bottom = min(lowest, top - 5.0)  // A cave that's nearly level gets nearly one tint.
   heights = survey.network.legs.map(leg => {
     (from, to) = (survey.position(leg.from).z, survey.position(leg.to).z)
-    if leg.shot.is_vertical() { max(from, to) } else { (from + to) / 2.0 }
+    if leg.is_shaft { max(from, to) } else { (from + to) / 2.0 }
   })
 
   order = List<Size>.filled_by(tubes.size, at => at).sorted_by(at => heights[at])
@@ -155,7 +155,7 @@ fn headroom(
   (first, second) = (spaces[leg.from], spaces[leg.to])
 
   var near = 0.0, far = 1.0
-  if leg.shot.is_vertical() {
+  if leg.is_shaft {
     // A shaft counts as part of the level at its top, or its rim would vanish into both levels.
     near = if from.z > to.z { 0.0 } else { 1.0 }
     far = near

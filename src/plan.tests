@@ -276,3 +276,9 @@ test "a ramp stays open through a sharp bend, so long as each station is farther
   bend = chamber + "1 2 4 90 -35\n" + ramp(2, 3, "4 {each(0, 350, 190)} -35")
   expect is_all_open(bend)
 }
+
+test "a leg is a shaft if any of its readings is vertical, and has one label" {
+  readings = each("1 2 14 - down\n2 1 16 40 88", "1 2 14 40 -88\n2 1 16 - up")
+  file = svg(survey_of("*entrance 1 0 0 100\n{readings}"))
+  expect file.count(">pitch ") == 1 and file.contains(">pitch 15 m<")
+}

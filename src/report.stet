@@ -1,7 +1,9 @@
 // The text that the command prints.
 import unicode
+import ./leg { Leg, Slip, UsedReading }
 import ./loops { Loop }
 import ./network { Fate }
+import ./shot { Reversal, Shot }
 import ./survey { Survey }
 import ./suspects { Suspect }
 
@@ -24,7 +26,7 @@ pub fn summary(survey: Survey) -> Text {
 
   stations =
     survey.positions.count(position => position is not none).with_noun("station", "stations")
-  length = survey.network.legs.sum(leg => leg.shot.tape)
+  length = survey.network.legs.sum(leg => leg.length)
   "{stations}, {metres(length)} m surveyed, {metres(top - bottom)} m from top to bottom"
 }
 
@@ -75,22 +77,47 @@ fn suspects_section(survey: Survey, loop_index: Size) -> Text {
 }
 
 fn suspect_row(survey: Survey, suspect: Suspect) -> List<Text> {
-  leg = survey.network.legs[suspect.step.leg]
-  reversed = leg.shot.reversed(suspect.reversal)
-  change: Text = match suspect.reversal {
-    :compass => {
-      (some(written), some(other)) =
-        (leg.shot.compass, reversed.compass) else panic("a reversed compass has a bearing")
-      "compass {other.round_to(4)}, not {written}"
-    }
-    :slope => "slope {reversed.slope}, not {leg.shot.slope}"
-    :stations => "stations swapped"
-  }
-
   var effect = "leaves {metres(suspect.miss_left)} m"
   if suspect.explains.size > 1 { effect.add(", and explains {suspect.explains.size} loops") }
   if suspect.spoils.first() is some(other) { effect.add(", but would spoil loop {other + 1}") }
-  ["      line {leg.line}", survey.notebook.ends(leg.from, leg.to), change, effect]
+  slip_row(survey, survey.network.legs[suspect.step.leg], suspect.slip, effect)
+}
+
+fn slip_row(survey: Survey, leg: Leg, slip: Slip, effect: Str) -> List<Text> {
+  readings = leg.reversed_by(slip)
+  UsedReading { from, to, shot, .. } = readings[0]
+  change: Text = if readings.size == 1 {
+    change_to(shot, slip.reversal)
+  } else {
+    joint_change(slip.reversal)
+  }
+
+  ["      {lines_of(readings)}", survey.notebook.ends(from, to), change, effect]
+}
+
+fn lines_of(readings: [UsedReading]) -> Text {
+  var lines = readings.map(reading => "{reading.line}")
+  lines.dedup()
+  "{if lines.size == 1 { "line" } else { "lines" }} {lines.join(", ")}"
+}
+
+fn change_to(shot: Shot, reversal: Reversal) -> Text {
+  reversed = shot.reversed(reversal)
+  match reversal {
+    :compass => {
+      (some(written), some(other)) =
+        (shot.compass, reversed.compass) else panic("a reversed compass has a bearing")
+      "compass {other.round_to(4)}, not {written}"
+    }
+    :slope => "slope {reversed.slope}, not {shot.slope}"
+    :stations => "stations swapped"
+  }
+}
+
+table joint_change(reversal: Reversal) -> Str {
+  :compass  => "compasses reversed"
+  :slope    => "slopes reversed"
+  :stations => "stations swapped"
 }
 
 fn route(survey: Survey, found: Loop) -> Text {

@@ -38,15 +38,16 @@ test "each loop is listed with its route and its miss" {
     1 2 10 0 0
     2 3 10 0 0
     2 4 10 90 0
-    4 2 10.2 270 0
+    4 5 5.1 270 0
+    5 2 5.1 270 0
     """)
   expect text.contains("""
     Loops: 2 (1 missing badly)
       Loop 1 MISSES BADLY: 5.00 m out in 20.00 m, with 0.85 m allowed
         1 2 3 (entrance to entrance)
         No one reversed reading would explain it.
-      Loop 2 closes: 0.20 m out in 20.20 m, with 0.86 m allowed
-        2 4 2
+      Loop 2 closes: 0.20 m out in 20.20 m, with 0.83 m allowed
+        2 4 5 2
     """)
 }
 
@@ -54,10 +55,11 @@ test "suspects are listed under their loop, with what the other loops say" {
   text = report_on("""
     *entrance 1 0 0 0
     1 2 10 0 0
-    1 2 10 0 0
+    1 5 7.07 315 0
     2 3 10 90 0
     3 4 10.1 0.1 0
     4 1 10 270 0
+    5 2 7.07 45 0
     """)
   expect text.ends_with("""
       Loop 2 MISSES BADLY: 20.10 m out in 40.10 m, with 1.21 m allowed
@@ -71,31 +73,36 @@ test "suspects are listed under their loop, with what the other loops say" {
 }
 
 test "a reversed slope and swapped stations are each put in words" {
-  text = report_on("*entrance 1 0 0 0\n*entrance 2 0 8.66 5\n1 2 10 0 -30\n2 1 10 0 30")
-  expect text.contains("line 3  1 to 2  slope 30, not -30  leaves 0.00 m\n")
-  expect text.contains("line 4  2 to 1  stations swapped  leaves 0.00 m\n")
+  ends = "*entrance 1 0 0 0\n*entrance 2 0 8.66 5\n"
+  (readings, row) = each(
+    ("1 2 10 0 -30", "line 3  1 to 2  slope 30, not -30"),
+    ("2 1 10 0 30", "line 3  2 to 1  stations swapped"),
+    ("1 2 10 0/180 -30/30\n2 1 10 180 30", "lines 3, 4  1 to 2  slopes reversed"),
+    ("1 2 10 0/180 30/30", "line 3  2 to 1  slope -30, not 30"),
+  )
+  expect report_on("{ends}{readings}").contains("      {row}  leaves 0.00 m\n")
 }
 
 type Coordinate = Int where -30 <= it <= 30
 type Name = Int where 0 <= it < 6
 
-// Stations 0 and 5 are the entrances. A reading is on a loop if it's connected to one, and its ends
-// would still be joined without it, underground or by the surface.
-fn is_on_a_loop(legs: [(Name, Name)], chosen: Size) -> Bool {
+fn is_same_pair(a: (Name, Name), b: (Name, Name)) -> Bool { a == b or a == (b.1, b.0) }
+
+// Stations 0 and 5 are the entrances. A leg is on a loop if it's connected to one, and the other
+// legs would still join its ends, underground or by the surface.
+fn is_on_a_loop(chosen: (Name, Name), others: [(Name, Name)]) -> Bool {
   var regions: List<Int> = [0, 1, 2, 3, 4, 0]
-  for at, (from, to) in legs {
-    if at != chosen {
-      regions = regions.map(each => if each == regions[from] { regions[to] } else { each })
-    }
+  for (from, to) in others {
+    regions = regions.map(each => if each == regions[from] { regions[to] } else { each })
   }
 
-  regions[legs[chosen].0] == regions[0] and regions[legs[chosen].1] == regions[0]
+  regions[chosen.0] == regions[0] and regions[chosen.1] == regions[0]
 }
 
-// Says that reversing the line is said to close a loop exactly, and to spoil none.
-fn names_line(printed: Str, line: Size) -> Bool {
+// Says that reversing the lines is said to close a loop exactly, and to spoil none.
+fn blames(printed: Str, lines: Str) -> Bool {
   printed.lines().any(
-    row => row.starts_with("      line {line} ")
+    row => row.starts_with("      {lines} ")
       and row.contains("leaves 0.00 m")
       and not row.contains("spoil")
   )
@@ -123,8 +130,9 @@ test "swapped stations in a cave of many loops are reported if any loop goes thr
   }
 
   printed = report_on(text)
-  is_named = names_line(printed, planted + 1)
-  expect is_named == is_on_a_loop(legs, planted)
+  others = legs.filter(pair => not is_same_pair(pair, legs[planted]))
+  is_named = blames(printed, "line {planted + 1}")
+  expect is_named == is_on_a_loop(legs[planted], others)
   expect printed.contains("MISSES BADLY") == is_named and not printed.contains("No one reversed")
 }
 
@@ -178,9 +186,13 @@ test "a reversal on a loop of careful readings is reported, whatever rough ones 
 
   // A loop with one of these is allowed 300 m, which would hide any reversal.
   lines.push("*accuracy 100 0\n")
+  ends = (ways[planted].0, ways[planted].1)
+  is_direct = ways[planted].2 == 1
+  var rough_lines = ""
   for (from, to) in rough {
     if from != to {
       lines.push("{from} {to} {shot_along(points[to] - points[from])}\n")
+      if is_direct and is_same_pair((from, to), ends) { rough_lines.add(", {lines.size}") }
     }
   }
 
@@ -188,8 +200,16 @@ test "a reversal on a loop of careful readings is reported, whatever rough ones 
     lines.push("*entrance {at} {points[at].x} {points[at].y} {points[at].z}\n")
   }
 
-  if is_on_a_loop(ways.map(((from, to, _)) => (from, to)), planted) {
-    expect names_line(report_on(lines.join("")), planted_line)
+  var others = copy ways
+  _ = others.remove(planted)
+  others.retain(
+    ((from, to, count)) => not (is_direct and count == 1 and is_same_pair((from, to), ends))
+  )
+  if is_on_a_loop(ends, others.map(((from, to, _)) => (from, to))) {
+    // Rough readings agree with anything, so they're reversed along with a lone careful one.
+    is_joint = others.size == ways.size - 1 and not rough_lines.is_empty()
+    blamed = if is_joint { "lines {planted_line}{rough_lines}" } else { "line {planted_line}" }
+    expect blames(report_on(lines.join("")), blamed)
   }
 }
 
@@ -310,4 +330,19 @@ test "an entrance that's off the loop doesn't hide a reversal in it either" {
     Nothing was corrected. Check the readings, and mend or *exclude the wrong one.
 
     """
+}
+
+test "a leg's readings are reversed together, and named by their lines" {
+  text = report_on("""
+    *entrance a 0 0 100
+    a b 12 90 0
+    b c 9.5 180 18
+    b c 9.5 181 19
+    b c 9.5 179 18
+    c a 15.3 233/53 11/-11
+    """)
+  expect text.contains("3 stations, 36.80 m surveyed")
+  expect text.contains(
+    "first:\n      lines 3, 4, 5  b to c  stations swapped  leaves 0.07 m\nNothing"
+  )
 }

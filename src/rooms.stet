@@ -1,6 +1,6 @@
 // The space around each station. A passage is drawn as the shape that joins two of these.
 import vectors { vec2 }
-import ./network { Leg }
+import ./leg { Leg, UsedReading }
 import ./notebook { Walls }
 import ./shapes { Flat, ellipse }
 import ./survey { Survey }
@@ -25,21 +25,29 @@ pub fn rooms(survey: Survey) -> List<Room> {
   stations = survey.notebook.stations
   legs_at = survey.network.legs_at_stations()
   List.filled_by(stations.size, at => {
-    room(at, stations[at].walls, legs_at[at].map(leg => survey.network.legs[leg]))
+    var readings = List<UsedReading>()
+    for leg in legs_at[at] { readings.extend(survey.network.legs[leg].readings) }
+    readings.sort_by(reading => reading.line)
+    room(at, stations[at].walls, readings, roundness_at(survey.network.legs, legs_at[at]))
   })
+}
+
+// Nothing was surveyed past a dead end, so it's drawn blunt.
+fn roundness_at(legs: [Leg], meeting: [Size]) -> F64 {
+  if meeting.any(at => legs[at].is_shaft) { 1.0 } else if meeting.size < 2 { 0.35 } else { 0.8 }
 }
 
 // A cross-section that was measured at a station.
 type Section { facing: Flat, walls: Walls }
 
 // A station's walls may be measured more than once, and the room takes in all of them.
-fn room(station: Size, own_walls: Walls?, legs: [Leg]) -> Room {
-  facing = legs.filter_map(heading).first() else vec2(0.0, 1.0)
+fn room(station: Size, own_walls: Walls?, readings: [UsedReading], roundness: F64) -> Room {
+  facing = readings.filter_map(heading).first() else vec2(0.0, 1.0)
   var sections = List<Section>()
   if own_walls is some(walls) { sections.push(Section { facing, walls }) }
-  for leg in legs {
-    if leg.to == station and leg.walls is some(walls) {
-      sections.push(Section { facing: heading(leg) else facing, walls })
+  for reading in readings {
+    if reading.to == station and reading.walls is some(walls) {
+      sections.push(Section { facing: heading(reading) else facing, walls })
     }
   }
 
@@ -49,15 +57,6 @@ fn room(station: Size, own_walls: Walls?, legs: [Leg]) -> Room {
   sections.retain(section => section.walls.left is not none or section.walls.right is not none)
   if sections.is_empty() {
     sections.push(Section { facing, walls: Walls { left: none, right: none, up, down } })
-  }
-
-  // Nothing was surveyed past a dead end, so it's drawn blunt.
-  roundness = if legs.any(leg => leg.shot.is_vertical()) {
-    1.0
-  } else if legs.size < 2 {
-    0.35
-  } else {
-    0.8
   }
 
   var footprint = List<Flat>(), sides = List<Flat>(), radius = 0.0
@@ -75,5 +74,5 @@ fn room(station: Size, own_walls: Walls?, legs: [Leg]) -> Room {
   Room { footprint, sides, radius, up, down, roundness }
 }
 
-// Returns the way that the surveyor faced, unless the leg has no length on the plan.
-fn heading(leg: Leg) -> Flat? { leg.shot.offset().xy().normalize() }
+// Returns the way that the surveyor faced, unless the reading has no length on the plan.
+fn heading(reading: UsedReading) -> Flat? { reading.shot.offset().xy().normalize() }

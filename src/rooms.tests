@@ -32,3 +32,14 @@ test "a station that's measured twice takes in both" {
   twice = room_of("1 2 10 90 0  3 0.2 0.1 -\n1 2 10 90 0  1 0.3 - 0.2\n1 2 10 90 0  - - - -", 1)
   expect north_and_south(twice) == (3.0, 0.3) and twice.up == 0.1 and twice.down == 0.2
 }
+
+test "each reading of a leg has its walls where it ended, facing as it was taken" {
+  both_ways = "1 2 10 90/270 0/0  3 1 1 1\n2 1 10 270 0  4 2 1 1"
+  expect north_and_south(room_of(both_ways, 1)) == (3.0, 1.0)
+  expect north_and_south(room_of(both_ways, 0)) == (2.0, 4.0)
+}
+
+test "a *walls line faces the first sloping reading, though a later one is on an earlier leg" {
+  found = room_of("*walls 1 3 1 0 0\n1 2 5 - up\n1 3 10 90 0\n1 2 5 0 89", 0)
+  expect north_and_south(found) == (3.0, 1.0)
+}

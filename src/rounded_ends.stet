@@ -1,7 +1,7 @@
 // The rounded end that the plan draws past a station is only a guess. Whatever the heights say,
 // it's open to any passage that leads steadily away from that station.
 import ./box_tree { BoxTree }
-import ./network { Leg }
+import ./leg { Leg }
 import ./outline { Line, Overlap, without_all }
 import ./rooms { Room }
 import ./shapes { Flat, Shape, Span }
@@ -63,8 +63,8 @@ fn trunk(survey: Survey, spaces: [Room], leg: Leg) -> Shape {
   }))
 }
 
-// Says that the reading goes somewhere on the plan.
-fn has_run(leg: Leg) -> Bool { leg.shot.tape > 0.0 and not leg.shot.is_vertical() }
+// Says that the leg goes somewhere on the plan.
+fn has_run(leg: Leg) -> Bool { leg.length > 0.0 and not leg.is_shaft }
 
 // Returns the parts of the line at which a rounded end of the leg `own` is open to the leg `way`.
 pub fn RoundedEnds.openings(
@@ -102,7 +102,7 @@ fn RoundedEnds.in_trunk(self, at: Size, line: Line) -> List<Span> {
 // Every leg at a station is drawn around its whole room, and so shares the others' rounded ends.
 fn RoundedEnds.in_rounded_end(self, leg: Leg, station: Size, line: Line) -> List<Span> {
   var found = List<Span>()
-  if not leg.shot.is_vertical() {
+  if not leg.is_shaft {
     found = @past(leg, station, line)
   } else if @survey.position(station).z < @survey.position(leg.other_end(station)).z {
     return found  // A shaft is drawn at the level of its top.
@@ -143,10 +143,10 @@ fn RoundedEnds.leads_away(edit self, station: Size, leg: Size) -> Bool {
 // A shaft doesn't. Nor does a leg that doubles back over or under one of the station's own, even if
 // it's so long that it ends farther away than it began.
 fn RoundedEnds.may_lead_away(self, station: Size, leg: Size) -> Bool {
-  Leg { from, to, shot, .. } = @legs[leg]
+  Leg { from, to, is_shaft, .. } = @legs[leg]
   part = Line { start: @place(from), end: @place(to) }.part_beside(@place(station))
   doubles_back = 0.0 < part < 1.0 and @crossings[leg].any(other => @legs[other].has_end(station))
-  not shot.is_vertical() and not doubles_back
+  not is_shaft and not doubles_back
 }
 
 fn RoundedEnds.is_reached_steadily(edit self, station: Size, goal: Size) -> Bool {
@@ -167,8 +167,8 @@ fn RoundedEnds.search_back(self, station: Size, goal: Size) -> Bool {
       before = @legs[leg].other_end(at)
       gain = (@place(at) - origin).length() - (@place(before) - origin).length()
 
-      // A reading of no length only gives one spot a second name.
-      is_steady = gain > rounding or @legs[leg].shot.tape == 0.0
+      // A leg of no length only gives one spot a second name.
+      is_steady = gain > rounding or @legs[leg].length == 0.0
       if is_steady and @may_lead_away(station, leg) and seen.add(before) { waiting.push(before) }
     }
   }

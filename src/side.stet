@@ -2,7 +2,7 @@
 import markup
 import vectors { vec2 }
 import ./marks { Label }
-import ./network { Leg }
+import ./leg { Leg }
 import ./outline { Line, Outline, Tube }
 import ./rooms { Room, least_radius }
 import ./shapes { Flat, Shape, ellipse }
@@ -74,7 +74,7 @@ fn trace(survey: Survey, spaces: [Room], tubes: [Tube]) -> Outline {
 // As on the plan, a shaft counts as its top, even if a loop has left it leaning.
 fn part_along(leg: Leg, line: Line, point: Flat) -> F64 {
   run = line.end.x - line.start.x
-  if leg.shot.is_vertical() or run == 0.0 {
+  if leg.is_shaft or run == 0.0 {
     return if line.start.y >= line.end.y { 0.0 } else { 1.0 }
   }
 

@@ -126,3 +126,31 @@ test "any branching cave is dashed the same, whichever way its shafts were read"
     expect upward[at].is_near(downward, 0.1)
   }
 }
+
+// The shaft is on the longest way, or else rounding would decide which way its foot is unrolled.
+test "exact backsights and repeats change neither picture of a cave with no loop" (
+  again: [caves.Rereading; 5],
+) {
+  rows = [
+    (0, 1, 12, 91, -3),
+    (1, 2, 9, 2, 5),
+    (2, 5, 15, 134, -1),
+    (2, 3, 6, 0, -90),
+    (3, 4, 17, 205, -8),
+  ]
+  cave = Tangle {
+    other_entrances: [],
+    rows: rows.map(((from, to, tape, compass, slope)) => caves.Row {
+      from,
+      to,
+      tape,
+      compass,
+      slope,
+      walls: [1, 2, 3, 1],
+    }),
+  }
+
+  (once, twice) = (survey_of(cave.text()), survey_of(cave.text(again)))
+  expect plan.svg(twice) == plan.svg(once)
+  expect svg(twice) == svg(once)
+}

@@ -1,6 +1,7 @@
 // All that's worked out from a notebook. The report and the pictures are made from this.
 import ./adjustment
 import ./balance
+import ./leg { are_legs_of }
 import ./loops { Loop }
 import ./network { Network }
 import ./notebook { Notebook }
@@ -25,9 +26,12 @@ pub type Survey {
     if station.entrance is not none { identical(@positions[at], station.entrance) }
   }
 
-  // The legs are the used readings as they were written, and the positions are their best fit.
-  claim network.are_legs_of(@notebook.readings, @network.steps, @network.legs)
-  claim balance.is_balanced(@notebook.stations, @network.legs, @positions)
+  // The used readings are as they were written, and the positions are their best fit.
+  claim network.are_used_of(@notebook.readings, @network.steps, @network.used)
+  claim balance.is_balanced(@notebook.stations, @network.used, @positions)
+
+  // All the used readings between two stations are one leg.
+  claim are_legs_of(@network.used, @network.legs)
 
   // Each listed loop is a loop of the cave, and every leg that's on a loop is on a listed one.
   claim every listed in @loops {

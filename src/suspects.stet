@@ -1,12 +1,12 @@
-// Tests whether one reversed reading would explain a loop that misses badly. The legs are only
-// read, so nothing here can change the map.
+// Tests whether one reversed leg or reading would explain a loop that misses badly. The legs are
+// only read, so nothing here can change the map.
 import ./loops { Loop, Step }
-import ./network { Leg }
-import ./shot { Point, Reversal, Shot }
+import ./leg { Leg, Slip }
+import ./shot { Point }
 
 pub data Suspect {
   step: Step,
-  reversal: Reversal,
+  slip: Slip,
   miss_left: F64,        // how far the loop would still miss
   explains: List<Size>,  // all the loops that miss badly, and would close
   spoils: List<Size>,    // the loops that close, and would miss badly
@@ -32,24 +32,35 @@ pub spec fn are_suspects_of(legs: [Leg], found: Loop, suspects: [Suspect]) -> Bo
 }
 
 spec fn is_fair(legs: [Leg], found: Loop, suspect: Suspect) -> Bool {
-  found.steps.has(suspect.step) and would_explain(legs, found, suspect.step, suspect.reversal)
+  found.steps.has(suspect.step) and would_explain(legs, found, suspect.step, suspect.slip)
 }
 
 spec fn names_all(legs: [Leg], found: Loop, suspects: [Suspect], step: Step) -> Bool {
-  every reversal: Reversal {
-    if would_explain(legs, found, step, reversal) { names(suspects, step, reversal) }
+  every slip: Slip {
+    if would_explain(legs, found, step, slip) { names(suspects, step, slip) }
   }
 }
 
-spec fn would_explain(legs: [Leg], found: Loop, step: Step, reversal: Reversal) -> Bool {
+spec fn would_explain(legs: [Leg], found: Loop, step: Step, slip: Slip) -> Bool {
   leg = legs.get(step.leg) else return false
   found.misses_badly()
-    and leg.shot.can_reverse(reversal)
-    and found.allows(found.miss + step.along(shift(leg.shot, reversal)))
+    and is_tried(leg, slip)
+    and found.allows(found.miss + step.along(leg.shift(slip)))
 }
 
-spec fn names(suspects: [Suspect], step: Step, reversal: Reversal) -> Bool {
-  any suspect in suspects { suspect.step == step and suspect.reversal == reversal }
+// A leg's readings are reversed together in any way that one of them could be, and each alone if
+// they disagree.
+spec fn is_tried(leg: Leg, slip: Slip) -> Bool {
+  match slip.reading {
+    none => any reading in leg.readings { reading.shot.can_reverse(slip.reversal) }
+    some(at) => leg.disagrees()
+      and at < leg.readings.size
+      and leg.readings[at].shot.can_reverse(slip.reversal)
+  }
+}
+
+spec fn names(suspects: [Suspect], step: Step, slip: Slip) -> Bool {
+  any suspect in suspects { suspect.step == step and suspect.slip == slip }
 }
 
 // A leg's part in a loop.
@@ -64,18 +75,18 @@ fn suspects_of(legs: [Leg], loops: [Loop], uses: [List<Use>], found: Loop) -> Li
     invariant every suspect in suspects { is_fair(legs, found, suspect) }
     invariant every earlier in found.steps[..done] { names_all(legs, found, suspects, earlier) }
 
-    shot = legs[step.leg].shot
-    for tried, reversal in Reversal.all {
+    slips = legs[step.leg].joint_slips() + legs[step.leg].lone_slips()
+    for tried, slip in slips {
       invariant every suspect in suspects { is_fair(legs, found, suspect) }
-      invariant every earlier in Reversal.all[..tried] {
+      invariant every earlier in slips[..tried] {
         if would_explain(legs, found, step, earlier) { names(suspects, step, earlier) }
       }
 
-      change = shift(shot, reversal)
+      change = legs[step.leg].shift(slip)
       miss = found.miss + step.along(change)
-      if shot.can_reverse(reversal) and found.allows(miss) {
+      if found.allows(miss) {
         (explains, spoils) = effect_on_loops(loops, uses[step.leg], change)
-        suspects.push(Suspect { step, reversal, miss_left: miss.length(), explains, spoils })
+        suspects.push(Suspect { step, slip, miss_left: miss.length(), explains, spoils })
       }
     }
   }
@@ -85,11 +96,6 @@ fn suspects_of(legs: [Leg], loops: [Loop], uses: [List<Use>], found: Loop) -> Li
 
 // A loop that closes as it is speaks for each of its readings, unless two mistakes cancel.
 pub fn Suspect.is_doubtful(self) -> Bool { not @spoils.is_empty() }
-
-// Returns how far the reversal would move the end of the shot.
-fn shift(shot: Shot, reversal: Reversal) -> Point {
-  shot.reversed(reversal).offset() - shot.offset()
-}
 
 // Returns the loops that a change to one leg would close, and those that it would spoil.
 fn effect_on_loops(loops: [Loop], uses: [Use], change: Point) -> (List<Size>, List<Size>) {

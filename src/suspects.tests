@@ -1,10 +1,14 @@
 import vectors { vec3 }
 import ./caves { shot_along, survey_of }
+import ./shot { Reversal }
 
 fn suspects_in(text: Str) -> List<List<(Size, Reversal)>> {
   survey = survey_of(text)
   survey.suspects.map(suspects => {
-    suspects.map(suspect => (survey.network.legs[suspect.step.leg].line, suspect.reversal))
+    suspects.map(suspect => {
+      readings = survey.network.legs[suspect.step.leg].reversed_by(suspect.slip)
+      (readings[0].line, suspect.slip.reversal)
+    })
   })
 }
 
@@ -40,10 +44,11 @@ test "a suspect that another loop speaks for comes last" {
   survey = survey_of("""
     *entrance 1 0 0 0
     1 2 10 0 0
-    1 2 10 0 0
+    1 5 7.07 315 0
     2 3 10 90 0
     3 4 10.1 0 0
     4 1 10 270 0
+    5 2 7.07 45 0
     """)
   suspects = survey.suspects[1]
   expect suspects.map(suspect => (suspect.step.leg, suspect.spoils)) == [(3, []), (0, [0])]
@@ -67,8 +72,21 @@ test "a suspect that explains two loops comes before one that explains only one"
 }
 
 test "the map still uses a suspect reading as it's written" {
-  survey = survey_of("*entrance 1 0 0 0\n1 2 10 0 0\n1 2 10 180 0")
+  survey = survey_of("*entrance 1 0 0 0\n1 2 10 0 0\n3 2 10 180 0\n*entrance 3 0 0 0")
   expect not survey.suspects[0].is_empty() and survey.position(1).length() < 0.000_001
+}
+
+test "a leg is reversed in any way that one of its readings could be" {
+  ends = "*entrance 1 0 0 0\n*entrance 2 0 10 0\n"
+  expect suspects_in("{ends}1 2 10 180/0 0/0") == [[(3, :compass)]]
+  expect suspects_in("{ends}1 2 10 180/0 0/1") == [[(3, :compass), (3, :stations)]]
+}
+
+test "a reading is tried alone only if its leg disagrees" {
+  expect suspects_in(triangle("1 2 20 0 30\n1 2 20 180 30")) == [[(3, :compass)]]
+
+  // Reversing either of these alone would close the loop.
+  expect suspects_in("*entrance 1 0 0 0\n*entrance 2 0 0 0\n1 2 10 0/180 0/0") == [[]]
 }
 
 type Coordinate = Int where -30 <= it <= 30

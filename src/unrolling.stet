@@ -112,7 +112,7 @@ fn lay_out(survey: Survey, entrance: Size, branches: [Branch]) -> List<(F64, F64
     place = arrival.place + way * run.length()
     spans.push((arrival.place, place))
     if not branch.is_loose {
-      is_pitch = survey.network.legs[branch.leg].shot.is_vertical()
+      is_pitch = survey.network.legs[branch.leg].is_shaft
       arrivals[branch.far] = Arrival { place, way, run: if is_pitch { Flat.zero() } else { run } }
     }
   }

@@ -1,0 +1,42 @@
+// Compares where the readings of one leg end.
+import ./shot { Point }
+
+// Two readings disagree if they're apart by more than this many times their expected error.
+const tolerance: F64 = 3.0
+
+// Where a reading leads from its leg's first station.
+pub data End { offset: Point, variance: F64 }
+
+// The gap between two of a list's ends, which are given by their positions in it.
+pub data Gap { earlier: Size, later: Size, width: F64, allowance: F64 }
+
+fn Gap.excess(self) -> F64 { @width - @allowance }
+
+// Says that no two of the ends are too far apart.
+pub spec fn agree(ends: [End]) -> Bool {
+  every later in 0..ends.size {
+    every earlier in 0..later { not are_apart(ends[earlier], ends[later]) }
+  }
+}
+
+pub spec fn are_apart(a: End, b: End) -> Bool {
+  (a.offset - b.offset).length() > 3.0 * (a.variance + b.variance).sqrt()
+}
+
+// Returns the gap that's most metres over its allowance, if any is over.
+pub fn worst(ends: [End]) -> Gap? {
+  claim (result is none) == agree(ends)
+
+  var found: Gap? = none
+  for earlier, a in ends {
+    for later in earlier + 1..ends.size {
+      width = (a.offset - ends[later].offset).length()
+      allowance = tolerance * (a.variance + ends[later].variance).sqrt()
+      gap = Gap { earlier, later, width, allowance }
+      if found is some(wider) and wider.excess() >= gap.excess() { continue }
+      if width > allowance { found = gap }
+    }
+  }
+
+  found
+}
