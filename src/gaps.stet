@@ -40,3 +40,13 @@ pub fn worst(ends: [End]) -> Gap? {
 
   found
 }
+
+// Returns the greatest distance between two of the ends, whatever they're allowed.
+pub fn widest(ends: [End]) -> F64 {
+  var found = 0.0
+  for at, a in ends {
+    for b in ends[at + 1..] { found = max(found, (a.offset - b.offset).length()) }
+  }
+
+  found
+}

@@ -1,5 +1,6 @@
 // The text that the command prints.
 import unicode
+import ./disagreements { LegSuspect }
 import ./leg { Leg, Slip, UsedReading }
 import ./loops { Loop }
 import ./network { Fate }
@@ -11,8 +12,9 @@ pub fn report(survey: Survey, lists_stations: Bool) -> Text {
   var sections: List<Text> = [
     "{survey.notebook.title}\n{summary(survey)}\n",
     readings_section(survey),
-    loops_section(survey),
   ]
+  if legs_section(survey) is some(section) { sections.push(section) }
+  sections.push(loops_section(survey))
   if lists_stations { sections.push(stations_section(survey)) }
   sections.join("\n")
 }
@@ -51,6 +53,33 @@ fn readings_section(survey: Survey) -> Text {
   "Readings: {total} ({counts.join(", ")})\n{unicode.format_table(rows, [])}"
 }
 
+// Returns none if no leg has several readings.
+fn legs_section(survey: Survey) -> Text? {
+  legs = survey.network.legs
+  repeated = legs.count(leg => leg.readings.size > 1)
+  if repeated == 0 { return none }
+
+  var text =
+    "Legs read more than once: {repeated} ({legs.count(leg => leg.disagrees())} disagreeing)\n"
+  for at, leg in legs {
+    gap = leg.worst_gap else continue
+    text.add("  {survey.notebook.ends(leg.from, leg.to)} DISAGREES on {lines_of(leg.readings)}:")
+    text.add(" {metres(gap.width)} m apart, with {metres(gap.allowance)} m allowed\n")
+    text.add(
+      suspects_table(survey.leg_suspects[at].map(suspect => leg_suspect_row(survey, leg, suspect)))
+    )
+  }
+
+  text
+}
+
+fn leg_suspect_row(survey: Survey, leg: Leg, suspect: LegSuspect) -> List<Text> {
+  var effect = "leaves {metres(suspect.gap_left)} m"
+  if suspect.closes.first() is some(bad) { effect.add(", and closes loop {bad + 1}") }
+  if suspect.spoils.first() is some(good) { effect.add(", but would spoil loop {good + 1}") }
+  slip_row(survey, leg, suspect.slip, effect)
+}
+
 fn loops_section(survey: Survey) -> Text {
   bad = survey.loops.count(found => found.misses_badly())
   var text = "Loops: {survey.loops.size} ({bad} missing badly)\n"
@@ -59,20 +88,20 @@ fn loops_section(survey: Survey) -> Text {
     text.add("  Loop {at + 1} {verdict}: {metres(found.miss.length())} m out")
     text.add(" in {metres(found.length)} m, with {metres(found.allowance)} m allowed\n")
     text.add("    {route(survey, found)}\n")
-    if found.misses_badly() { text.add(suspects_section(survey, at)) }
+    if found.misses_badly() {
+      text.add(suspects_table(survey.suspects[at].map(suspect => suspect_row(survey, suspect))))
+    }
   }
 
-  if bad > 0 {
+  if bad > 0 or survey.network.legs.any(leg => leg.disagrees()) {
     text.add("Nothing was corrected. Check the readings, and mend or *exclude the wrong one.\n")
   }
 
   text
 }
 
-fn suspects_section(survey: Survey, loop_index: Size) -> Text {
-  suspects = survey.suspects[loop_index]
-  if suspects.is_empty() { return "    No one reversed reading would explain it.\n" }
-  rows = suspects.map(suspect => suspect_row(survey, suspect))
+fn suspects_table(rows: [List<Text>]) -> Text {
+  if rows.is_empty() { return "    No one reversed reading would explain it.\n" }
   "    One reversed reading would explain it. The likeliest is first:\n{unicode.format_table(rows, [])}"
 }
 

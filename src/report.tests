@@ -108,7 +108,7 @@ fn blames(printed: Str, lines: Str) -> Bool {
   )
 }
 
-test "swapped stations in a cave of many loops are reported if any loop goes through them" (
+test "swapped stations in a cave of many loops are reported if a loop or a repeat checks them" (
   corners: [(Coordinate, Coordinate); 6],
   drawn: [(Name, Name); 9],
   choice: u8,
@@ -132,8 +132,11 @@ test "swapped stations in a cave of many loops are reported if any loop goes thr
   printed = report_on(text)
   others = legs.filter(pair => not is_same_pair(pair, legs[planted]))
   is_named = blames(printed, "line {planted + 1}")
-  expect is_named == is_on_a_loop(legs[planted], others)
-  expect printed.contains("MISSES BADLY") == is_named and not printed.contains("No one reversed")
+  is_looped = is_on_a_loop(legs[planted], others)
+  is_connected = is_on_a_loop(legs[planted], legs)
+  is_repeated = is_connected and others.size < legs.size - 1
+  expect is_named == (is_looped or is_repeated) and printed.contains("DISAGREES") == is_repeated
+  expect printed.contains("MISSES BADLY") == is_looped and not printed.contains("No one reversed")
 }
 
 test "a rough reading across a loop doesn't hide a reversal in it" {
@@ -202,12 +205,10 @@ test "a reversal on a loop of careful readings is reported, whatever rough ones 
 
   var others = copy ways
   _ = others.remove(planted)
-  others.retain(
-    ((from, to, count)) => not (is_direct and count == 1 and is_same_pair((from, to), ends))
-  )
   if is_on_a_loop(ends, others.map(((from, to, _)) => (from, to))) {
     // Rough readings agree with anything, so they're reversed along with a lone careful one.
-    is_joint = others.size == ways.size - 1 and not rough_lines.is_empty()
+    is_alone = not others.any(((from, to, count)) => count == 1 and is_same_pair((from, to), ends))
+    is_joint = is_alone and not rough_lines.is_empty()
     blamed = if is_joint { "lines {planted_line}{rough_lines}" } else { "line {planted_line}" }
     expect blames(report_on(lines.join("")), blamed)
   }
@@ -332,6 +333,121 @@ test "an entrance that's off the loop doesn't hide a reversal in it either" {
     """
 }
 
+test "repeats that agree are counted, and make no loop" {
+  survey = survey_of("""
+    *entrance 1 0 0 100
+    1 2 10 90 0
+    2 3 8.1 0 -30
+    2 3 8.2 1 -30
+    2 3 8.3 359 -31
+    *accuracy 0.02 0.3
+    2 1 10.4 271 0
+    """)
+  expect report(survey, lists_stations: true) == """
+    Cave survey
+    3 stations, 18.40 m surveyed, 4.14 m from top to bottom
+
+    Readings: 5 (5 used, 0 excluded, 0 not connected to an entrance)
+
+    Legs read more than once: 2 (0 disagreeing)
+
+    Loops: 0 (0 missing badly)
+
+    Station   East  North  Height
+    1         0.00   0.00  100.00  entrance
+    2        10.37  -0.17  100.00
+    3        10.37   6.91   95.86
+
+    """
+}
+
+test "a loop and a shaft with backsights are counted once" {
+  text = report_on("""
+    *entrance a 0 0 100
+    *walls a 1 1 2 0
+    a b 12 90/272 0/+1 1 2 2 1
+    b c 9 359/181 0/0 1 1 1 1
+    c a 15 233 0
+    c d 6 - down/up 2 2 1 1
+    """)
+  expect text == """
+    Cave survey
+    4 stations, 42.00 m surveyed, 6.07 m from top to bottom
+
+    Readings: 7 (7 used, 0 excluded, 0 not connected to an entrance)
+
+    Legs read more than once: 3 (0 disagreeing)
+
+    Loops: 1 (0 missing badly)
+      Loop 1 closes: 0.26 m out in 36.00 m, with 1.23 m allowed
+        a b c a
+
+    """
+}
+
+test "a reversed reading is named under its leg, and under its loop" {
+  text = report_on("""
+    *entrance a 0 0 100
+    a b 12 90/270 0/0
+    b c 9 180/181 0/0
+    c a 15 233/53 0/0
+    """)
+  expect text == """
+    Cave survey
+    3 stations, 36.00 m surveyed, 0.00 m from top to bottom
+
+    Readings: 6 (6 used, 0 excluded, 0 not connected to an entrance)
+
+    Legs read more than once: 3 (1 disagreeing)
+      b to c DISAGREES on line 3: 18.00 m apart, with 0.79 m allowed
+        One reversed reading would explain it. The likeliest is first:
+          line 3  b to c  compass 0, not 180  leaves 0.16 m, and closes loop 1
+          line 3  c to b  compass 1, not 181  leaves 0.16 m
+
+    Loops: 1 (1 missing badly)
+      Loop 1 MISSES BADLY: 9.03 m out in 36.00 m, with 1.23 m allowed
+        a b c a
+        One reversed reading would explain it. The likeliest is first:
+          line 3  b to c  compass 0, not 180  leaves 0.10 m
+    Nothing was corrected. Check the readings, and mend or *exclude the wrong one.
+
+    """
+}
+
+test "legs that disagree are listed though there's no loop" {
+  text = report_on("""
+    *entrance 1 0 0 100
+    1 2 10 90 -20
+    1 2 10 91 20
+    2 1 10 270 21
+    2 3 10 0 0
+    2 3 9.4 0 0
+    3 2 10.6 180 0
+    3 4 5 40/41 -10/-10
+    """)
+  expect text == """
+    Cave survey
+    4 stations, 25.00 m surveyed, 1.19 m from top to bottom
+
+    Readings: 8 (8 used, 0 excluded, 0 not connected to an entrance)
+
+    Legs read more than once: 3 (3 disagreeing)
+      1 to 2 DISAGREES on lines 2, 3, 4: 7.01 m apart, with 0.85 m allowed
+        One reversed reading would explain it. The likeliest is first:
+          line 3  1 to 2  slope -20, not 20  leaves 0.24 m
+      2 to 3 DISAGREES on lines 5, 6, 7: 1.20 m apart, with 0.85 m allowed
+        No one reversed reading would explain it.
+      3 to 4 DISAGREES on line 8: 10.00 m apart, with 0.56 m allowed
+        One reversed reading would explain it. The likeliest is first:
+          line 8  3 to 4  stations swapped  leaves 0.09 m
+          line 8  4 to 3  stations swapped  leaves 0.09 m
+
+    Loops: 0 (0 missing badly)
+    Nothing was corrected. Check the readings, and mend or *exclude the wrong one.
+
+    """
+}
+
 test "a leg's readings are reversed together, and named by their lines" {
   text = report_on("""
     *entrance a 0 0 100
@@ -341,8 +457,77 @@ test "a leg's readings are reversed together, and named by their lines" {
     b c 9.5 179 18
     c a 15.3 233/53 11/-11
     """)
-  expect text.contains("3 stations, 36.80 m surveyed")
-  expect text.contains(
-    "first:\n      lines 3, 4, 5  b to c  stations swapped  leaves 0.07 m\nNothing"
-  )
+  expect text == """
+    Cave survey
+    3 stations, 36.80 m surveyed, 2.97 m from top to bottom
+
+    Readings: 6 (6 used, 0 excluded, 0 not connected to an entrance)
+
+    Legs read more than once: 2 (0 disagreeing)
+
+    Loops: 1 (1 missing badly)
+      Loop 1 MISSES BADLY: 19.00 m out in 36.80 m, with 1.25 m allowed
+        a b c a
+        One reversed reading would explain it. The likeliest is first:
+          lines 3, 4, 5  b to c  stations swapped  leaves 0.07 m
+    Nothing was corrected. Check the readings, and mend or *exclude the wrong one.
+
+    """
+}
+
+test "a leg's suspect that would spoil a loop comes last" {
+  text = report_on("""
+    *entrance a 0 0 100
+    a b 12 90/270 4/4
+    b c 9 0 0
+    c a 15 233 3
+    """)
+  expect text == """
+    Cave survey
+    3 stations, 36.00 m surveyed, 0.35 m from top to bottom
+
+    Readings: 4 (4 used, 0 excluded, 0 not connected to an entrance)
+
+    Legs read more than once: 1 (1 disagreeing)
+      a to b DISAGREES on line 2: 1.67 m apart, with 0.98 m allowed
+        One reversed reading would explain it. The likeliest is first:
+          line 2  a to b  slope -4, not 4  leaves 0.00 m
+          line 2  b to a  slope -4, not 4  leaves 0.00 m, but would spoil loop 1
+
+    Loops: 1 (0 missing badly)
+      Loop 1 closes: 0.79 m out in 36.00 m, with 1.23 m allowed
+        a b c a
+    Nothing was corrected. Check the readings, and mend or *exclude the wrong one.
+
+    """
+}
+
+test "a backsight counts as two readings, unless it's excluded" {
+  text = report_on("""
+    *entrance a 0 0 100
+    *entrance b 10 0 100
+    a b 10 270/90 0/0
+    b c 5 0 0
+    *exclude c b 5 1?0/0 0/0
+    x y 4 10/10 0/0
+    """)
+  expect text == """
+    Cave survey
+    3 stations, 15.00 m surveyed, 0.00 m from top to bottom
+
+    Readings: 6 (3 used, 1 excluded, 2 not connected to an entrance)
+      line 5  c to b  excluded
+      line 6  x to y  not connected to an entrance
+      line 6  y to x  not connected to an entrance
+
+    Legs read more than once: 1 (0 disagreeing)
+
+    Loops: 1 (1 missing badly)
+      Loop 1 MISSES BADLY: 20.00 m out in 10.00 m, with 0.60 m allowed
+        a b (entrance to entrance)
+        One reversed reading would explain it. The likeliest is first:
+          line 3  a to b  compasses reversed  leaves 0.00 m
+    Nothing was corrected. Check the readings, and mend or *exclude the wrong one.
+
+    """
 }

@@ -1,6 +1,7 @@
 // All that's worked out from a notebook. The report and the pictures are made from this.
 import ./adjustment
 import ./balance
+import ./disagreements { LegSuspect }
 import ./leg { are_legs_of }
 import ./loops { Loop }
 import ./network { Network }
@@ -13,7 +14,8 @@ pub type Survey {
   pub readonly network: Network,
   pub readonly positions: List<Point?>,  // for each station
   pub readonly loops: List<Loop>,
-  pub readonly suspects: List<List<Suspect>>,  // for each loop, the likeliest first
+  pub readonly suspects: List<List<Suspect>>,         // for each loop, the likeliest first
+  pub readonly leg_suspects: List<List<LegSuspect>>,  // for each leg, the likeliest first
 }
   claim @positions.size == @notebook.stations.size
 
@@ -55,7 +57,8 @@ pub fn Survey.of(take notebook: Notebook) -> Survey {
   positions = adjustment.positions(notebook, linked)
   found = loops.find(notebook, linked)
   suspected = suspects.find(linked.legs, found)
-  Survey { notebook, network: linked, positions, loops: found, suspects: suspected }
+  leg_suspects = disagreements.find(linked.legs, found)
+  Survey { notebook, network: linked, positions, loops: found, suspects: suspected, leg_suspects }
 }
 
 pub fn Survey.position(self, station: Size) -> Point {

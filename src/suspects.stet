@@ -17,11 +17,7 @@ pub fn find(legs: [Leg], loops: [Loop]) -> List<List<Suspect>> {
   claim result.size == loops.size
   claim every at, found in loops { are_suspects_of(legs, found, result[at]) }
 
-  var uses = List.filled(legs.size, List<Use>())
-  for at, found in loops {
-    for step in found.steps { uses[step.leg].push(Use { loop_index: at, step }) }
-  }
-
+  uses = uses_of(legs, loops)
   loops.map(found => suspects_of(legs, loops, uses, found))
 }
 
@@ -64,7 +60,17 @@ spec fn names(suspects: [Suspect], step: Step, slip: Slip) -> Bool {
 }
 
 // A leg's part in a loop.
-type Use { loop_index: Size, step: Step }
+pub type Use { loop_index: Size, step: Step }
+
+// Returns each leg's parts in the loops, in the loops' order.
+pub fn uses_of(legs: [Leg], loops: [Loop]) -> List<List<Use>> {
+  var uses = List.filled(legs.size, List<Use>())
+  for at, found in loops {
+    for step in found.steps { uses[step.leg].push(Use { loop_index: at, step }) }
+  }
+
+  uses
+}
 
 fn suspects_of(legs: [Leg], loops: [Loop], uses: [List<Use>], found: Loop) -> List<Suspect> {
   claim are_suspects_of(legs, found, result)
@@ -98,7 +104,7 @@ fn suspects_of(legs: [Leg], loops: [Loop], uses: [List<Use>], found: Loop) -> Li
 pub fn Suspect.is_doubtful(self) -> Bool { not @spoils.is_empty() }
 
 // Returns the loops that a change to one leg would close, and those that it would spoil.
-fn effect_on_loops(loops: [Loop], uses: [Use], change: Point) -> (List<Size>, List<Size>) {
+pub fn effect_on_loops(loops: [Loop], uses: [Use], change: Point) -> (List<Size>, List<Size>) {
   var closed = List<Size>(), spoiled = List<Size>()
   for Use { loop_index, step } in uses {
     other = loops[loop_index]
