@@ -29,11 +29,14 @@ pub fn draw(
   take notes: List<Label>,
 ) -> Html {
   (in_bad_loop, is_suspect) = doubts(survey)
-  var bad_loops = Strokes {}, suspects = Strokes {}, suspect_ends = Set<Size>()
+  var bad_loops = Strokes {}, disagreeing = Strokes {}, suspects = Strokes {}
+  var suspect_ends = Set<Size>()
   for at, leg in survey.network.legs {
     if is_suspect[at] {
       suspects.append(traced.centres[at])
       suspect_ends.extend([leg.from, leg.to])
+    } else if leg.disagrees() {
+      disagreeing.append(traced.centres[at])
     } else if in_bad_loop[at] {
       bad_loops.append(traced.centres[at])
     }
@@ -54,12 +57,14 @@ pub fn draw(
     notes.push(Label { at: place, words: station.name, kind })
   }
 
+  var orange_legs = copy bad_loops
+  orange_legs.append(disagreeing)
   """
-    {page.strokes("bad-loops", bad_loops, orange, 2.0)}{page.strokes("suspects", suspects, red, 3.0)}
+    {page.strokes("bad-loops", orange_legs, orange, 2.0)}{page.strokes("suspects", suspects, red, 3.0)}
     <g id='stations'>{dots}</g>
     <g id='labels' stroke='{sheet.paper}' stroke-width='2.5' stroke-opacity='0.75' paint-order='stroke' stroke-linejoin='round'>
     {labels(page, notes)}</g>
-    {key(page, traced, bad_loops, suspects)}{sheet.text(vec2(sheet.margin, 80.0), warning(survey), colour: red)}
+    {key(page, traced, bad_loops, disagreeing, suspects)}{sheet.text(vec2(sheet.margin, 80.0), warning(survey), colour: red)}
     """
 }
 
@@ -68,7 +73,7 @@ pub fn draw(
 // in what two would leave can be chance.
 fn doubts(survey: Survey) -> (List<Bool>, List<Bool>) {
   var in_bad_loop = List.filled(survey.network.legs.size, false)
-  var is_suspect = List.filled(survey.network.legs.size, false)
+  var is_suspect = survey.leg_suspects.map(found => found.any(suspect => not suspect.is_doubtful()))
   for at, found in survey.loops {
     if not found.misses_badly() { continue }
     for step in found.steps { in_bad_loop[step.leg] = true }
@@ -85,12 +90,19 @@ fn doubts(survey: Survey) -> (List<Bool>, List<Bool>) {
 
 // A picture may be passed on without the report, so it says what's wrong with it.
 fn warning(survey: Survey) -> Text {
-  var sentences = List<Text>()
+  var faults = List<Text>(), sentences = List<Text>()
   bad = survey.loops.count(found => found.misses_badly())
   if bad > 0 {
-    sentences.push(
-      "{bad.with_noun("loop misses", "loops miss")} badly, and no reading was corrected."
-    )
+    faults.push("{bad.with_noun("loop misses", "loops miss")} badly")
+  }
+
+  disagreeing = survey.network.legs.count(leg => leg.disagrees())
+  if disagreeing > 0 {
+    faults.push(disagreeing.with_noun("leg disagrees", "legs disagree"))
+  }
+
+  if not faults.is_empty() {
+    sentences.push("{faults.join(", ")}, and no reading was corrected.")
   }
 
   lost = survey.network.count(:not_connected)
@@ -111,18 +123,28 @@ fn dot(at: Flat, kind: Kind) -> Html {
 }
 
 // The key only has what the picture uses.
-fn key(page: Sheet, traced: Outline, bad_loops: Strokes, suspects: Strokes) -> Html {
-  var x = page.size.x - sheet.margin - 190.0, y = page.size.y - 72.0
+fn key(
+  page: Sheet,
+  traced: Outline,
+  bad_loops: Strokes,
+  disagreeing: Strokes,
+  suspects: Strokes,
+) -> Html {
+  rows = [
+    (not traced.walls.dashed.is_empty(), ink, 1.4, "4 3", "hidden by another passage"),
+    (bad_loops != Strokes {}, orange, 2.0, "none", "loop that misses badly"),
+    (disagreeing != Strokes {}, orange, 2.0, "none", "leg whose readings disagree"),
+    (suspects != Strokes {}, red, 3.0, "none", "reading that may be reversed"),
+  ].filter(row => row.0)
+
+  // A fourth row would run off the page, so the key then starts higher.
+  x = page.size.x - sheet.margin - 190.0
+  var y = page.size.y - 21.0 - 17.0 * F64(max(rows.size, 3))
   var items: List<Html> = [
     dot(vec2(x + 12.0, y), :entrance),
     sheet.text(vec2(x + 32.0, y + 4.0), "entrance"),
   ]
-  for (is_used, colour, width, dashes, words) in [
-    (not traced.walls.dashed.is_empty(), ink, 1.4, "4 3", "hidden by another passage"),
-    (bad_loops != Strokes {}, orange, 2.0, "none", "loop that misses badly"),
-    (suspects != Strokes {}, red, 3.0, "none", "reading that may be reversed"),
-  ] {
-    if not is_used { continue }
+  for (_, colour, width, dashes, words) in rows {
     y += 17.0
     items.push(
       "<path d='M{x} {y} h25' stroke='{colour}' stroke-width='{width}' stroke-dasharray='{dashes}'/>\n"

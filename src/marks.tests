@@ -1,5 +1,6 @@
 import ./caves { survey_of }
 import ./plan
+import ./side
 
 const square = "*entrance 1 0 0 0\n1 2 10 0 0\n2 3 14 90 0\n3 4 8 180 0\n4 1 14.1 262 0\n"
 
@@ -23,6 +24,35 @@ test "a bad loop and its likeliest cause are marked" {
 test "two readings that would explain a loop equally well are both marked" {
   survey = survey_of("*entrance 1 0 0 0\n1 2 10 180 0\n2 3 14 90 0\n3 4 10 180 0\n4 1 14 270 0")
   expect doubts(survey).1 == [true, false, true, false]
+}
+
+// Says that the picture has a line in the group with this id.
+fn has_stroke(file: Str, id: Str) -> Bool {
+  group = file.cut_text("<g id='{id}'").1 else panic("every picture has this group")
+  group.cut_text("</g>").0.contains("d='M")
+}
+
+test "a disagreeing leg is orange, or red if it has a suspect that spoils no loop" {
+  (readings, is_red) = each(
+    ("1 2 10 0/190 0/0", false),
+    ("1 2 10 0/180 20/20", true),
+    ("1 2 10 0/180 20/20\n*entrance 2 0 9.4 0", false),
+  )
+  survey = survey_of("*entrance 1 0 0 0\n{readings}")
+  for file in [plan.svg(survey), side.svg(survey)] {
+    expect has_stroke(file, "suspects") == is_red and has_stroke(file, "bad-loops") != is_red
+    expect file.contains(">reading that may be reversed<") == is_red
+    expect file.contains(">leg whose readings disagree<") != is_red
+    expect file.contains(">1 leg disagrees, and no reading was corrected.<")
+      and not file.contains("badly")
+  }
+}
+
+test "a disagreeing leg with no suspect of its own is red if a loop suspects it" {
+  survey = survey_of(square.replace("1 2 10 0 0", "1 2 10 176/4 0/0") + "3 5 5 0/200 0/0")
+  expect survey.leg_suspects[0].is_empty()
+    and doubts(survey).1 == [true, false, false, false, false]
+  expect warning(survey) == "1 loop misses badly, 2 legs disagree, and no reading was corrected."
 }
 
 test "crowded labels don't overlap, and an entrance's comes first" {
