@@ -282,3 +282,19 @@ test "a leg is a shaft if any of its readings is vertical, and has one label" {
   file = svg(survey_of("*entrance 1 0 0 100\n{readings}"))
   expect file.count(">pitch ") == 1 and file.contains(">pitch 15 m<")
 }
+
+test "a straight ramp isn't walled off at a leg whose readings cancel on the plan" {
+  bearing = 15 * each(0..24)
+  reading = "3 {bearing} -45 4 4 1 1"
+  cancelled = "3 4 3 {bearing}/{bearing} {each("0/0", "-45/-45", "-45/45")} 4 4 1 1\n"
+  expect is_all_open("*entrance 0 0 0 0\n" + ramp(0, 3, reading) + cancelled + ramp(4, 3, reading))
+}
+
+test "no straight passage is dashed or walled off for being read again" (
+  bearing: caves.Compass,
+  first: [Stretch; 6],
+  again: [Stretch; 6],
+) {
+  repeats = straight_passage(bearing, again).replace("*entrance 0 0 0 0\n", "")
+  expect is_all_open(straight_passage(bearing, first) + repeats)
+}

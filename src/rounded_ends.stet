@@ -64,7 +64,12 @@ fn trunk(survey: Survey, spaces: [Room], leg: Leg) -> Shape {
 }
 
 // Says that the leg goes somewhere on the plan.
-fn has_run(leg: Leg) -> Bool { leg.length > 0.0 and not leg.is_shaft }
+fn has_run(leg: Leg) -> Bool { leg.length > 0.0 and not leg.is_shaft and not cancels(leg) }
+
+// A reading whose compass is reversed can cancel another on the plan.
+fn cancels(leg: Leg) -> Bool {
+  leg.readings.size > 1 and leg.offset.xy().length() <= rounding
+}
 
 // Returns the parts of the line at which a rounded end of the leg `own` is open to the leg `way`.
 pub fn RoundedEnds.openings(
@@ -146,7 +151,12 @@ fn RoundedEnds.may_lead_away(self, station: Size, leg: Size) -> Bool {
   Leg { from, to, is_shaft, .. } = @legs[leg]
   part = Line { start: @place(from), end: @place(to) }.part_beside(@place(station))
   doubles_back = 0.0 < part < 1.0 and @crossings[leg].any(other => @legs[other].has_end(station))
-  not is_shaft and not doubles_back
+  not is_shaft and (not doubles_back or @is_at_cancelled_end(station, part))
+}
+
+// Rounding can put the two ends of a leg that cancels a hair's breadth past each other.
+fn RoundedEnds.is_at_cancelled_end(self, station: Size, part: F64) -> Bool {
+  min(part, 1.0 - part) <= rounding and @legs_at[station].any(at => cancels(@legs[at]))
 }
 
 fn RoundedEnds.is_reached_steadily(edit self, station: Size, goal: Size) -> Bool {
@@ -167,8 +177,8 @@ fn RoundedEnds.search_back(self, station: Size, goal: Size) -> Bool {
       before = @legs[leg].other_end(at)
       gain = (@place(at) - origin).length() - (@place(before) - origin).length()
 
-      // A leg of no length only gives one spot a second name.
-      is_steady = gain > rounding or @legs[leg].length == 0.0
+      // A leg with no run only gives one spot a second name.
+      is_steady = gain > rounding or not has_run(@legs[leg])
       if is_steady and @may_lead_away(station, leg) and seen.add(before) { waiting.push(before) }
     }
   }
