@@ -61,7 +61,8 @@
 - The pictures mark a bad loop in orange. They mark its suspects in red, except those that would
   spoil another loop or that explain fewer loops than the best.
 - A disagreeing leg is orange, or red if it has a suspect that spoils no loop or a loop marks it red.
-  The pictures' warning counts these legs, and the key explains their colour.
+  The pictures' warning counts these legs, and the key explains their colour. One that's too short
+  to see, such as a shaft on the plan, gets a cross in that colour.
 - A leg is drawn once, with the walls of all its readings, each facing as it was taken. It's a shaft
   if any of them is vertical. Reading it again makes no loose end, and doesn't round off a dead end.
 - A tape or a wall's distance is at most 100 km, a coordinate at most 100,000 km, and the length in

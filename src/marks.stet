@@ -1,7 +1,7 @@
 // What's drawn over the passages in both pictures: stations, names and warnings.
 import markup
 import vectors { vec2 }
-import ./outline { Outline, Strokes }
+import ./outline { Line, Outline, Strokes }
 import ./shapes { Bounds, Flat }
 import ./sheet { Sheet, ink, pixels }
 import ./survey { Survey }
@@ -32,13 +32,19 @@ pub fn draw(
   var bad_loops = Strokes {}, disagreeing = Strokes {}, suspects = Strokes {}
   var suspect_ends = Set<Size>()
   for at, leg in survey.network.legs {
+    if not (is_suspect[at] or leg.disagrees() or in_bad_loop[at]) { continue }
+    var centre = copy traced.centres[at]
+    if leg.disagrees() and (places[leg.from], places[leg.to]) is (some(from), some(to)) {
+      centre.solid.append(cross_if_unseen(page, from, to))
+    }
+
     if is_suspect[at] {
-      suspects.append(traced.centres[at])
+      suspects.append(centre)
       suspect_ends.extend([leg.from, leg.to])
     } else if leg.disagrees() {
-      disagreeing.append(traced.centres[at])
-    } else if in_bad_loop[at] {
-      bad_loops.append(traced.centres[at])
+      disagreeing.append(centre)
+    } else {
+      bad_loops.append(centre)
     }
   }
 
@@ -66,6 +72,14 @@ pub fn draw(
     {labels(page, notes)}</g>
     {key(page, traced, bad_loops, disagreeing, suspects)}{sheet.text(vec2(sheet.margin, 80.0), warning(survey), colour: red)}
     """
+}
+
+// A shaft on the plan, or a leg whose readings cancel, is too short to show a colour.
+fn cross_if_unseen(page: Sheet, from: Flat, to: Flat) -> List<Line> {
+  reach = 5.0 / page.scale
+  if (to - from).length() > reach { return [] }
+  arms: List<Flat> = [vec2(reach, reach), vec2(reach, -reach)]
+  arms.map(arm => Line { start: from - arm, end: from + arm })
 }
 
 // Returns which legs are in a loop that misses badly, and which are suspects. A suspect is

@@ -35,6 +35,9 @@ fn has_stroke(file: Str, id: Str) -> Bool {
 test "a disagreeing leg is orange, or red if it has a suspect that spoils no loop" {
   (readings, is_red) = each(
     ("1 2 10 0/190 0/0", false),
+    ("1 2 10 0/0 0/0", true),
+    ("1 2 10 - down/down", true),
+    ("1 2 10 - down\n2 1 13 - up", false),
     ("1 2 10 0/180 20/20", true),
     ("1 2 10 0/180 20/20\n*entrance 2 0 9.4 0", false),
   )
