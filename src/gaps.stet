@@ -14,22 +14,40 @@ fn Gap.excess(self) -> F64 { @width - @allowance }
 
 // Says that no two of the ends are too far apart.
 pub spec fn agree(ends: [End]) -> Bool {
-  every later in 0..ends.size {
-    every earlier in 0..later { not are_apart(ends[earlier], ends[later]) }
+  every earlier, a in ends {
+    every later in earlier + 1..ends.size { not are_apart(a, ends[later]) }
   }
 }
 
-pub spec fn are_apart(a: End, b: End) -> Bool {
+spec fn are_apart(a: End, b: End) -> Bool {
   (a.offset - b.offset).length() > 3.0 * (a.variance + b.variance).sqrt()
+}
+
+pub spec fn is_too_wide(ends: [End], gap: Gap) -> Bool {
+  gap.earlier < gap.later < ends.size and are_apart(ends[gap.earlier], ends[gap.later])
 }
 
 // Returns the gap that's most metres over its allowance, if any is over.
 pub fn worst(ends: [End]) -> Gap? {
   claim (result is none) == agree(ends)
+  claim if result is some(gap) { is_too_wide(ends, gap) }
 
   var found: Gap? = none
   for earlier, a in ends {
+    invariant if found is some(gap) { is_too_wide(ends, gap) }
+    invariant found is not none or every done in 0..earlier {
+      every later in done + 1..ends.size { not are_apart(ends[done], ends[later]) }
+    }
+
     for later in earlier + 1..ends.size {
+      invariant if found is some(known) { is_too_wide(ends, known) }
+      invariant found is not none or every done in 0..earlier {
+        every other in done + 1..ends.size { not are_apart(ends[done], ends[other]) }
+      }
+
+      invariant found is not none
+        or every done in earlier + 1..later { not are_apart(a, ends[done]) }
+
       width = (a.offset - ends[later].offset).length()
       allowance = tolerance * (a.variance + ends[later].variance).sqrt()
       gap = Gap { earlier, later, width, allowance }

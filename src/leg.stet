@@ -32,6 +32,30 @@ pub type Leg {
   pub readonly worst_gap: Gap?,  // if its readings disagree
   weight: F64,                   // of all its readings
 }
+  claim @from != @to
+  claim @readings.size > 0 and (@from, @to) == (@readings[0].from, @readings[0].to)
+  claim identical(@weight, @readings.sum(reading => 1.0 / reading.shot.variance()))
+  claim identical(@offset, weighted_sum(@readings, @from, @weight))
+
+  // It has its surest reading's expected error.
+  claim any reading in @readings { identical(@variance, reading.shot.variance()) }
+  claim every reading in @readings { not (reading.shot.variance() < @variance) }
+
+  // Readings that disagree are never averaged without the leg's saying so.
+  claim (@worst_gap is none) == gaps.agree(ends_of(@readings, @from))
+  claim if @worst_gap is some(gap) { gaps.is_too_wide(ends_of(@readings, @from), gap) }
+
+// Adds up where the readings lead from `start`, each by its share of the weight `total`.
+spec fn weighted_sum(readings: [UsedReading], start: Size, total: F64) -> Point {
+  UsedReading { from, shot, .. } = readings.last() else return Point.zero()
+  way = if from == start { shot.offset() } else { -shot.offset() }
+  weighted_sum(readings[..readings.size - 1], start, total)
+    + way.scale(1.0 / shot.variance() / total)
+}
+
+spec fn ends_of(readings: [UsedReading], start: Size) -> [End] {
+  readings.map(reading => reading.end(start))
+}
 
 // Returns the legs in the order of their first readings.
 pub fn legs_of(used: [UsedReading]) -> List<Leg> {
@@ -53,10 +77,14 @@ pub spec fn are_legs_of(used: [UsedReading], legs: [Leg]) -> Bool {
 }
 
 fn Leg.of(take readings: List<UsedReading>) -> Leg {
+  claim identical(result.readings, old readings)
+
   UsedReading { from, to, .. } = readings[0]
   weight = readings.sum(reading => reading.weight())
   var offset = Point.zero()
-  for reading in readings {
+  for done, reading in readings {
+    invariant identical(offset, weighted_sum(readings[..done], from, weight))
+
     offset += reading.turned(from, reading.shot.offset()).scale(reading.weight() / weight)
   }
 
@@ -85,8 +113,28 @@ pub fn Leg.meets(self, other: Leg) -> Bool { other.has_end(@from) or other.has_e
 // A reversal of one of a leg's readings, or of all of them together if `reading` is none.
 pub data Slip { reversal: Reversal, reading: Size? = none }
 
+// A leg's readings are reversed together in any way that one of them could be, and each alone if
+// they disagree.
+pub spec fn Leg.is_tried(self, slip: Slip) -> Bool {
+  match slip.reading {
+    none => any reading in @readings { reading.shot.can_reverse(slip.reversal) }
+    some(at) =>
+      @disagrees() and at < @readings.size and @readings[at].shot.can_reverse(slip.reversal)
+  }
+}
+
+pub fn Leg.slips(self) -> List<Slip> {
+  claim every slip: Slip { result.has(slip) == @is_tried(slip) }
+
+  @joint_slips() + @lone_slips()
+}
+
 // Returns each way in which the readings could be reversed together.
-pub fn Leg.joint_slips(self) -> List<Slip> {
+fn Leg.joint_slips(self) -> List<Slip> {
+  claim every slip: Slip {
+    result.has(slip) == (slip.reading is none and @is_tried(slip))
+  }
+
   Reversal.all
     .filter(reversal => @readings.any(reading => reading.shot.can_reverse(reversal)))
     .map(reversal => Slip { reversal })
@@ -95,10 +143,25 @@ pub fn Leg.joint_slips(self) -> List<Slip> {
 // Returns each way in which one reading could be reversed alone. Readings that agree vouch for one
 // another, so then there are none.
 pub fn Leg.lone_slips(self) -> List<Slip> {
+  claim every slip: Slip {
+    result.has(slip) == (slip.reading is not none and @is_tried(slip))
+  }
+
   var slips = List<Slip>()
   if not @disagrees() { return slips }
   for at, reading in @readings {
-    for reversal in Reversal.all {
+    invariant every slip: Slip {
+      slips.has(slip) == (@is_tried(slip) and slip.reading is some(done) and done < at)
+    }
+
+    for tried, reversal in Reversal.all {
+      invariant every slip: Slip {
+        slips.has(slip)
+          == (@is_tried(slip)
+            and slip.reading is some(done)
+            and (done < at or (done == at and Reversal.all[..tried].has(slip.reversal))))
+      }
+
       if reading.shot.can_reverse(reversal) { slips.push(Slip { reversal, reading: at }) }
     }
   }

@@ -49,6 +49,10 @@ pub type Survey {
     suspects.are_suspects_of(@network.legs, found, @suspects[at])
   }
 
+  // So is every reversal of one reading that would make a leg agree.
+  claim @leg_suspects.size == @network.legs.size
+  claim every at, leg in @network.legs { disagreements.are_suspects_of(leg, @leg_suspects[at]) }
+
 pub fn Survey.of(take notebook: Notebook) -> Survey {
   claim identical(result.notebook, old notebook)
   claim identical(result.network, network.link(old notebook))

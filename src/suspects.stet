@@ -40,19 +40,8 @@ spec fn names_all(legs: [Leg], found: Loop, suspects: [Suspect], step: Step) -> 
 spec fn would_explain(legs: [Leg], found: Loop, step: Step, slip: Slip) -> Bool {
   leg = legs.get(step.leg) else return false
   found.misses_badly()
-    and is_tried(leg, slip)
+    and leg.is_tried(slip)
     and found.allows(found.miss + step.along(leg.shift(slip)))
-}
-
-// A leg's readings are reversed together in any way that one of them could be, and each alone if
-// they disagree.
-spec fn is_tried(leg: Leg, slip: Slip) -> Bool {
-  match slip.reading {
-    none => any reading in leg.readings { reading.shot.can_reverse(slip.reversal) }
-    some(at) => leg.disagrees()
-      and at < leg.readings.size
-      and leg.readings[at].shot.can_reverse(slip.reversal)
-  }
 }
 
 spec fn names(suspects: [Suspect], step: Step, slip: Slip) -> Bool {
@@ -81,7 +70,7 @@ fn suspects_of(legs: [Leg], loops: [Loop], uses: [List<Use>], found: Loop) -> Li
     invariant every suspect in suspects { is_fair(legs, found, suspect) }
     invariant every earlier in found.steps[..done] { names_all(legs, found, suspects, earlier) }
 
-    slips = legs[step.leg].joint_slips() + legs[step.leg].lone_slips()
+    slips = legs[step.leg].slips()
     for tried, slip in slips {
       invariant every suspect in suspects { is_fair(legs, found, suspect) }
       invariant every earlier in slips[..tried] {
