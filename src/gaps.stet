@@ -35,12 +35,8 @@ pub fn worst(ends: [End]) -> Gap? {
   var found: Gap? = none
   for earlier, a in ends {
     invariant if found is some(gap) { is_too_wide(ends, gap) }
-    invariant found is not none or every done in 0..earlier {
-      every later in done + 1..ends.size { not are_apart(ends[done], ends[later]) }
-    }
 
     for later in earlier + 1..ends.size {
-      invariant if found is some(known) { is_too_wide(ends, known) }
       invariant found is not none or every done in 0..earlier {
         every other in done + 1..ends.size { not are_apart(ends[done], ends[other]) }
       }

@@ -150,10 +150,6 @@ pub fn Leg.lone_slips(self) -> List<Slip> {
   var slips = List<Slip>()
   if not @disagrees() { return slips }
   for at, reading in @readings {
-    invariant every slip: Slip {
-      slips.has(slip) == (@is_tried(slip) and slip.reading is some(done) and done < at)
-    }
-
     for tried, reversal in Reversal.all {
       invariant every slip: Slip {
         slips.has(slip)

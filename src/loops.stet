@@ -83,6 +83,8 @@ fn basic_loops(stations: [Station], network: Network) -> List<Loop> {
   for done, at in order {
     // Each leg is added once, so the way that it closes can't have used it.
     invariant maze.added == order[..done]
+
+    // This is why no loop is left out. proofs/coverage has the argument.
     invariant unlisted_legs_divide(stations, legs, maze.added, found)
 
     spec before = found
@@ -93,6 +95,8 @@ fn basic_loops(stations: [Station], network: Network) -> List<Loop> {
       closing = Step { leg: at, is_forward: true }
       proof closed_way_is_ring(stations, legs, way, closing)
       steps = in_reading_order(stations, legs, way + [closing])
+
+      // The new loop has only this leg and earlier ones.
       prove every leg: Size {
         if walks(steps, leg) { leg == at or maze.added.has(leg) }
       }
