@@ -64,3 +64,23 @@ for picture in ["plan.svg", "side.svg"]:
     root = ElementTree.parse(picture).getroot()
     assert len(root.findall("{*}polygon")) == readings
     assert root.find("{*}g[@id='walls']/{*}path[@class='dashed']").get("d"), picture
+
+
+def with_backsight(line):
+    start, end, tape, compass, slope, walls = line.split(maxsplit=5)
+    back_compass = (float(compass) + 180) % 360
+    return f"{start} {end} {tape} {compass}/{back_compass:.9f} {slope}/{-float(slope):.9f} {walls}"
+
+
+# Exact backsights double the readings, and change no length, loop or position.
+with open("cave.txt", "w") as notebook:
+    notebook.write("\n".join(lines[:1] + [with_backsight(line) for line in lines[1:]]))
+both_ways = subprocess.run(command, check=True, stdout=subprocess.PIPE, text=True).stdout
+
+assert f"Readings: {2 * readings} ({2 * readings} used" in both_ways
+assert f"Legs read more than once: {readings} (0 disagreeing)" in both_ways
+assert re.findall(r"line (\d+) .* compasses reversed .* leaves 0.00 m", both_ways) == exact
+unchanged = re.compile(r"^(?:\d|Loops|  Loop).*", re.MULTILINE)
+assert unchanged.findall(both_ways) == unchanged.findall(report)
+for picture in ["plan.svg", "side.svg"]:
+    assert len(ElementTree.parse(picture).getroot().findall("{*}polygon")) == readings
