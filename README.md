@@ -51,6 +51,36 @@ checked, and settle no spelling.
 | `*accuracy METRES DEGREES` | Sets the usual error of the readings below. It starts as `0.1 1`. |
 | `*title WORDS` | Names the cave. |
 
+## Backsights and repeats
+
+    *entrance a 0 0 100
+    a b  12   90/270   0/0     1 2 2 1
+    b c   9  180/181   0/0
+    c a  15  233/53    0/0
+    c d   6     -    down/up
+    d c   6.2   -      up
+
+After a slash comes the backsight: a second reading with the same tape, from the second station to
+the first. It needs both a compass and a slope, except that a shaft can be `- down/up` or
+`-/- down/up`. Any walls belong to the first reading. An excluded line counts as one reading.
+
+All the used readings between two stations are one **leg**, wherever and whichever way they're
+written. It's drawn once, and the mean of its tapes counts once in the length surveyed. Every reading
+still pulls in the adjustment. But in a loop's allowance, a leg has its surest reading's expected
+error, since reading again doesn't cure a badly placed station.
+
+A leg disagrees if two of its readings end farther apart than three times the root of their summed
+squared expected errors. They're still averaged, and the report tells you, with or without a loop:
+
+    Legs read more than once: 4 (1 disagreeing)
+      b to c DISAGREES on line 3: 18.00 m apart, with 0.79 m allowed
+        One reversed reading would explain it. The likeliest is first:
+          line 3  b to c  compass 0, not 180  leaves 0.16 m, and closes loop 1
+          line 3  c to b  compass 1, not 181  leaves 0.16 m
+
+`leaves` is the widest gap that would be left. The pictures draw a disagreeing leg in orange, or in
+red if it has a suspect that spoils no loop, or a bad loop marks it as one.
+
 ## Which loops are judged
 
 The report lists enough loops to make up all the others, and counts a way between two entrances as
@@ -62,14 +92,16 @@ the earliest `*entrance` line. These loops change no position.
 ## Where a chamber ends
 
 The rounded end that the plan draws past a station is only a guess, so it's open to any passage that
-leads steadily away from that station, up or down. Such a passage has no vertical reading, and each
+leads steadily away from that station, up or down. Such a passage has no shaft, and each
 of its stations is farther from that one, on the plan, than the one before. So a straight passage
 with no shaft is never dashed beneath itself, or walled off.
 
 The limit is that a crawl which leads steadily away is drawn open, even if it really does run under
 the chamber's floor. And only the rounded end is opened. A passage is dashed where it runs under the
 legs themselves, as when it doubles back or leaves by a chamber's side, or if it gets under a chamber
-by a shaft or another route.
+by a shaft or another route. So a ramp out of a chamber's side can be walled off, and one at a right
+angle to its end is only half open. A ramp that's surveyed again with other stations is another
+route, so one survey can be dashed under the other's rounded ends.
 
 ## Other limits
 
@@ -77,8 +109,9 @@ by a shaft or another route.
 - A loop only misses badly past three times its expected error, so a smaller mistake goes unreported.
 - Only the listed loops are judged. A long loop can miss badly while each of the short ones that
   make it up is just allowed, which can hide a stretched tape or a reversal that's barely over.
-- Only three slips are tried, on one reading at a time: a compass that's 180 degrees out, a slope
-  with the wrong sign, and swapped stations.
+- Only three slips are tried: a compass that's 180 degrees out, a slope with the wrong sign, and
+  swapped stations. A bad loop tries them on one leg at a time, on all its readings together, and on
+  each alone only if they disagree.
 - `1` and `01` are two stations, so that slip can leave a loop open with no warning.
 - A reading can't start from a station called `entrance`, or by any other command's name.
 - The side view compares two passages only at the ends of their overlap. If they meet just in the
@@ -91,32 +124,37 @@ and the pictures are made from. It isn't proved that the command finishes, or th
 
 - Each station that's connected to an entrance gets exactly one position, and no other station gets
   one. An entrance's position is exactly the one that it was fixed at.
-- Every reading is counted once, and rightly, as used, excluded or not connected. The map's legs are
-  the used readings, each one once and just as it was written, with its walls.
-- Each listed loop is unbroken, uses no reading twice, and comes back to its start or runs from one
-  entrance to another. A reading that lies on any such loop of the cave lies on a listed one. Only
+- Every reading is counted once, and rightly, as used, excluded or not connected. Each used one is in
+  exactly one leg, just as it was written, with its walls and all the others between its stations.
+- A leg has its first reading's direction and its surest one's expected error, and leads to the
+  weighted mean of where its readings lead.
+- A leg is found to disagree just when two of its readings end too far apart. Its suspects are then
+  all the reversals of one reading that would make it agree, and no others. Turning the readings the
+  same way to compare them, and printing what was found, are only tested.
+- Each listed loop is unbroken, uses no leg twice, and comes back to its start or runs from one
+  entrance to another. A leg that lies on any such loop of the cave lies on a listed one. Only
   the listed loops are judged, so one that isn't listed could still miss badly.
-- A listed loop's miss is where its readings lead as they were written, and its allowance is three
+- A listed loop's miss is where its legs lead before any adjustment, and its allowance is three
   times their expected error.
-- A listed loop that misses badly has as suspects all the single reversals that would bring it
-  within its allowance, and no others. One that closes has none. What a reversal does to a miss, and
-  comparing a miss with its allowance, are only tested.
+- A listed loop that misses badly has as suspects all the reversals of one leg, or of one reading of
+  a disagreeing leg, that would bring it within its allowance, and no others. One that closes has
+  none. What a reversal does to a miss, and comparing a miss with its allowance, are only tested.
 - Given two passages' heights at a point, the plan takes one to be beneath whenever there's more
   than a centimetre of rock between its ceiling and the other's floor, and never unless that ceiling
   is below that floor. Finding those heights, overruling them at a rounded end, and drawing the
   dashes are only tested.
 
-The proofs and the check below take two formulas on trust, which are only tested: where a tape,
-compass and slope lead, and a reading's expected error.
+The proofs and the check below take three things on trust, which are only tested: where a tape,
+compass and slope lead, a reading's expected error, and how a reading can be reversed.
 
 ## What's checked on every run
 
 - Every position is a finite number, and each station that's free to move is at the weighted mean
   of where its readings, as they were written, would put it from its neighbours. That's the
-  condition for least squares. Rounding is allowed a micrometre, plus 10⁻¹⁵ × the number of legs ×
-  (the length surveyed + the largest entrance coordinate). It's proved that no report or picture is
-  made from positions that fail this check: the command would panic. That they always pass is only
-  tested.
+  condition for least squares. Rounding is allowed a micrometre, plus 10⁻¹⁵ × the number of used
+  readings × (the sum of their tapes + the largest entrance coordinate). It's proved that no report
+  or picture is made from positions that fail this check: the command would panic. That they always
+  pass is only tested.
 - Before each picture is saved, the command checks that its file isn't the notebook. It's proved
   that no save skips that check, and that the command changes files in no other way.
 
@@ -130,6 +168,11 @@ compass and slope lead, and a reading's expected error.
   only where that never turns back and no third passage lies. Elsewhere in that end it allows either.
 - That straight passages, and ramps that lead out of a chamber's end, have no dashes and no walls
   across them, and that a passage which doubles back is dashed.
+- That backsights put each station where the same readings do, one to a line.
+- That an exact backsight or repeat of a leg's only reading changes neither the length surveyed nor
+  the loops, their misses and their allowances.
+- A leg's length and place in the order. The gaps that are printed for it, and the loops that its
+  suspects would close or spoil, are compared with a slow model.
 - That an excluded reading changes neither picture.
 - That the list begins with just as many loops as it takes to make up the others, and that much
   rougher readings don't hide a reversal on a loop of careful ones.
@@ -143,3 +186,5 @@ view of a level maze, whose passages all land on one another: about a minute for
 Finding that maze's loops takes half a minute if it also has 2,000 roughly surveyed ones.
 The plan also slows down if one station's walls take in thousands of sloping legs: three seconds for
 10,000 of them, and four times as long for twice as many.
+Every pair of a leg's readings is compared, so a leg that's read 10,000 times takes about a second,
+and one that's read 50,000 times half a minute.
