@@ -1,13 +1,12 @@
 # Notes
 
 ## Open questions
-- A backsight is "two readings with one tape". If its leg is also read on another line, that tape
-  counts twice in the mean, as it would with the readings one to a line. Should it count once?
-- A reading of a leg that agrees isn't tried alone on a bad loop, since the others vouch for it.
-  That narrows rule 4: on a nearly level leg, such as `1/1`, one wrong sign can agree and still tip
-  a loop just over its allowance. Should such a reading be tried too?
-- A repeat under a finer `*accuracy` becomes its leg's surest reading, and so shrinks allowances even
-  if its numbers are the same. Rule 12 doesn't take that for an exact repeat. Should it?
+- A station can be fixed only once and have only one `*walls` line, so if two trips each gave it one
+  under their own name, joining the names refuses the later line, even if its numbers are the same.
+  Should that be allowed?
+- A reading between two names of one station goes from it to itself, so it's refused. That includes
+  an old reading of no length that `*same` now replaces, which has to be removed or excluded. Should
+  such a reading be let through, and counted as what?
 
 ## Rules that must always hold
 1. Each station that's connected to an entrance has exactly one position, so every loop closes.
@@ -28,8 +27,19 @@
 11. Readings that disagree are never averaged without my being told, even where there's no loop.
 12. Adding an exact backsight or repeat after a leg's only reading changes neither the length
     surveyed, nor which loops are listed, nor their misses and allowances, beyond rounding.
+13. Names that I've joined are exactly one point on the map, with no error spread between them.
+14. Where I put the `*same` lines, and their order, moves nothing beyond rounding.
+15. A notebook without `*same` gives the same report and pictures as if there were no such command.
+    So a reading can start from a station called `same`.
 
 ## Other rules
+- A refused `*same` line joins nothing. Its first two names are checked for `-` and capitals before
+  anything else, and settle a spelling like any others. A reading or `*entrance` line that's refused
+  still names its stations for `*same`. `same A B` is told that it needs a star.
+- If joining names makes a reading go to its own station, or gives a station a second `*entrance` or
+  `*walls` line, it's that line which is refused, with the name as it's written there.
+- A `*walls` line's station has to be named above by any of its names, and a `*same` line doesn't
+  count for that. Its walls face the way of the station's first reading under any name.
 - A line with a backsight is two readings with one tape, and its walls belong to the first. It needs
   a slash in both the compass and the slope, but one `-` will do for the compass if both slopes are
   vertical, however they're written. An excluded line counts as one reading.
@@ -42,13 +52,13 @@
   earliest reading, and then compass, slope, stations.
 - A station with no way to an entrance gets no position and isn't drawn. Its readings are listed.
 - A loop misses badly if it's out by more than three times its legs' expected error. A leg has that
-  of its surest reading.
+  of its surest reading, so a repeat under a finer `*accuracy` isn't an exact one for rule 12.
 - Three reversals are tried: a compass that's 180 degrees out, a slope with the wrong sign, and both
   at once, which is the two stations swapped. A leg's readings are reversed together in any way that
-  one of them could be.
+  one of them could be. A reading of a leg that agrees isn't tried alone.
 - Only the listed loops are judged.
 - `1` and `01` are two stations. A reading can't start from a station called `entrance`, or by any
-  other command's name, since that looks like a command without its star.
+  other command's name but `same`, since that looks like a command without its star.
 - The side view compares two passages only at the ends of their overlap.
 - A reading's expected error is the square root of `length² + (tape × angle)²`, from `*accuracy`
   with the angle in radians. It's taken to be the same in every direction.
@@ -76,7 +86,8 @@
 - An excluded reading needs two stations and something after them, which isn't checked.
 - `--stations` lists stations in the order that they're first named, but those that only excluded
   readings name come last.
-- The length surveyed is the sum of the legs' lengths, and each is the plain mean of its tapes.
+- The length surveyed is the sum of the legs' lengths, and each is the plain mean of its tapes. A
+  backsight's tape counts for both its readings.
 - A wall that wasn't measured is drawn 0.5 m away. A station that's measured twice takes in both.
 - A vertical reading's left and right face the way of the station's first reading that isn't
   vertical, even if it has a compass.
