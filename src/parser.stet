@@ -1,6 +1,7 @@
 // Reads a notebook's text. README.md describes the format.
 import unicode
 import vectors { vec3 }
+import ./aliases
 import ./notebook { Notebook, Reading, Station, Walls }
 import ./shot { Accuracy, Shot }
 
@@ -27,14 +28,18 @@ table Command | operands: Str {
   title       | "WORDS"
   entrance    | "STATION EAST NORTH HEIGHT"
   walls       | "STATION LEFT RIGHT UP DOWN"
+  same        | "STATION STATION"
   exclude     | "FROM TO ..."
   declination | "DEGREES"
   accuracy    | "METRES DEGREES"
 }
 
 type Excluded { line: Size, from: Text, to: Text }
+type SameLine { line: Size, one: Text, other: Text }
 
 type Parser {
+  // What each joined name's station is called. `numbers` and `other_names` go by that.
+  main_names: Map<Text, Text> = Map(),
   title: Text = "Cave survey",
   stations: List<Station> = [],
   numbers: Map<Text, Size> = Map(),
@@ -42,25 +47,28 @@ type Parser {
   entrances: List<Size> = [],
   readings: List<Reading> = [],
   excluded: List<Excluded> = [],
+  same_lines: List<SameLine> = [],
   other_names: Set<Text> = Set(),  // from lines that are excluded or refused
   declination: F64 = 0.0,
   accuracy: Accuracy = Accuracy {},
+  mistakes: List<Mistake> = [],
 }
 
 pub fn parse(bytes: [u8]) -> Notebook {
-  lines = bytes.replace("\r\n", "\n").replace("\r", "\n")
+  text = bytes.replace("\r\n", "\n").replace("\r", "\n")
+  var parser = Parser {}
+  parser.add_lines(text)
 
-  var parser = Parser {}, mistakes = List<Mistake>()
-  for index, line in lines.split('\n').list() {
-    parser.add_line(index + 1, line) catch bad {
-      mistakes.push(Mistake { line: index + 1, message: bad.message })
-
-      // The line still names its stations, so a *walls line below it isn't at fault.
-      parser.other_names.extend(unicode.words(line.utf8_lossy()).first_items(2).map(as_seen))
-    }
+  // A *same line changes what the lines above it mean, so they're all read again.
+  if not parser.same_lines.is_empty() {
+    parser = Parser.joining(parser.same_lines, surveyed_names(text))
+    parser.add_lines(text)
   }
 
-  if not mistakes.is_empty() { fail Mistakes { all: mistakes } }
+  if not parser.mistakes.is_empty() {
+    fail Mistakes { all: parser.mistakes.sorted_by(mistake => mistake.line) }
+  }
+
   parser.add_excluded_readings()
   Notebook {
     title: parser.title,
@@ -70,13 +78,57 @@ pub fn parse(bytes: [u8]) -> Notebook {
   }
 }
 
+// Returns a new parser that has joined the names on each line, or else refused it.
+fn Parser.joining(same_lines: [SameLine], surveyed: Set<Text>) -> Parser {
+  var pairs = List<(Text, Text)>(), mistakes = List<Mistake>()
+  for SameLine { line, one, other } in same_lines {
+    if [one, other].first_where(name => not surveyed.has(name)) is some(unknown) {
+      mistakes.push(Mistake { line, message: "no reading or entrance names {unknown}" })
+    } else {
+      pairs.push((one, other))
+    }
+  }
+
+  Parser { main_names: aliases.main_names(pairs), mistakes }
+}
+
+// Returns the names in readings and *entrance lines. Those that are refused count too, so that a
+// *same line isn't blamed for their mistakes.
+fn surveyed_names(text: [u8]) -> Set<Text> {
+  var names = Set<Text>()
+  for line in text.split('\n') {
+    words = visible_words(line.cut('#').0.utf8_lossy()).first_items(3).map(as_seen)
+    match words {
+      ["*entrance", name, ..] => names.add(name)
+      ["*exclude", ..] => names.extend(words[1..])
+      [first, ..] if not first.starts_with("*") => names.extend(words.first_items(2))
+      else => {}
+    }
+  }
+
+  names
+}
+
+fn Parser.add_lines(edit self, text: [u8]) {
+  for index, line in text.split('\n').list() {
+    @add_line(index + 1, line) catch bad {
+      @mistakes.push(Mistake { line: index + 1, message: bad.message })
+
+      // The line still names its stations, so a *walls line below it isn't at fault.
+      for word in unicode.words(line.utf8_lossy()).first_items(2) {
+        @other_names.add(@main_name(as_seen(word)))
+      }
+    }
+  }
+}
+
 fn Parser.add_line(edit self, line: Size, bytes: [u8]) {
   text = bytes.cut('#').0.utf8() else fail BadLine { message: "the line isn't UTF-8" }
   if text.words().any(word => word.char_list().any(c => c.is_unsafe_to_print())) {
     fail BadLine { message: "the line has a control character" }
   }
 
-  typed = unicode.words(text).filter(word => not word.char_list().all(unicode.is_default_ignorable))
+  typed = visible_words(text)
   seen = typed.map(as_seen)
   words = seen.map(word => word[..])
   first = words.first() else return
@@ -85,6 +137,10 @@ fn Parser.add_line(edit self, line: Size, bytes: [u8]) {
 
   // A title is never compared, and some scripts need their invisible joiners.
   @add_command(line, command, if command is :title { typed[1..] } else { words[1..] })
+}
+
+fn visible_words(text: Str) -> List<Str> {
+  unicode.words(text).filter(word => not word.char_list().all(unicode.is_default_ignorable))
 }
 
 // Drops what can't be seen, such as a byte-order mark, and joins accents to their letters, so that
@@ -100,6 +156,7 @@ fn as_seen(word: Str) -> Text {
 
 fn Parser.add_command(edit self, line: Size, command: Command, operands: [Str]) {
   if command is :entrance | :walls { @check_names(operands.first_items(1)) }
+  if command is :same { @check_names(operands.first_items(2)) }
 
   match (command, operands) {
     (:title, [_, ..]) => @title = operands.join(" ")
@@ -108,16 +165,21 @@ fn Parser.add_command(edit self, line: Size, command: Command, operands: [Str]) 
       if station.entrance is not none { fail BadLine { message: "{name} is already fixed" } }
       station.entrance =
         vec3(number(east, :coordinate), number(north, :coordinate), number(height, :coordinate))
-      @entrances.push(@numbers[name])
+      @entrances.push(@station(name))
     }
     (:walls, [name, _, _, _, _]) => {
-      if not @numbers.has(name) and not @other_names.has(name) {
-        fail BadLine { message: "no line above names {name}" }
+      if not @numbers.has(@main_name(name)) and not @other_names.has(@main_name(name)) {
+        but = if @main_names.has(name) { ", and *same lines don't count" } else { "" }
+        fail BadLine { message: "no line above names {name}{but}" }
       }
 
       edit station = @stations[@station(name)]
       if station.walls is not none { fail BadLine { message: "{name} already has a *walls line" } }
       station.walls = parse_walls(operands[1..])
+    }
+    (:same, [one, other]) => {
+      if one == other { fail BadLine { message: "*same needs two different names" } }
+      @same_lines.push(SameLine { line, one, other })
     }
     (:exclude, [first, ..]) if first.starts_with("*") => fail BadLine {
       message: "*exclude is only for readings; put # before a command",
@@ -129,8 +191,8 @@ fn Parser.add_command(edit self, line: Size, command: Command, operands: [Str]) 
     // The rest isn't read, since it may have been excluded for being illegible.
     (:exclude, [from, to, ..]) => {
       @excluded.push(Excluded { line, from, to })
-      @other_names.add(from)
-      @other_names.add(to)
+      @other_names.add(@main_name(from))
+      @other_names.add(@main_name(to))
     }
     (:declination, [degrees]) => @declination = number(degrees, :declination)
     (:accuracy, [length, angle]) => {
@@ -144,8 +206,9 @@ fn Parser.add_command(edit self, line: Size, command: Command, operands: [Str]) 
 }
 
 fn Parser.add_reading(edit self, line: Size, words: [Str]) {
-  // Without its star, "entrance A1 0 0 0" would pass for a reading.
-  if Command.from_name(words[0]) is not none {
+  // Without its star, "entrance A1 0 0 0" would pass for a reading. "same A1 B1" wouldn't, and
+  // older notebooks may have a station called same.
+  if Command.from_name(words[0]) is some(command) and (command is not :same or words.size == 3) {
     fail BadLine { message: "a command needs a star, as in *{words[0]}" }
   }
 
@@ -154,7 +217,7 @@ fn Parser.add_reading(edit self, line: Size, words: [Str]) {
     fail BadLine { message: "expected FROM TO TAPE COMPASS SLOPE, and perhaps LEFT RIGHT UP DOWN" }
   }
 
-  if words[0] == words[1] {
+  if @main_name(words[0]) == @main_name(words[1]) {
     fail BadLine { message: "the reading goes from {words[0]} to itself" }
   }
 
@@ -219,11 +282,14 @@ fn Parser.add_excluded_readings(edit self) {
   @readings.sort_by_int(reading => reading.line)
 }
 
+fn Parser.main_name(self, name: Str) -> Text { @main_names.get(name) else name }
+
 // Returns the station's number, and adds it if it's new.
 fn Parser.station(edit self, name: Str) -> Size {
-  if @numbers.get(name) is some(known) { return known }
-  @numbers[name] = @stations.size
-  @stations.push(Station { name })
+  main_name = @main_name(name)
+  if @numbers.get(main_name) is some(known) { return known }
+  @numbers[main_name] = @stations.size
+  @stations.push(Station { name: main_name })
   @stations.size - 1
 }
 

@@ -115,7 +115,7 @@ test "a station can't be fixed twice, or have two *walls lines" {
 }
 
 test "a damaged notebook is read or refused, with no panic" (position: u16, new_byte: u8?) {
-  var bytes = concat([every_kind_of_line, "\n3 5 4 90/271 -5/+4\n5 6 3 - down/up"])
+  var bytes = concat([every_kind_of_line, "\n3 5 4 90/271 -5/+4\n5 6 3 - down/up\n*same 6 4"])
   at = Int(position) % bytes.size
   if new_byte is some(byte) { bytes[at] = byte } else { bytes.truncate(at) }
   _ = mistakes_in(bytes)
@@ -241,6 +241,8 @@ table Slot      | before: Str       | after: Str        | is_checked: Bool {
   to            | "other "          | " 5 - up - 1 - 1" | true
   entrance      | "*entrance "      | " 0 0 0"          | true
   walls         | "*walls "         | " 1 - 1 1"        | true
+  same_first    | "*same "          | " other"          | true
+  same_second   | "*same other "    | ""                | true
   excluded_from | "*exclude "       | " other smudged"  | false
   excluded_to   | "*exclude other " | " 5 0 0"          | false
 }
@@ -357,4 +359,95 @@ test "a slash in an excluded line, or in a name, makes no second reading" {
   expect parse(
     each("*exclude a b 5 0/180 0/0", "*exclude a b 5 0/180 0", "a/1 a/2 5 0 0")
   ).readings.size == 1
+}
+
+test "joined names are one station, in the earliest place of any, wherever the line stands" {
+  var lines: List<Text> = [
+    "*exclude x B1 smudged",
+    "A1 A2 5 0 0",
+    "B2 B1 5 0 0",
+    "*entrance B1 1 2 3",
+  ]
+  lines.insert(each(0..=4), "*same B1 A2")
+  notebook = parse(lines.join("\n"))
+  expect notebook.stations.map(station => station.name) == ["A1", "B1", "B2", "x"]
+  expect notebook.readings.map(reading => (reading.from, reading.to)) == [(3, 1), (0, 1), (2, 1)]
+  expect notebook.entrances == [1] and notebook.stations[1].entrance == vec3(1.0, 2.0, 3.0)
+}
+
+test "a *same line that makes no sense is refused" {
+  (line, message) = each(
+    ("*same", "expected *same STATION STATION"),
+    ("*same A2", "expected *same STATION STATION"),
+    ("*same A1 A2 B1", "expected *same STATION STATION"),
+    ("*same A2 A2", "*same needs two different names"),
+    ("*same B9 B9", "*same needs two different names"),
+    ("*same A2 B9", "no reading or entrance names B9"),
+    ("*same B9 A2", "no reading or entrance names B9"),
+    ("*same C9 B9", "no reading or entrance names C9"),
+    ("*same A2 a2", "a2 differs from A2 only in capitals"),
+    ("*same - -", "a station needs a name, not -"),
+    ("same A2 B1", "a command needs a star, as in *same"),
+  )
+  expect mistakes_in("*entrance A1 0 0 100\nA1 A2 10 90 0\n{line}\nB1 B2 8 0 -30\n")
+    == ["3: {message}"]
+}
+
+test "only a reading's or an entrance's station can be joined" {
+  line = each("*title x", "*walls x 1 1 1 1", "*same b x", "# x", "a b x 0 0", "*exclude a b x")
+  expect mistakes_in("*same a x\na b 5 0 0\n{line}\n{line}")[0]
+    == "1: no reading or entrance names x"
+}
+
+test "a refused *same line joins nothing, and is named in its turn" {
+  expect mistakes_in("*title\n*same a x\na b 5 0 0\n*title\n*same x b") == [
+    "1: expected *title WORDS",
+    "2: no reading or entrance names x",
+    "4: expected *title WORDS",
+    "5: no reading or entrance names x",
+  ]
+}
+
+test "a damaged line isn't blamed on a *same line too, or on the other name's *walls line" {
+  damaged = each("*entrance x 0 0 0", "x y 5 0 0", "y x 5 0 0") + each(Damage.all).ending
+  found = mistakes_in("*same a x\n{damaged}\n*walls a 1 1 1 1\na b 5 0 0")
+  expect found.size == 1 and found[0].starts_with("2: ")
+}
+
+test "a name is joined however it's typed" {
+  (unseen, gap) = (each(Unseen.all).text, each(Gap.all).text)
+  notebook =
+    parse("{unseen}*entrance{gap}Entre\u{301}e 0 0 0\na b 5 0 0\n*same Entrée{gap}a{unseen}")
+  expect notebook.stations.map(station => station.name) == ["Entrée", "b"]
+}
+
+test "a reading between two names of one station is refused, unless it's excluded" {
+  rest = "*same c a\n*same b c\nc d 5 0 0"
+  expect mistakes_in("a b 0 0 0\n{rest}") == ["1: the reading goes from a to itself"]
+  expect mistakes_in("*exclude a b 0 0 0\n{rest}") == []
+}
+
+test "a station can't be fixed twice, or have two *walls lines, by its two names" {
+  expect mistakes_in(
+    "*entrance a 0 0 0\n*entrance b {each(0, 5)} 0 0\n*walls b 1 1 1 1\n*walls a 1 1 1 1\n*same a b"
+  ) == ["2: b is already fixed", "4: a already has a *walls line"]
+}
+
+test "a *walls line can use any name of a station that's named above" {
+  above = each("a x 5 0 0", "*entrance a 0 0 0", "*exclude a x smudged", "*exclude x a smudged")
+  notebook = parse("{above}\n*walls b 1 2 3 4\nb y 5 0 0\n*same {each("a b", "b a")}")
+  reading = notebook.readings[notebook.readings.size - 1]
+  expect notebook.stations[reading.from].walls
+    == Walls { left: 1.0, right: 2.0, up: 3.0, down: 4.0 }
+}
+
+test "a *same line doesn't name a station for *walls, wherever it stands" {
+  (above, below) = each(("*same a b", ""), ("", "*same a b"))
+  expect mistakes_in("{above}\n*walls b 1 1 1 1\na x 5 0 0\nb y 5 0 0\n{below}")
+    == ["2: no line above names b, and *same lines don't count"]
+}
+
+test "a reading can still start from a station called same" {
+  notebook = parse("same a 5 0 0\nsame b 5 0 0 1 1 1 1")
+  expect notebook.stations.map(station => station.name) == ["same", "a", "b"]
 }
