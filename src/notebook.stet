@@ -1,5 +1,5 @@
 // A surveyor's notebook. Stations are numbered in the order that they're first named, except
-// that those which only an excluded reading names come last.
+// that those which only an excluded reading names come last. A *same line doesn't count.
 import ./shot { Point, Shot }
 
 // The distances from a station to the walls, facing the way that a reading was taken. Any of them
@@ -8,8 +8,9 @@ pub data Walls { left: F64?, right: F64?, up: F64?, down: F64? }
 
 pub data Station {
   name: Text,
-  entrance: Point? = none,  // where it's fixed, if it's an entrance
-  walls: Walls? = none,     // from a *walls line
+  aliases: List<Text> = [],  // its other names, in the order that the *same lines give them
+  entrance: Point? = none,   // where it's fixed, if it's an entrance
+  walls: Walls? = none,      // from a *walls line
 }
 
 // A line with a backsight is two of these.

@@ -70,6 +70,7 @@ pub fn parse(bytes: [u8]) -> Notebook {
   }
 
   parser.add_excluded_readings()
+  parser.add_aliases()
   Notebook {
     title: parser.title,
     stations: parser.stations,
@@ -280,6 +281,12 @@ fn Parser.add_excluded_readings(edit self) {
   }
 
   @readings.sort_by_int(reading => reading.line)
+}
+
+fn Parser.add_aliases(edit self) {
+  for name, main_name in @main_names {
+    if name != main_name { @stations[@numbers[main_name]].aliases.push(name) }
+  }
 }
 
 fn Parser.main_name(self, name: Str) -> Text { @main_names.get(name) else name }

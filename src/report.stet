@@ -160,12 +160,19 @@ fn route(survey: Survey, found: Loop) -> Text {
 fn stations_section(survey: Survey) -> Text {
   var rows: List<List<Text>> = [["Station", "East", "North", "Height"]]
   for at, station in survey.notebook.stations {
-    rows.push(match survey.positions[at] {
-      some(point) => [station.name, metres(point.x), metres(point.y), metres(point.z)]
-      none => [station.name, "-", "-", "-", "not connected"]
-    })
+    var row: List<Text> = [station.name], notes = List<Text>()
+    match survey.positions[at] {
+      some(point) => row.extend([point.x, point.y, point.z].map(metres))
+      none => {
+        row.extend(["-", "-", "-"])
+        notes.push("not connected")
+      }
+    }
 
-    if station.entrance is not none { rows[at + 1].push("entrance") }
+    if station.entrance is not none { notes.push("entrance") }
+    if not station.aliases.is_empty() { notes.push("also {station.aliases.join(", ")}") }
+    if not notes.is_empty() { row.push(notes.join(", ")) }
+    rows.push(row)
   }
 
   unicode.format_table(rows, [:left, :right, :right, :right])

@@ -531,3 +531,165 @@ test "a backsight counts as two readings, unless it's excluded" {
 
     """
 }
+
+test "joined names connect a survey" {
+  survey = survey_of("""
+    *entrance A1 0 0 100
+    A1 A2 10 90 0
+    B1 B2 8 0 -30
+    *same A2 B1
+    """)
+  expect report(survey, lists_stations: true) == """
+    Cave survey
+    3 stations, 18.00 m surveyed, 4.00 m from top to bottom
+
+    Readings: 2 (2 used, 0 excluded, 0 not connected to an entrance)
+
+    Loops: 0 (0 missing badly)
+
+    Station   East  North  Height
+    A1        0.00   0.00  100.00  entrance
+    A2       10.00   0.00  100.00  also B1
+    B2       10.00   6.93   96.00
+
+    """
+}
+
+test "joined names close a loop" {
+  survey = survey_of("""
+    *same B1 A3
+    *entrance A1 0 0 100
+    A1 A2 12 90 0
+    A2 A3 9 0 0
+    A3 A4 6 - down
+    B1 B2 15.3 233 0
+    *walls B2 1 1 2 0
+    *same A1 B2  # the bolt at the gate
+    """)
+  expect report(survey, lists_stations: true) == """
+    Cave survey
+    4 stations, 42.30 m surveyed, 6.00 m from top to bottom
+
+    Readings: 4 (4 used, 0 excluded, 0 not connected to an entrance)
+
+    Loops: 1 (0 missing badly)
+      Loop 1 closes: 0.30 m out in 36.30 m, with 1.24 m allowed
+        A1 A2 B1 A1
+
+    Station   East  North  Height
+    A1        0.00   0.00  100.00  entrance, also B2
+    A2       12.07   0.07  100.00
+    B1       12.11   9.11  100.00  also A3
+    A4       12.11   9.11   94.00
+
+    """
+}
+
+test "a suspect's stations go by their first names in the *same lines" {
+  survey = survey_of("""
+    *entrance A1 0 0 100
+    A1 A2 12 90 0
+    B1 B2 9 180 0
+    B2 B3 15 233 0
+    *same A2 B1
+    *same A1 B3
+    """)
+  expect report(survey, lists_stations: false) == """
+    Cave survey
+    3 stations, 36.00 m surveyed, 0.00 m from top to bottom
+
+    Readings: 3 (3 used, 0 excluded, 0 not connected to an entrance)
+
+    Loops: 1 (1 missing badly)
+      Loop 1 MISSES BADLY: 18.03 m out in 36.00 m, with 1.23 m allowed
+        A1 A2 B2 A1
+        One reversed reading would explain it. The likeliest is first:
+          line 3  A2 to B2  compass 0, not 180  leaves 0.03 m
+    Nothing was corrected. Check the readings, and mend or *exclude the wrong one.
+
+    """
+}
+
+test "a station's row ends with its other names, each once" {
+  survey = survey_of("""
+    *same A1 B1
+    *same gate C1
+    *entrance gate 500 700 100
+    A1 A2 10 90 0
+    B1 B2 5 0 0
+    C1 C2 7 - down
+    *same C1 B1
+    *same B1 A1
+    """)
+  expect report(survey, lists_stations: true) == """
+    Cave survey
+    4 stations, 22.00 m surveyed, 7.00 m from top to bottom
+
+    Readings: 3 (3 used, 0 excluded, 0 not connected to an entrance)
+
+    Loops: 0 (0 missing badly)
+
+    Station    East   North  Height
+    A1       500.00  700.00  100.00  entrance, also B1, gate, C1
+    A2       510.00  700.00  100.00
+    B2       500.00  705.00  100.00
+    C2       500.00  700.00   93.00
+
+    """
+}
+
+test "joined names make two readings one leg" {
+  survey = survey_of("""
+    *entrance A1 0 0 100
+    A1 A2 10 90 0
+    A2 A3 8 0 0
+    B1 B2 9.5 180 0
+    *same A3 B1
+    *same A2 B2
+    """)
+  expect report(survey, lists_stations: false) == """
+    Cave survey
+    3 stations, 18.75 m surveyed, 0.00 m from top to bottom
+
+    Readings: 3 (3 used, 0 excluded, 0 not connected to an entrance)
+
+    Legs read more than once: 1 (1 disagreeing)
+      A2 to A3 DISAGREES on lines 3, 4: 1.50 m apart, with 0.78 m allowed
+        No one reversed reading would explain it.
+
+    Loops: 0 (0 missing badly)
+    Nothing was corrected. Check the readings, and mend or *exclude the wrong one.
+
+    """
+}
+
+test "excluded and unconnected readings go by their stations' first names too" {
+  survey = survey_of("""
+    *entrance A1 0 0 100
+    A1 A2 10 90 0
+    *exclude B1 B2 6 1?0 0
+    B2 B3 4 0 0
+    C1 C2 5 90 0
+    *same A2 B1
+    *same B3 C1
+    """)
+  expect report(survey, lists_stations: true) == """
+    Cave survey
+    2 stations, 10.00 m surveyed, 0.00 m from top to bottom
+
+    Readings: 4 (1 used, 1 excluded, 2 not connected to an entrance)
+      line 3  A2 to B2  excluded
+      line 4  B2 to B3  not connected to an entrance
+      line 5  B3 to C2  not connected to an entrance
+
+    Loops: 0 (0 missing badly)
+
+    Station   East  North  Height
+    A1        0.00   0.00  100.00  entrance
+    A2       10.00   0.00  100.00  also B1
+    B2           -      -       -  not connected
+    B3           -      -       -  not connected, also C1
+    C2           -      -       -  not connected
+
+    """
+}
