@@ -8,6 +8,7 @@ import os
 import random
 import re
 import subprocess
+from pathlib import Path
 from xml.etree import ElementTree
 
 RINGS, RING_SIZE, RADIUS = 2500, 40, 50
@@ -15,6 +16,13 @@ random.seed(1)
 truth = {}
 lines = ["*entrance 0.0 50 0 0"]
 planted = set()
+
+
+def outputs(notebook_lines):
+    Path("cave.txt").write_text("\n".join(notebook_lines))
+    command = [os.environ["PROGRAM"], "cave.txt", "--stations", "--plan", "plan.svg", "--side", "side.svg"]
+    printed = subprocess.run(command, check=True, stdout=subprocess.PIPE, text=True).stdout
+    return printed, [Path(picture).read_bytes() for picture in ["plan.svg", "side.svg"]]
 
 
 def add_reading(start, end, is_reversed=False):
@@ -40,10 +48,7 @@ for ring in range(RINGS):
     for at in range(RING_SIZE):
         add_reading(f"{ring}.{at}", f"{ring}.{(at + 1) % RING_SIZE}", ring % 100 == 50 and at == 7)
 
-with open("cave.txt", "w") as notebook:
-    notebook.write("\n".join(lines))
-command = [os.environ["PROGRAM"], "cave.txt", "--stations", "--plan", "plan.svg", "--side", "side.svg"]
-report = subprocess.run(command, check=True, stdout=subprocess.PIPE, text=True).stdout
+report, pictures = outputs(lines)
 
 readings = len(lines) - 1
 assert f"Readings: {readings} ({readings} used, 0 excluded, 0 not connected" in report
@@ -73,9 +78,7 @@ def with_backsight(line):
 
 
 # Exact backsights double the readings, and change no length, loop or position.
-with open("cave.txt", "w") as notebook:
-    notebook.write("\n".join(lines[:1] + [with_backsight(line) for line in lines[1:]]))
-both_ways = subprocess.run(command, check=True, stdout=subprocess.PIPE, text=True).stdout
+both_ways, _ = outputs(lines[:1] + [with_backsight(line) for line in lines[1:]])
 
 assert f"Readings: {2 * readings} ({2 * readings} used" in both_ways
 assert f"Legs read more than once: {readings} (0 disagreeing)" in both_ways
@@ -84,3 +87,17 @@ unchanged = re.compile(r"^(?:\d|Loops|  Loop).*", re.MULTILINE)
 assert unchanged.findall(both_ways) == unchanged.findall(report)
 for picture in ["plan.svg", "side.svg"]:
     assert len(ElementTree.parse(picture).getroot().findall("{*}polygon")) == readings
+
+
+def with_own_name(number, line):
+    start, end, rest = line.split(maxsplit=2)
+    return f"{start} n{number} {rest}", f"*same {end} n{number}"
+
+
+# Every reading ends at a name of its own, so that only *same lines hold the cave together.
+renamed, same_lines = zip(*(with_own_name(number, line) for number, line in enumerate(lines[1:])))
+joined, joined_pictures = outputs([lines[0], *renamed, *same_lines])
+
+assert len(re.findall(r" n\d+", joined)) == readings
+assert re.sub(r"[, ] also .*", "", joined) == report
+assert joined_pictures == pictures
