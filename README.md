@@ -47,9 +47,36 @@ checked, and settle no spelling.
 | `*entrance STATION EAST NORTH HEIGHT` | Fixes a station. There can be several entrances. |
 | `*exclude READING` | Counts the reading on this line, but leaves it out of the map. To leave out a command, put `#` before it. |
 | `*walls STATION LEFT RIGHT UP DOWN` | Gives the walls at a station that's named above, facing the way that its first non-vertical reading was taken. |
+| `*same STATION STATION` | Says that two names are one station. |
 | `*declination DEGREES` | Is added to the compass in the readings below. East is positive. |
 | `*accuracy METRES DEGREES` | Sets the usual error of the readings below. It starts as `0.1 1`. |
 | `*title WORDS` | Names the cave. |
+
+## A station with several names
+
+    *entrance A1 0 0 100
+    A1 A2  12    90  0
+    A2 A3   9     0  0
+    B1 B2  15.3 233  0
+    *same A3 B1
+    *same A1 B2   # the bolt at the gate
+
+If two trips gave one rock different names, `*same` makes them one station. Readings to any of its
+names meet there, so it can connect a survey, close a loop, or make two readings one leg. The line
+can stand anywhere, and isn't a reading. Several can give a station more names, and saying it again
+is harmless. Each name has to be in an `*entrance` line or a reading, even an excluded one.
+
+The station is counted and drawn once. The report and the pictures call it by whichever name comes
+first in the `*same` lines, and `--stations` adds the others:
+
+    Station   East  North  Height
+    A1        0.00   0.00  100.00  entrance, also B2
+    A2       12.07   0.07  100.00
+    A3       12.11   9.11  100.00  also B1
+
+An `*entrance` or `*walls` line can use any of its names, but like any station it can have only one
+of each. A reading between two of its names is refused, so remove or exclude any reading of no length
+that you used to join them.
 
 ## Backsights and repeats
 
@@ -113,7 +140,7 @@ route, so one survey can be dashed under the other's rounded ends.
   swapped stations. A bad loop tries them on one leg at a time, on all its readings together, and on
   each alone only if they disagree.
 - `1` and `01` are two stations, so that slip can leave a loop open with no warning.
-- A reading can't start from a station called `entrance`, or by any other command's name.
+- A reading can't start from a station called `entrance`, or by any other command's name but `same`.
 - The side view compares two passages only at the ends of their overlap. If they meet just in the
   middle, one is dashed all the way.
 
@@ -144,6 +171,10 @@ and the pictures are made from. It isn't proved that the command finishes, or th
   is below that floor. Finding those heights, overruling them at a rounded end, and drawing the
   dashes are only tested.
 
+One step of reading the text is proved too. Given the pairs of names on the `*same` lines, two names
+are called by the same one just when those pairs join them, directly or through others. That it's the
+earliest, and that every line then uses it, are only tested.
+
 The proofs and the check below take three things on trust, which are only tested: where a tape,
 compass and slope lead, a reading's expected error, and how a reading can be reversed.
 
@@ -168,6 +199,8 @@ compass and slope lead, a reading's expected error, and how a reading can be rev
   only where that never turns back and no third passage lies. Elsewhere in that end it allows either.
 - That straight passages, and ramps that lead out of a chamber's end, have no dashes and no walls
   across them, and that a passage which doubles back is dashed.
+- That `*same` lines, in any place and order, give exactly the positions, report and pictures that
+  renaming the stations by hand would, apart from the other names in `--stations`.
 - That backsights put each station where the same readings do, one to a line.
 - That an exact backsight or repeat of a leg's only reading changes neither the length surveyed nor
   the loops, their misses and their allowances.
