@@ -146,48 +146,56 @@ route, so one survey can be dashed under the other's rounded ends.
 
 ## What's proved
 
-These hold for any notebook, once its text has been read. They're about the survey that the report
-and the pictures are made from. It isn't proved that the command finishes, or that it never panics.
+These hold for any notebook, once its text has been read. They're about what the command works out.
+Printing and drawing it are only tested, and it isn't proved that the command finishes or never panics.
 
 - Each station that's connected to an entrance gets exactly one position, and no other station gets
-  one. An entrance's position is exactly the one that it was fixed at.
-- Every reading is counted once, and rightly, as used, excluded or not connected. Each used one is in
-  exactly one leg, just as it was written, with its walls and all the others between its stations.
+  one. An entrance stays exactly where it was fixed.
+- Every reading is counted once, and rightly, as used, excluded or not connected.
+- All the used readings between two stations are one leg, and are kept just as they were written.
 - A leg has its first reading's direction and its surest one's expected error, and leads to the
   weighted mean of where its readings lead.
 - A leg is found to disagree just when two of its readings end too far apart. Its suspects are then
-  all the reversals of one reading that would make it agree, and no others. Turning the readings the
-  same way to compare them, and printing what was found, are only tested.
+  all the reversals of one reading that would make it agree, and no others.
 - Each listed loop is unbroken, uses no leg twice, and comes back to its start or runs from one
-  entrance to another. A leg that lies on any such loop of the cave lies on a listed one. Only
-  the listed loops are judged, so one that isn't listed could still miss badly.
-- A listed loop's miss is where its legs lead before any adjustment, and its allowance is three
-  times their expected error.
-- A listed loop that misses badly has as suspects all the reversals of one leg, or of one reading of
-  a disagreeing leg, that would bring it within its allowance, and no others. One that closes has
-  none. What a reversal does to a miss, and comparing a miss with its allowance, are only tested.
-- Given two passages' heights at a point, the plan takes one to be beneath whenever there's more
-  than a centimetre of rock between its ceiling and the other's floor, and never unless that ceiling
-  is below that floor. Finding those heights, overruling them at a rounded end, and drawing the
-  dashes are only tested.
+  entrance to another.
+- A leg that lies on any loop of the cave lies on a listed one. Only the listed loops are judged, so
+  one that isn't listed could still miss badly.
+- A listed loop's miss is how far its legs end from where they should, before any adjustment. Its
+  allowance is three times their expected error.
+- If a listed loop misses badly, its suspects are all the reversals that would bring it within its
+  allowance, and no others. Each reverses one leg, or one reading of a disagreeing leg. A loop that
+  closes has no suspects.
 
-One step of reading the text is proved too. Given the pairs of names on the `*same` lines, two names
-are called by the same one just when those pairs join them, directly or through others. That it's the
-earliest, and that every line then uses it, are only tested.
+These rules and the check of the positions below rest on some arithmetic that's only tested:
 
-The proofs and the check below take three things on trust, which are only tested: where a tape,
-compass and slope lead, a reading's expected error, and how a reading can be reversed.
+- where a reading leads, from either of its stations, and its expected error
+- how a reading can be reversed, and what that does to a loop's miss
+- comparing a miss with its allowance
+
+Two more rules are proved only in part:
+
+- **Joined names are one station.** It's proved that two names are given the same station name just
+  when the pairs from the `*same` lines join them, directly or through others. Reading those pairs,
+  choosing the earliest name, and using it on every line are only tested.
+- **The plan dashes the lower passage.** Only the comparison of two heights is proved: a passage counts
+  as beneath if its ceiling is more than a centimetre below the other's floor, and never unless it's
+  below that floor. Choosing those heights, overruling them at a rounded end, and drawing the dashes
+  are only tested. Near a shaft or a wide junction the dashes can be wrong, as REVIEWS.md shows.
 
 ## What's checked on every run
 
 - Every position is a finite number, and each station that's free to move is at the weighted mean
   of where its readings, as they were written, would put it from its neighbours. That's the
-  condition for least squares. Rounding is allowed a micrometre, plus 10⁻¹⁵ × the number of used
-  readings × (the sum of their tapes + the largest entrance coordinate). It's proved that no report
-  or picture is made from positions that fail this check: the command would panic. That they always
-  pass is only tested.
-- Before each picture is saved, the command checks that its file isn't the notebook. It's proved
-  that no save skips that check, and that the command changes files in no other way.
+  condition for least squares. It's proved that no report or picture is made from positions that
+  fail this check: the command would panic. That they always pass is only tested.
+
+  For rounding, each station may be off that mean by a micrometre, plus 10⁻¹⁵ × the number of used
+  readings × (the sum of their tapes + the largest entrance coordinate). That's measured from its
+  neighbours, so it isn't a limit on the error across the whole map.
+- Before each picture is saved, the command checks that its file isn't the notebook that it's reading.
+  Any other file is replaced, even another notebook. It's proved that no save skips that check, and
+  that the command changes files in no other way.
 
 ## What's only tested
 
