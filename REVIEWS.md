@@ -78,3 +78,90 @@ README.md already gives the first three as limits.
 - **Another notebook can be overwritten.** `--plan trip*.cave`, with the picture's name forgotten and
   two such files, replaces the first with the second's plan, and exits with 0. Only the notebook
   that's being read is protected.
+
+## 2027-01-08, second review, at c619389
+I looked where the first review didn't, and found three more bugs, all in the pictures. They're
+numbered on from its two, which are still open. I found none in the report.
+
+### What I tried
+All of it was on the built program.
+- The side view, the way that walls face, the tints and the marks, by looking at the pictures.
+- 3,000 caves with noisy readings, a declination and one reversal. Every printed miss, length and
+  allowance matched my own sums. All 2,260 bad loops named the true reversal, and 2,228 put its line
+  first. Each of the 2,968 suggested changes, once made, closed its loop with just the miss promised.
+- 1,500 caves, each moved to large coordinates, turned and mirrored, comparing the lengths of solid
+  and dashed wall in both pictures. 36 of the 9,000 comparisons differed by over 1.5 m. One was two
+  walls that all but coincide. The rest had a shaft, and fit the first two items for the owner below.
+- Branching caves of 50,000 stations, a spiral of 2,000 legs, a deep series of shafts and one loop of
+  50,000 legs. None took ten seconds. Two slower cases are below.
+- Characters that XML forbids, `-` and options given as file names, other spellings of the notebook's
+  path, a missing folder and a report sent to a full disk. Each was handled or refused.
+
+### Bug 3: the side view merges two passages that leave one junction, however far apart they get
+
+    *entrance 1 0 0 100
+    1 2 10  90  0  1 1 2 0
+    2 3 30  20  0  1 1 2 0
+    2 4 25 160 -3  1 1 2 0
+
+**Right answer.** One passage goes north and the other south, and each is 2 m wide. NOTES.md says that
+in the side view, "Where distant passages overlap, the lower is dashed". So the way to 4 should be
+dashed behind the way to 3, which should keep its floor.
+
+**What it did.** `--side` has no dash at all. The upper passage's floor and the lower one's roof are
+left out for 25 m, so they look like one passage, up to 3.3 m high, with a step in its floor. Station
+4 seems to be 5 m short of station 3 in that passage, though they're 52 m apart. The picture is right
+if the same way is read as two legs, `2 x 1 160 -3 1 1 2 0` and `x 4 24 160 -3 1 1 2 0`. It shows in
+examples/otter-pot.txt too, where the walls of the Oxbow and Muddy Crawl begin only at B1 and D1.
+
+### Bug 4: the walls of a reading with a tape of 0 ignore its compass, and can be on the wrong side
+
+    *entrance 1 0 0 100
+    1 2 20 180 0
+    2 3  0 180 0  8 0 2 0
+
+**Right answer.** README.md says that walls are measured "facing the way that the reading was taken",
+and NOTES.md makes an exception only for a vertical reading. This one faces south, so its left wall is
+8 m to the east. A tape of 0 is allowed, and the ticket says that the owner has used such readings.
+
+**What it did.** `--plan` draws the chamber 8 m to the west, with no warning. With a tape of 0.01,
+it's to the east.
+
+### Bug 5: in the side view, a short disagreeing leg gets no cross if it closes a loop
+
+    *entrance 1 0 0 100
+    1 2 30  90 0
+    2 3 20   0 0
+    3 4 30 270 0
+    4 5 18 180 0
+    5 1  2 180/180 0/0
+
+**Right answer.** The last line's readings cancel. NOTES.md says that a disagreeing leg "that's too
+short to see" gets a cross in its colour. It does on the plan, and in the side view too if that line
+is moved above the other readings.
+
+**What it did.** `--side` has no cross. The leg is a red line 0.1 pixels long, so only station 5's red
+dot and name show. With the last line written twice, the leg has no suspect and should be orange, and
+then nothing at all is drawn in orange.
+
+### For the owner to decide
+- **Rounding decides which way some branches are unrolled.** With `1 2 10 30 0`, `2 3 40 30 0` and
+  `2 4 30 120 -30`, station 4 is to the left if the entrance is at `0 0 100`, and to the right if it's
+  at `4200 7650 100`. The way on from a side shaft is left to rounding too.
+- **Walls at the foot of a blind shaft always face north.** After `1 2 20 180 0`, the line
+  `2 3 10 180 down 8 0 2 0` puts the left wall to the west, though both compasses say south. NOTES.md
+  has no rule for a station whose readings are all vertical.
+- **"Stations swapped" can't be acted on for half of a line.** `a b 10 90/90 20/20`, a backsight that
+  was written already turned round, is told "stations swapped, leaves 0.00 m". Swapping the line's
+  stations leaves the same 20 m. It's the compass and slope on one side of the slashes that must change.
+- **`*exclude 2 3 smudged`, on a line of its own, excludes nothing.** The report lists "2 to 3
+  excluded", while the real reading from 2 to 3 stays in the map. Without the last word it's refused.
+- **An entrance that no reading names gets no warning.** `*entrance 33` for `3` leaves station 3 free.
+  It counts as a station, and made a level cave "60.00 m from top to bottom".
+- **A lower passage's tint can cover a ramp above it.** Under `1 2 40 90 -40`, from a height of 100 m,
+  a passage that crosses 5 m along at 90 m is rightly dashed, but is painted on top.
+- **A title of over about 70 characters** runs through the north arrow and off a narrow plan.
+- **A piped notebook isn't protected.** `cat cave.txt | tmp/main /dev/stdin --plan cave.txt` replaces
+  it, and exits with 0.
+- **Two unlikely caves are slow.** The report on one passage of 50,000 legs with 5,000 fixed stations
+  takes 48 s, against 0.3 s for a tenth of that. The plan of 3,000 legs from one station takes 16 s.
