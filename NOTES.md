@@ -1,12 +1,7 @@
 # Notes
 
 ## Open questions
-- A station can be fixed only once and have only one `*walls` line, so if two trips each gave it one
-  under their own name, joining the names refuses the later line, even if its numbers are the same.
-  Should that be allowed?
-- A reading between two names of one station goes from it to itself, so it's refused. That includes
-  an old reading of no length that `*same` now replaces, which has to be removed or excluded. Should
-  such a reading be let through, and counted as what?
+None.
 
 ## Rules that must always hold
 1. Each station that's connected to an entrance has exactly one position, so every loop closes.
