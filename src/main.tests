@@ -55,6 +55,39 @@ test "a picture can't be saved over the notebook" with scenarios {
   })
 }
 
+const trip1 = """
+  *entrance 0 0 0 100
+  0 1 10 90 0 6 6 3 1
+  1 2 10 90 0 6 6 3 1
+  1 3 12 0 -35 1 1 1 1
+
+  """
+const trip2 = "*entrance 1 0 0 100\n1 2 20 90 0\n"
+
+fn refusal(name: Str) -> CommandResult {
+  stderr = "cave-survey: a picture would overwrite {name} (see --help)\n"
+  CommandResult { exit_code: 2, stderr }
+}
+
+test "a notebook survives when the picture's name is forgotten" with scenarios {
+  with_tool(() => {
+    write_file("trip1.cave", trip1)
+    write_file("trip2.cave", trip2)
+    expect run_command("--plan trip1.cave trip2.cave") == refusal("trip1.cave")
+    expect run_command("trip1.cave --plan plan.svg") == CommandResult {
+      stdout: """
+        Cave survey
+        4 stations, 32.00 m surveyed, 6.88 m from top to bottom
+
+        Readings: 3 (3 used, 0 excluded, 0 not connected to an entrance)
+
+        Loops: 0 (0 missing badly)
+
+        """,
+    }
+  })
+}
+
 test "one picture can't be saved over the other" with scenarios {
   with_tool(() => {
     result = run_command("square --plan map.svg --side ./map.svg")
