@@ -1,5 +1,5 @@
 // These tests run the real main on a simulated machine.
-import server/scenarios { CommandResult, read_file, run_command, write_file }
+import server/scenarios { CommandResult, read_file, read_file_bytes, run_command, write_file }
 
 const square = """
   *title Square Cave
@@ -84,6 +84,25 @@ test "a notebook survives when the picture's name is forgotten" with scenarios {
         Loops: 0 (0 missing badly)
 
         """,
+    }
+  })
+}
+
+test "of the files that exist, a picture replaces just the empty ones and the pictures" (
+  rest: List<u8>,
+) with scenarios {
+  start = each("", "<sv", "<svg", "<SVG", " <svg", "<?xml?><svg", "\n", "# <svg\n", trip2)
+  (option, name) = each(("--plan", "old.svg"), ("--side", "./old trip.cave"))
+  contents = concat([start, rest])
+  with_tool(() => {
+    write_file(name.trim_prefix("./"), contents)
+    result = run_command("square {option} '{name}'")
+    left = read_file_bytes(name.trim_prefix("./")) else panic("no file is removed")
+    if contents.is_empty() or contents.starts_with("<svg") {
+      expect result.exit_code == 0 and left.starts_with("<svg") and left.contains("Square Cave")
+    } else {
+      expect left == contents
+      expect result == refusal(name)
     }
   })
 }
