@@ -1,7 +1,8 @@
 # Notes
 
 ## Open questions
-None.
+- A file is taken for a picture if it begins with `<svg`, so a notebook whose very first word is a
+  station called `<svg…` is protected only while it's the one being read. Is that good enough?
 
 ## Rules that must always hold
 1. Each station that's connected to an entrance has exactly one position, so every loop closes.
@@ -13,7 +14,8 @@ None.
 5. A loop's error is spread over its readings, and the less certain ones take more of it.
 6. On the plan, a wall is dashed where it runs beneath another passage, and nowhere else. A rounded
    end is open to a passage that leads steadily away from its station, so neither is beneath.
-7. My notebook is never overwritten, and a line that makes no sense is never skipped in silence.
+7. No notebook is ever replaced by a picture, whichever one is being read, and a line that makes no
+   sense is never skipped in silence.
 8. A reversal that's named with only a cave's first entrance fixed is still named when I fix more,
    wherever I put them.
 9. On the plan, a straight passage with no shaft is never dashed beneath itself, or walled off.
@@ -100,4 +102,5 @@ None.
   counts as its top. Caves that aren't joined are set side by side.
 - A label is left out if there's no room for it. The scale is at least 6 pixels to the metre, so a
   large cave gets a large page.
-- If `--plan` and `--side` name one file, the plan is saved and the side view is refused.
+- The plan is saved first, and stays if the side view is then refused, as it is if `--plan` and
+  `--side` name one file. A file that can't be read isn't replaced.

@@ -22,6 +22,10 @@ station's position to the report.
 It exits with 0 if it made the report, even one with suspects, with 1 if lines of the notebook make
 no sense, and with 2 for a wrong option or a file that can't be read or saved.
 
+A picture replaces a file only if that's empty or begins with `<svg`. Otherwise the command leaves it
+alone, prints no report, says `a picture would overwrite trip1.cave` and exits with 2. A picture can
+also go to a pipe, a device or `/dev/stdout`.
+
 ## The notebook
 
     *title Badger Hole
@@ -193,9 +197,10 @@ Two more rules are proved only in part:
   For rounding, each station may be off that mean by a micrometre, plus 10⁻¹⁵ × the number of used
   readings × (the sum of their tapes + the largest entrance coordinate). That's measured from its
   neighbours, so it isn't a limit on the error across the whole map.
-- Before each picture is saved, the command checks that its file isn't the notebook that it's reading.
-  Any other file is replaced, even another notebook. It's proved that no save skips that check, and
-  that the command changes files in no other way.
+- Before each picture is saved, the command checks that its file isn't the notebook that it's reading,
+  and that it would replace nothing but an empty file or a picture. It's proved that no save skips
+  either check, and that the command changes files in no other way. That the second check tells files
+  apart rightly is only tested, and it can't see what another program writes just after it.
 
 ## What's only tested
 

@@ -19,3 +19,29 @@ def check_refused(command, name):
 
 
 check_refused('cat cave.txt | "$PROGRAM" /dev/stdin --side cave.txt', "cave.txt")
+
+# It's lost neither through a link, nor because the output is sent to it.
+Path("other.txt").write_text(NOTEBOOK)
+Path("link.svg").symlink_to("cave.txt")
+check_refused('"$PROGRAM" other.txt --plan link.svg', "link.svg")
+check_refused('"$PROGRAM" other.txt --plan cave.txt >> cave.txt', "cave.txt")
+
+report = shell('"$PROGRAM" cave.txt --plan plan.svg').stdout
+plan = Path("plan.svg").read_text()
+assert report.startswith("Cave survey") and plan.startswith("<svg")
+
+# A stream takes a picture, even if it's sent to a file that has something in it.
+Path("out").symlink_to("/dev/stdout")
+for ending, added in [
+    ("/dev/stdout >> log", plan + report),
+    ("/dev/fd/1 >> log", plan + report),
+    ("out >> log", plan + report),
+    ("/dev/stderr 2>> log", plan),
+    ("/dev/stdout | cat >> log", plan + report),
+    ("/dev/null >> log", report),
+    ("fifo & cat fifo >> log; wait $!", plan),
+]:
+    Path("log").write_text("earlier\n")
+    result = shell(f'rm -f fifo; mkfifo fifo; "$PROGRAM" cave.txt --plan {ending}')
+    assert result.returncode == 0, (ending, result)
+    assert Path("log").read_text() == "earlier\n" + added, ending
