@@ -43,3 +43,8 @@ test "a *walls line faces the first sloping reading, though a later one is on an
   found = room_of("*walls 1 3 1 0 0\n1 2 5 - up\n1 3 10 90 0\n1 2 5 0 89", 0)
   expect north_and_south(found) == (3.0, 1.0)
 }
+
+test "a reading with a tape of 0 that faces south has its left wall to the east" {
+  bounds = Bounds.around(room_of("1 2 20 180 0\n2 3 0 180 0 8 0 2 0", 2).footprint)
+  expect (bounds.low.x.round_to(3), bounds.high.x.round_to(3)) == (0.0, 8.0)
+}
