@@ -48,3 +48,24 @@ test "a reading with a tape of 0 that faces south has its left wall to the east"
   bounds = Bounds.around(room_of("1 2 20 180 0\n2 3 0 180 0 8 0 2 0", 2).footprint)
   expect (bounds.low.x.round_to(3), bounds.high.x.round_to(3)) == (0.0, 8.0)
 }
+
+type Slope = Int where -89 <= it <= 89
+
+test "walls face the compass of any reading that isn't vertical, whatever its tape" (
+  compass: caves.Compass,
+  slope: Slope,
+  declination: i8,
+  onward: caves.Compass,
+) {
+  reading = "{each("0", "1e-300", "0.01", "30")} {compass} {slope}"
+  (lines, station) = each(
+    ("1 2 10 {onward} 0\n2 3 {reading}  8 2 1 1", 2),
+    ("*walls 1 8 2 1 1\n1 2 {reading}\n1 3 10 {onward} 0", 0),
+    ("1 2 9 - down  8 2 1 1\n2 3 {reading}\n2 4 10 {onward} 0", 1),
+  )
+  left = F64(compass + Int(declination) - 90).to_radians()
+  leftward = vec2(left.sin(), left.cos())
+  sides = room_of("*declination {declination}\n{lines}", station).sides
+  expect (sides[0] - leftward.scale(8.0)).length() < 0.000_001
+  expect (sides[1] + leftward.scale(2.0)).length() < 0.000_001
+}
