@@ -87,7 +87,7 @@
   backsight's tape counts for both its readings.
 - A wall that wasn't measured is drawn 0.5 m away. A station that's measured twice takes in both.
 - A vertical reading's left and right face the way of the station's first reading that isn't
-  vertical, even if it has a compass.
+  vertical, even if it has a compass. Any other reading faces its compass, even with a tape of 0.
 - On the plan, a passage is beneath another if its ceiling is over 1 cm below the other's floor.
   Otherwise they're drawn open to each other. A shaft is drawn as part of the level at its top.
 - A leg whose length is 0, or whose readings cancel on the plan, doesn't stop a passage from leading

@@ -298,3 +298,30 @@ test "no straight passage is dashed or walled off for being read again" (
   repeats = straight_passage(bearing, again).replace("*entrance 0 0 0 0\n", "")
   expect is_all_open(straight_passage(bearing, first) + repeats)
 }
+
+test "no straight passage is dashed or walled off at a tape of 0, whichever way that faces" (
+  bearing: caves.Compass,
+  stretches: [Stretch; 6],
+  compasses: [caves.Compass?; 6],
+) {
+  var text = ""
+  for line in straight_passage(bearing, stretches).lines() {
+    var words = line.words().list().map(word => "{word}")
+    if words[0].to_int() is some(from) and compasses[from % 6] is some(compass) {
+      words[2] = "0"
+      words[3] = "{compass}"
+    }
+
+    text.add("{words.join(" ")}\n")
+  }
+
+  expect is_all_open(text)
+}
+
+test "a straight passage isn't dashed or walled off where a tape of 0 turns its walls along it" {
+  readings = each(
+    "0 1 6 0 -36 8 1 0 2\n2 3 0 279 16 7 4 0 0\n1 2 0 208 -58 2 3 0 0\n3 4 14 0 -31 4 6 0 0",
+    "1 0 0 270 -63 3 7 0 0\n2 1 4 270 -37\n2 3 0 333 -8 3 8 1 1\n3 4 28 90 44 3 8 2 2",
+  )
+  expect is_all_open("*entrance 0 0 0 0\n{readings}")
+}

@@ -42,12 +42,12 @@ type Section { facing: Flat, walls: Walls }
 
 // A station's walls may be measured more than once, and the room takes in all of them.
 fn room(station: Size, own_walls: Walls?, readings: [UsedReading], roundness: F64) -> Room {
-  facing = readings.filter_map(heading).first() else vec2(0.0, 1.0)
+  facing = readings.filter_map(reading => reading.shot.heading()).first() else vec2(0.0, 1.0)
   var sections = List<Section>()
   if own_walls is some(walls) { sections.push(Section { facing, walls }) }
   for reading in readings {
     if reading.to == station and reading.walls is some(walls) {
-      sections.push(Section { facing: heading(reading) else facing, walls })
+      sections.push(Section { facing: reading.shot.heading() else facing, walls })
     }
   }
 
@@ -73,6 +73,3 @@ fn room(station: Size, own_walls: Walls?, readings: [UsedReading], roundness: F6
 
   Room { footprint, sides, radius, up, down, roundness }
 }
-
-// Returns the way that the surveyor faced, unless the reading has no length on the plan.
-fn heading(reading: UsedReading) -> Flat? { reading.shot.offset().xy().normalize() }

@@ -52,14 +52,20 @@ pub fn RoundedEnds.of(
 }
 
 // A trunk widens to the walls at each station, unless the leg is too short to leave that room.
+// Walls that were measured facing another way can lie past the leg's ends, but its trunk doesn't.
 fn trunk(survey: Survey, spaces: [Room], leg: Leg) -> Shape {
-  run = (survey.position(leg.to) - survey.position(leg.from)).xy()
-  radius = min(spaces[leg.from].radius, spaces[leg.to].radius)
-  across = run.normalize_or_zero().perpendicular().scale(radius)
-  Shape.around([leg.from, leg.to].flat_map(at => {
+  (start, end) = (survey.position(leg.from).xy(), survey.position(leg.to).xy())
+  (run, onward) = ((end - start).length(), (end - start).normalize_or_zero())
+  across = onward.perpendicular().scale(min(spaces[leg.from].radius, spaces[leg.to].radius))
+  corners = [leg.from, leg.to].flat_map(at => {
     var sides: List<Flat> = [across, -across]
-    if run.length() > spaces[at].radius { sides.extend(spaces[at].sides) }
+    if run > spaces[at].radius { sides.extend(spaces[at].sides) }
     sides.map(side => survey.position(at).xy() + side)
+  })
+
+  Shape.around(corners.map(corner => {
+    along = (corner - start).dot(onward)
+    corner - onward.scale(along - along.clamp(0.0, run))
   }))
 }
 

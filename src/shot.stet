@@ -1,6 +1,6 @@
 // What the tape, compass and clinometer said between two stations. Lengths are in metres and angles
 // in degrees. A vector's x is east, y is north and z is up.
-import vectors { Vec3, vec3 }
+import vectors { Vec2, Vec3, vec2, vec3 }
 
 pub type Point = Vec3<F64>
 
@@ -17,15 +17,22 @@ pub data Shot {
 
 pub fn Shot.is_vertical(self) -> Bool { @slope.abs() == 90.0 }
 
-// Returns the way from the shot's first station to its second.
-pub fn Shot.offset(self) -> Point {
-  rise = @tape * @slope.to_radians().sin()
-  if @is_vertical() { return vec3(0.0, 0.0, rise) }
+// Returns the way that the surveyor faced, as a unit vector on the plan, unless the shot is
+// vertical.
+pub fn Shot.heading(self) -> Vec2<F64>? {
+  if @is_vertical() { return none }
 
   compass = @compass else panic("a shot that isn't vertical has a bearing")
   bearing = (compass + @declination).to_radians()
+  vec2(bearing.sin(), bearing.cos())
+}
+
+// Returns the way from the shot's first station to its second.
+pub fn Shot.offset(self) -> Point {
+  rise = @tape * @slope.to_radians().sin()
+  heading = @heading() else return vec3(0.0, 0.0, rise)
   run = @tape * @slope.to_radians().cos()
-  vec3(run * bearing.sin(), run * bearing.cos(), rise)
+  vec3(run * heading.x, run * heading.y, rise)
 }
 
 // Returns the square of the shot's expected error. An error in an angle grows with the tape.
