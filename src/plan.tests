@@ -325,3 +325,36 @@ test "a straight passage isn't dashed or walled off where a tape of 0 turns its 
   )
   expect is_all_open("*entrance 0 0 0 0\n{readings}")
 }
+
+// Returns the tint of the floor that's painted last at the point.
+fn tint_at(text: Str, point: Flat) -> Text {
+  survey = survey_of(text)
+  tubes = tubes_of(survey, rooms.rooms(survey))
+  page = Sheet.around(tubes.flat_map(tube => copy tube.shape.corners))
+  spot = page.place(point)
+  var tint = ""
+  for line in svg(survey).lines().filter(line => line.starts_with("<polygon")) {
+    [_, points, _, fill, _] = line.split('\'').list() else panic("a floor has points and a fill")
+    numbers = points.words().filter_map(word => word.to_float())
+    shape = Shape.around(numbers.chunks(2).map(pair => vec2(pair[0], pair[1])))
+    if shape.clip(spot, spot, with_edges: true) is not none { tint = fill }
+  }
+
+  tint
+}
+
+test "a passage above a chamber is solid and on top, though a shaft rises from the chamber" {
+  (cave, level, tint) = each(
+    ("1 2 20 90 0 10 10 2 0\n2 3 20 90 0\n2 7 12 - up", 110, sheet.tint(10.0 / 12.0)),
+    ("1 2 20 90 0\n2 3 40 - down 10 10 3 0", 90, sheet.tint(30.0 / 40.0)),
+  )
+  text = "*entrance 1 0 0 100\n*entrance 5 27 -20 {level}\n5 6 40 0 0\n{cave}"
+  found = outline_of(text)
+  expect found.centres[0].dashed.is_empty() and tint_at(text, vec2(27.0, 3.0)) == tint
+
+  // The chamber's wall is dashed on each side, where it passes under, and has its own tint.
+  dashes = found.walls.dashed.filter(line => line.start.x > 26.0)
+  expect dashes.all(line => (line.at(0.5).x - 27.0).abs() < 0.45)
+  expect dashes.any(line => line.start.y > 5.0) and dashes.any(line => line.start.y < -5.0)
+  expect tint_at(text, vec2(20.0, 5.0)) == sheet.tint(0.0)
+}
