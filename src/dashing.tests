@@ -28,7 +28,16 @@ data Spot {
 
 fn Spot.point(self) -> Point { vec3(F64(@east), F64(@north), F64(@height)) }
 
-data Passage { from: Spot, to: Spot, stations: [Size; 2], walls: List<Line> }
+// A shaft is two of these, each with the same spot at both ends: its top, and the room at its foot.
+data Passage {
+  from: Spot,
+  to: Spot,
+  stations: [Size; 2],
+  leg: [Size; 2],  // the stations of the leg that it's part of
+  walls: List<Line>,
+}
+
+fn Passage.is_shaft(self) -> Bool { @stations != @leg }
 
 fn Passage.run(self) -> Flat { (@to.point() - @from.point()).xy() }
 
@@ -72,11 +81,8 @@ fn Passage.floor_and_ceiling(self, point: Flat, is_junction: Bool) -> (Range, Ra
     part = ((point - @from.point().xy()).dot(run) / run.length_squared()).clamp(0.0, 1.0)
     leeway = margin + if is_junction or run.length() <= radius { 2.0 * radius } else { 0.0 }
     (part - leeway / run.length(), part + leeway / run.length())
-  } else if @from.height == @to.height {
-    (0.0, 1.0)
   } else {
-    top = if @from.height > @to.height { 0.0 } else { 1.0 }  // A shaft is drawn as its top.
-    (top, top)
+    (0.0, 1.0)
   }
 
   (
@@ -97,7 +103,7 @@ fn leading_away(passages: [Passage], station: Size, spot: Spot, is_plain: Bool) 
   var reached = Set<Size>.of([station]), found = Set<Size>()
   for _ in passages {
     for at, passage in passages {
-      if passage.run().length() == 0.0 and passage.from.height != passage.to.height { continue }
+      if passage.is_shaft() { continue }
       for (start, first, second) in passage.ends() {
         (near, far) = ((first.point() - spot.point()).xy(), (second.point() - spot.point()).xy())
         is_steady = if is_plain {
@@ -161,7 +167,7 @@ fn styles_at(passages: [Passage], own: Size, point: Flat) -> Styles {
       }
     }
 
-    is_junction = other.stations.any(station => passages[own].stations.has(station))
+    is_junction = other.leg.any(station => passages[own].leg.has(station))
     (floor, ceiling) = passages[own].floor_and_ceiling(point, is_junction)
     (other_floor, other_ceiling) = other.floor_and_ceiling(point, is_junction)
     may_be_lower = ceiling.low < other_floor.high
@@ -223,18 +229,25 @@ fn points_along(lines: [Line]) -> List<Flat> {
 fn check_dashing(spots: [Spot], legs: [(Size, Size)]) -> Size {
   survey = survey_of(notebook_of(spots, legs))
   spaces = rooms.rooms(survey)
-  passages = legs.map(((from, to)) => {
-    shape = Shape.around([from, to].flat_map(at => {
-      spaces[at].footprint.map(point => spots[at].point().xy() + point)
-    }))
+  var passages = List<Passage>()
+  for (from, to) in legs {
+    way = spots[to].point() - spots[from].point()
+    is_shaft = way.xy().length() == 0.0 and way.z != 0.0
+    parts: List<[Size; 2]> = if is_shaft { [[from, from], [to, to]] } else { [[from, to]] }
+    for stations in parts {
+      shape = Shape.around(stations.flat_map(at => {
+        spaces[at].footprint.map(point => spots[at].point().xy() + point)
+      }))
 
-    walls = List.filled_by(shape.corners.size, at => Line {
-      start: shape.corners[at],
-      end: shape.after(at),
-    })
+      walls = List.filled_by(shape.corners.size, at => Line {
+        start: shape.corners[at],
+        end: shape.after(at),
+      })
 
-    Passage { from: spots[from], to: spots[to], stations: [from, to], walls }
-  })
+      (first, second) = (spots[stations[0]], spots[stations[1]])
+      passages.push(Passage { from: first, to: second, stations, leg: [from, to], walls })
+    }
+  }
 
   corners = passages.flat_map(passage => passage.walls.map(wall => wall.start))
   page = Sheet.around(corners + spots.map(spot => spot.point().xy()))
@@ -286,7 +299,7 @@ type Name = Int where 0 <= it <= 5
 
 test "a tangled cave with a shaft is dashed just where one passage runs beneath another" (
   drawn: [Spot; 5],
-  foot: Height,
+  foot: Spot,
   joins: [(Name, Name); 5],
 ) {
   var legs: List<(Size, Size)> = [(0, 5)]
@@ -294,7 +307,7 @@ test "a tangled cave with a shaft is dashed just where one passage runs beneath 
     if from != to { legs.push((from, to)) }
   }
 
-  _ = check_dashing(drawn[..] + [Spot { ..drawn[0], height: foot }], legs)
+  _ = check_dashing(drawn[..] + [Spot { ..foot, east: drawn[0].east, north: drawn[0].north }], legs)
 }
 
 test "a wall that dips beneath another passage for only part of their overlap is dashed there" {

@@ -358,3 +358,26 @@ test "a passage above a chamber is solid and on top, though a shaft rises from t
   expect dashes.any(line => line.start.y > 5.0) and dashes.any(line => line.start.y < -5.0)
   expect tint_at(text, vec2(20.0, 5.0)) == sheet.tint(0.0)
 }
+
+type Width = Int where 4 <= it <= 15
+type Rise = Int where 5 <= it <= 40
+
+test "no passage is dashed beneath a chamber below it, or painted under it, whatever its shaft" (
+  radius: Width,
+  depth: Rise,
+  height: Rise,
+  offset: Width,
+  bearing: caves.Compass,
+  has_way_in: Bool,
+  has_way_on: Bool,
+) {
+  shaft = each("foot top {depth} - up", "top foot {depth} - down", "top foot {depth} 0/0 -90/90")
+  var text = "*entrance a {offset - 2} -20 {height}\na b 40 0 0\n*entrance foot 0 0 0\n{shaft}\n"
+  text.add("*walls foot {radius} {radius} 3 0\n")
+  if has_way_in { text.add("in foot 20 {bearing} 0\n") }
+  if has_way_on { text.add("top on 20 270 0\n") }
+
+  expect outline_of(text).centres[0].dashed.is_empty()
+  expect tint_at(text, vec2(F64(offset - 2), 0.0))
+    == sheet.tint(F64(height) / F64(max(depth, height)))
+}
