@@ -28,6 +28,7 @@
 14. Where I put the `*same` lines, and their order, moves nothing beyond rounding.
 15. A notebook without `*same` gives the same report and pictures as if there were no such command.
     So a reading can start from a station called `same`.
+16. On the plan, a passage is never dashed beneath a chamber that lies below it.
 
 ## Other rules
 - A refused `*same` line joins nothing. Its first two names are checked for `-` and capitals before
@@ -89,7 +90,9 @@
 - A vertical reading's left and right face the way of the station's first reading that isn't
   vertical, even if it has a compass. Any other reading faces its compass, even with a tape of 0.
 - On the plan, a passage is beneath another if its ceiling is over 1 cm below the other's floor.
-  Otherwise they're drawn open to each other. A shaft is drawn as part of the level at its top.
+  Otherwise they're drawn open to each other.
+- On the plan, a shaft is as wide as its top, and is part of that level, even if a loop leaves it
+  leaning. The room at its foot has its own heights and tint, even if its walls weren't measured.
 - A leg whose length is 0, or whose readings cancel on the plan, doesn't stop a passage from leading
   steadily away, unless it's a shaft. A leg between two of the passage's stations leads away too,
   even if they're equally far.

@@ -11,7 +11,7 @@ pub fn Line.part_beside(self, point: Flat) -> F64 {
   (point - @start).dot(@end - @start) / (@end - @start).length_squared()
 }
 
-// One leg's passage, as it's seen in a picture.
+// One leg's passage, or a part of it, as it's seen in a picture.
 pub data Tube {
   shape: Shape,
   centre: Line,

@@ -2,8 +2,8 @@
 import markup
 import vectors { vec2 }
 import ./marks { Label }
-import ./leg { Leg }
 import ./outline { Line, Outline, Overlap, Tube }
+import ./piece { Piece, pieces_of }
 import ./rooms { Room }
 import ./rounded_ends { RoundedEnds }
 import ./shapes { Flat, Shape }
@@ -12,14 +12,15 @@ import ./survey { Survey }
 
 pub fn svg(survey: Survey) -> Text {
   spaces = rooms.rooms(survey)
-  tubes = tubes_of(survey, spaces)
+  pieces = pieces_of(survey)
+  tubes = tubes_of(survey, spaces, pieces)
   places = survey.positions.map(position => position?.xy())
   page = Sheet.around(
     places.filter_map(place => place) + tubes.flat_map(tube => copy tube.shape.corners)
   )
-  traced = trace(survey, spaces, tubes)
+  traced = trace(survey, spaces, pieces, tubes)
   drawing: Html = """
-    {floors(survey, page, tubes)}{page.passages(traced)}
+    {floors(survey, page, pieces, tubes)}{page.passages(traced)}
     {marks.draw(survey, page, traced, places, pitches(survey))}
     {north_arrow(page)}
     """
@@ -36,14 +37,10 @@ fn pitches(survey: Survey) -> List<Label> {
 }
 
 // The lowest are painted first, so that higher passages cover them.
-fn floors(survey: Survey, page: Sheet, tubes: [Tube]) -> Html {
+fn floors(survey: Survey, page: Sheet, pieces: [Piece], tubes: [Tube]) -> Html {
   (lowest, top) = survey.height_range() else return ""
   bottom = min(lowest, top - 5.0)  // A cave that's nearly level gets nearly one tint.
-  heights = survey.network.legs.map(leg => {
-    (from, to) = (survey.position(leg.from).z, survey.position(leg.to).z)
-    if leg.is_shaft { max(from, to) } else { (from + to) / 2.0 }
-  })
-
+  heights = pieces.map(piece => (survey.position(piece.from).z + survey.position(piece.to).z) / 2.0)
   order = List<Size>.filled_by(tubes.size, at => at).sorted_by(at => heights[at])
   painted = order.map(at => {
     page.floor(tubes[at].shape, sheet.tint((heights[at] - bottom) / (top - bottom)))
@@ -75,16 +72,20 @@ fn north_arrow(page: Sheet) -> Html {
     """
 }
 
-fn tubes_of(survey: Survey, spaces: [Room]) -> List<Tube> {
-  survey.network.legs.map(leg => {
-    start = survey.position(leg.from).xy()
-    end = survey.position(leg.to).xy()
-    points = spaces[leg.from].footprint.map(point => start + point)
-      + spaces[leg.to].footprint.map(point => end + point)
+fn tubes_of(survey: Survey, spaces: [Room], pieces: [Piece]) -> List<Tube> {
+  List.filled_by(pieces.size, at => {
+    piece = pieces[at]
+
+    // A loop can leave a shaft leaning, so its top is drawn all the way along to its foot.
+    legs = survey.network.legs
+    (from, to) = if at < legs.size { (legs[at].from, legs[at].to) } else { (piece.from, piece.to) }
+    (start, end) = (survey.position(from).xy(), survey.position(to).xy())
+    points = spaces[piece.from].footprint.map(point => start + point)
+      + spaces[piece.to].footprint.map(point => end + point)
 
     // These are where `headroom` comes to an end of the leg, and levels off.
     var creases = List<F64>()
-    if breadth(spaces, leg, end - start) is some(spread) {
+    if breadth(spaces, piece, end - start) is some(spread) {
       creases = [-spread, 0.0, spread, 1.0 - spread, 1.0, 1.0 + spread]
     }
 
@@ -94,30 +95,32 @@ fn tubes_of(survey: Survey, spaces: [Room]) -> List<Tube> {
 
 // Returns the passage's width as a share of its run on the plan, unless it's too short or steep for
 // one end to be told from the other.
-fn breadth(spaces: [Room], leg: Leg, run: Flat) -> F64? {
-  radius = max(spaces[leg.from].radius, spaces[leg.to].radius)
+fn breadth(spaces: [Room], piece: Piece, run: Flat) -> F64? {
+  radius = max(spaces[piece.from].radius, spaces[piece.to].radius)
   if run.length() > radius { 2.0 * radius / run.length() } else { none }
 }
 
-fn trace(survey: Survey, spaces: [Room], tubes: [Tube]) -> Outline {
-  var ends = RoundedEnds.of(survey, spaces, (a, b, point) => standing(survey, spaces, a, b, point))
+fn trace(survey: Survey, spaces: [Room], pieces: [Piece], tubes: [Tube]) -> Outline {
+  var ends = RoundedEnds.of(survey, spaces, (a, b, point) => {
+    standing(survey, spaces, pieces[a], pieces[b], point)
+  })
+
   outline.trace(
     tubes,
-    (own, other, point) => standing(survey, spaces, own, other, point),
-    (own, other, line) => [(own, other), (other, own)].flat_map(((leg, way)) => {
-      ends.openings(leg, way, line, (a, b, point) => standing(survey, spaces, a, b, point))
+    (own, other, point) => standing(survey, spaces, pieces[own], pieces[other], point),
+    (own, other, line) => [(own, other), (other, own)].flat_map(((end, way)) => {
+      ends.openings(pieces[end], pieces[way].leg, line, (leg, point) => {
+        standing(survey, spaces, pieces[end], pieces[leg], point)
+      })
     }),
   )
 }
 
-// Says how one leg stands to another at a point, going by their heights alone.
-fn standing(survey: Survey, spaces: [Room], own: Size, other: Size, point: Flat) -> Overlap {
+// Says how one piece stands to another at a point, going by their heights alone.
+fn standing(survey: Survey, spaces: [Room], own: Piece, other: Piece, point: Flat) -> Overlap {
   legs = survey.network.legs
-  meet = legs[own].meets(legs[other])
-  stacking(
-    headroom(survey, spaces, legs[own], point, meet),
-    headroom(survey, spaces, legs[other], point, meet),
-  )
+  meet = legs[own.leg].meets(legs[other.leg])
+  stacking(headroom(survey, spaces, own, point, meet), headroom(survey, spaces, other, point, meet))
 }
 
 // The heights between which a passage is open.
@@ -142,24 +145,20 @@ fn stacking(own: Headroom, other: Headroom) -> Overlap {
   }
 }
 
-// Returns a leg's headroom at a point on the plan. In a steep passage, or where two legs meet, one
-// point stands for a stretch of the leg, and the headroom takes in all of that stretch.
+// Returns a piece's headroom at a point on the plan. In a steep passage, or where two legs meet,
+// one point stands for a stretch of the leg, and the headroom takes in all of that stretch.
 fn headroom(
   survey: Survey,
   spaces: [Room],
-  leg: Leg,
+  piece: Piece,
   point: Flat,
   is_at_junction: Bool,
 ) -> Headroom {
-  (from, to) = (survey.position(leg.from), survey.position(leg.to))
-  (first, second) = (spaces[leg.from], spaces[leg.to])
+  (from, to) = (survey.position(piece.from), survey.position(piece.to))
+  (first, second) = (spaces[piece.from], spaces[piece.to])
 
   var near = 0.0, far = 1.0
-  if leg.is_shaft {
-    // A shaft counts as part of the level at its top, or its rim would vanish into both levels.
-    near = if from.z > to.z { 0.0 } else { 1.0 }
-    far = near
-  } else if breadth(spaces, leg, (to - from).xy()) is some(share) {
+  if breadth(spaces, piece, (to - from).xy()) is some(share) {
     part = Line { start: from.xy(), end: to.xy() }.part_beside(point)
     spread = if is_at_junction { share } else { 0.0 }
     near = (part - spread).clamp(0.0, 1.0)

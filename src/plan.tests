@@ -1,10 +1,13 @@
 import ./caves { Tangle, survey_of }
 import ./shapes { Bounds }
 
+fn tubes_in(survey: Survey) -> List<Tube> {
+  tubes_of(survey, rooms.rooms(survey), pieces_of(survey))
+}
+
 fn outline_of(text: Str) -> Outline {
   survey = survey_of(text)
-  spaces = rooms.rooms(survey)
-  trace(survey, spaces, tubes_of(survey, spaces))
+  trace(survey, rooms.rooms(survey), pieces_of(survey), tubes_in(survey))
 }
 
 fn length(lines: [Line]) -> F64 {
@@ -111,10 +114,11 @@ test "a shaft has a rim, though a passage leads on from its foot" {
   expect length(found.centres[1].dashed) == 2.0
 }
 
-test "a shaft is tinted as its top, and the key gives the range of heights" {
+test "a shaft is tinted as its top, over the room at its foot, and the key gives the range of heights" {
   file = svg(survey_of("*entrance 1 0 0 100\n1 2 15 - down\n2 3 20 90 0"))
   floors_drawn = file.lines().filter(line => line.starts_with("<polygon"))
-  expect floors_drawn[0].contains(sheet.tint(0.0)) and floors_drawn[1].contains(sheet.tint(1.0))
+  expect floors_drawn[..2].all(floor => floor.contains(sheet.tint(0.0)))
+  expect floors_drawn.size == 3 and floors_drawn[2].contains(sheet.tint(1.0))
   expect [">85 m<", ">100 m<", ">pitch 15 m<"].all(words => file.contains(words))
 }
 
@@ -122,12 +126,12 @@ test "a shaft is tinted as its top, and the key gives the range of heights" {
 test "a floor and a ceiling are straight between a tube's creases" {
   survey = survey_of("*entrance 1 0 0 0\n1 2 {each(5, 20)} 30 -40  3 2 4 1")
   spaces = rooms.rooms(survey)
-  tube = tubes_of(survey, spaces)[0]
+  tube = tubes_in(survey)[0]
   is_at_junction = each(false, true)
   stops = (tube.creases + [-9.0, 9.0]).sorted_by(part => part)
   for at in 1..stops.size {
     found = [stops[at - 1], (stops[at - 1] + stops[at]) / 2.0, stops[at]].map(part => {
-      headroom(survey, spaces, survey.network.legs[0], tube.centre.at(part), is_at_junction)
+      headroom(survey, spaces, pieces_of(survey)[0], tube.centre.at(part), is_at_junction)
     })
 
     expect found[1].floor.is_near((found[0].floor + found[2].floor) / 2.0, 0.000_001)
@@ -135,11 +139,11 @@ test "a floor and a ceiling are straight between a tube's creases" {
   }
 }
 
-// Says that nothing is dashed, and that no wall is drawn inside a passage.
-fn is_all_open(text: Str) -> Bool {
+// Says that no wall is drawn inside a passage, and that nothing is dashed but this length of wall.
+fn is_all_open(text: Str, dashed: F64? = none) -> Bool {
   survey = survey_of(text)
   found = outline_of(text)
-  for Tube { shape, .. } in tubes_of(survey, rooms.rooms(survey)) {
+  for Tube { shape, .. } in tubes_in(survey) {
     for wall in found.walls.solid {
       depths = List.filled_by(shape.corners.size, at => {
         corner = shape.corners[at]
@@ -150,7 +154,12 @@ fn is_all_open(text: Str) -> Bool {
     }
   }
 
-  found.walls.dashed.is_empty() and found.centres.all(centre => centre.dashed.is_empty())
+  found.centres[..survey.network.legs.size].all(centre => centre.dashed.is_empty())
+    and if dashed is some(metres) {
+      length(found.walls.dashed) == metres
+    } else {
+      found.walls.dashed.is_empty()
+    }
 }
 
 // A passage runs east, and widens to 12 m at station 1.
@@ -236,8 +245,9 @@ test "a straight ramp isn't dashed because its passage goes on to double back be
 fn check_nothing_is_opened(text: Str) {
   survey = survey_of(text)
   spaces = rooms.rooms(survey)
-  by_height = outline.trace(tubes_of(survey, spaces), (own, other, point) => {
-    standing(survey, spaces, own, other, point)
+  pieces = pieces_of(survey)
+  by_height = outline.trace(tubes_in(survey), (own, other, point) => {
+    standing(survey, spaces, pieces[own], pieces[other], point)
   })
 
   lengths = [outline_of(text), by_height].map(found => {
@@ -267,9 +277,14 @@ test "a passage that gets under a chamber's end by a shaft or another route is d
 }
 
 test "a chamber's other passages don't close the ramp that leads out of it" {
-  other = each("1 side 10 0 0 1 1 1 1\n", "1 pit 9 - down\n", "1 same 0 0 0\n")
+  // The room at the foot of the pit is 1 m across, and lies beneath the chamber.
+  (other, dashed) = each(
+    ("1 side 10 0 0 1 1 1 1\n", none),
+    ("1 pit 9 - down\n", some(3.1)),
+    ("1 same 0 0 0\n", none),
+  )
   cave = chamber + ramp(1, 3, "4 90 -35 1 1 1 1")
-  expect is_all_open(cave + other) and is_all_open(other + cave)
+  expect is_all_open(cave + other, dashed) and is_all_open(other + cave, dashed)
 }
 
 test "a ramp stays open through a sharp bend, so long as each station is farther away" {
@@ -329,7 +344,7 @@ test "a straight passage isn't dashed or walled off where a tape of 0 turns its 
 // Returns the tint of the floor that's painted last at the point.
 fn tint_at(text: Str, point: Flat) -> Text {
   survey = survey_of(text)
-  tubes = tubes_of(survey, rooms.rooms(survey))
+  tubes = tubes_in(survey)
   page = Sheet.around(tubes.flat_map(tube => copy tube.shape.corners))
   spot = page.place(point)
   var tint = ""
@@ -372,12 +387,14 @@ test "no passage is dashed beneath a chamber below it, or painted under it, what
   has_way_on: Bool,
 ) {
   shaft = each("foot top {depth} - up", "top foot {depth} - down", "top foot {depth} 0/0 -90/90")
-  var text = "*entrance a {offset - 2} -20 {height}\na b 40 0 0\n*entrance foot 0 0 0\n{shaft}\n"
+  var text = "*entrance a {offset - 2} -20 {height}\n*entrance b {offset - 2} 20 {height}\n"
+  text.add("*entrance foot 0 0 0\n*entrance top 0 0 {depth}\na b 40 0 0\n{shaft}\n")
   text.add("*walls foot {radius} {radius} 3 0\n")
   if has_way_in { text.add("in foot 20 {bearing} 0\n") }
   if has_way_on { text.add("top on 20 270 0\n") }
 
   expect outline_of(text).centres[0].dashed.is_empty()
-  expect tint_at(text, vec2(F64(offset - 2), 0.0))
-    == sheet.tint(F64(height) / F64(max(depth, height)))
+  (bottom, top) = survey_of(text).height_range() else panic("the cave has stations")
+  share = (F64(height) - bottom) / (top - bottom)
+  expect tint_at(text, vec2(F64(offset - 2), 0.0)) == sheet.tint(share)
 }

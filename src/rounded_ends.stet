@@ -3,6 +3,7 @@
 import ./box_tree { BoxTree }
 import ./leg { Leg }
 import ./outline { Line, Overlap, without_all }
+import ./piece { Piece }
 import ./rooms { Room }
 import ./shapes { Flat, Shape, Span }
 import ./survey { Survey }
@@ -77,17 +78,18 @@ fn cancels(leg: Leg) -> Bool {
   leg.readings.size > 1 and leg.offset.xy().length() <= rounding
 }
 
-// Returns the parts of the line at which a rounded end of the leg `own` is open to the leg `way`.
+// Returns the parts of the line at which a rounded end of `own` is open to the leg `way`.
+// `overlap` says how `own` stands to a leg at a point.
 pub fn RoundedEnds.openings(
   edit self,
-  own: Size,
+  own: Piece,
   way: Size,
   line: Line,
-  overlap: fn(Size, Size, Flat) -> Overlap,
+  overlap: fn(Size, Flat) -> Overlap,
 ) -> List<Span> {
   var found = List<Span>()
-  for station in [@legs[own].from, @legs[own].to] {
-    if @leads_away(station, way) { found.append(@in_rounded_end(@legs[own], station, line)) }
+  for station in [own.from, own.to] {
+    if @leads_away(station, way) { found.append(@in_rounded_end(@legs[own.leg], station, line)) }
   }
 
   // Where the end lies within a leg that the way runs over or under, it's no longer a guess.
@@ -96,7 +98,7 @@ pub fn RoundedEnds.openings(
     for surveyed in @in_trunk(crossed, line) {
       for part in found.filter_map(span => span.within(surveyed)) {
         middle = line.at((part.from + part.to) / 2.0)
-        if overlap(own, crossed, middle) is :joined { found = without_all(found, [part]) }
+        if overlap(crossed, middle) is :joined { found = without_all(found, [part]) }
       }
     }
   }
@@ -112,13 +114,7 @@ fn RoundedEnds.in_trunk(self, at: Size, line: Line) -> List<Span> {
 
 // Every leg at a station is drawn around its whole room, and so shares the others' rounded ends.
 fn RoundedEnds.in_rounded_end(self, leg: Leg, station: Size, line: Line) -> List<Span> {
-  var found = List<Span>()
-  if not leg.is_shaft {
-    found = @past(leg, station, line)
-  } else if @survey.position(station).z < @survey.position(leg.other_end(station)).z {
-    return found  // A shaft is drawn at the level of its top.
-  }
-
+  found = if leg.is_shaft { List<Span>() } else { @past(leg, station, line) }
   inside = @rooms[station]?.clip(line.start, line.end, with_edges: true) else return found
   var rest: List<Span> = [inside]
   for at in @legs_at[station] {

@@ -40,9 +40,11 @@ test "a cut loop says where it goes on, and heights are labelled" {
 
 test "any cave can be drawn both ways, with no number lost" (tangle: Tangle) {
   survey = survey_of(tangle.text())
-  for file in [svg(survey), plan.svg(survey)] {
+  legs = survey.network.legs
+  feet = legs.count(leg => leg.is_shaft)
+  for (file, count) in [(svg(survey), legs.size), (plan.svg(survey), legs.size + feet)] {
     expect not file.contains("NaN") and not file.contains("Infinity")
-    expect file.count("<polygon") == survey.network.legs.size
+    expect file.count("<polygon") == count
   }
 }
 
