@@ -398,3 +398,29 @@ test "no passage is dashed beneath a chamber below it, or painted under it, what
   share = (F64(height) - bottom) / (top - bottom)
   expect tint_at(text, vec2(F64(offset - 2), 0.0)) == sheet.tint(share)
 }
+
+test "a passage that doubles back under a wide one is dashed past the junction's walls" {
+  found = outline_of("*entrance 1 0 0 100\n*walls 1 5 5 2 0\n1 2 30 90 0 5 5 2 0\n2 3 20 270 -60")
+  expect found.centres.map(centre => length(centre.dashed)) == [0.0, 5.0]
+
+  // Its walls are dashed from 5 m before station 2, and all round station 3, which is 10 m before.
+  around = Bounds.around(found.walls.dashed.flat_map(line => [line.start, line.end]))
+  expect (around.low.x.round_to(1), around.high.x.round_to(1)) == (19.8, 25.0)
+  expect length(found.walls.dashed) > 12.0
+}
+
+test "a crawl keeps its walls over the wide ramp that doubles back under it" {
+  found = outline_of("*entrance 1 0 0 100\n1 2 40 90 0\n2 3 28 270 -45 10 10 2 0\n3 4 25 180 0")
+  crawl = found.walls.solid.filter(line => line.start.y.abs() == 0.5 and line.end.y == line.start.y)
+  expect length(crawl) > 2.0 * 38.5
+}
+
+test "a ramp out of a chamber's side is open, whichever way the cave faces" (turn: caves.Compass) {
+  (onward, aside) = ((turn + 90) % 360, turn)
+  expect is_all_open("""
+    *entrance 0 0 0 100
+    0 1 10 {onward} 0 6 6 3 1
+    1 2 10 {onward} 0 6 6 3 1
+    1 3 12 {aside} -35 1 1 1 1
+    """)
+}
