@@ -72,15 +72,15 @@ fn range(start: Int, end: Int, parts: (F64, F64)) -> Range {
   Range { low: min(first, second), high: max(first, second) }
 }
 
-// The spec doesn't say just where two passages part at a junction, or how high the floor is in one
-// that's nearly a shaft. There, any height within the passage's width will do.
-fn Passage.floor_and_ceiling(self, point: Flat, is_junction: Bool) -> (Range, Range) {
+fn Passage.is_nearly_a_shaft(self) -> Bool { @run().length() <= F64(max(@from.radius, @to.radius)) }
+
+// The spec doesn't say how high the floor is in a passage that's nearly a shaft. There, any of its
+// heights will do.
+fn Passage.floor_and_ceiling(self, point: Flat) -> (Range, Range) {
   run = @run()
-  radius = F64(max(@from.radius, @to.radius))
-  parts = if run.length() > 0.0 {
+  parts = if not @is_nearly_a_shaft() {
     part = ((point - @from.point().xy()).dot(run) / run.length_squared()).clamp(0.0, 1.0)
-    leeway = margin + if is_junction or run.length() <= radius { 2.0 * radius } else { 0.0 }
-    (part - leeway / run.length(), part + leeway / run.length())
+    (part - margin / run.length(), part + margin / run.length())
   } else {
     (0.0, 1.0)
   }
@@ -151,6 +151,34 @@ fn opening(passages: [Passage], own: Size, way: Size, point: Flat) -> (Bool, Boo
   (may, must)
 }
 
+// Returns the passage's spot at one of its leg's stations, or at the other end if it's just that
+// end of a shaft. With it comes how much farther along the point is than that station's walls
+// reach.
+fn Passage.past_walls(self, station: Size, point: Flat) -> (Spot, F64) {
+  (spot, onward) = if station == @stations[0] { (@from, @run()) } else { (@to, -@run()) }
+  along = if @is_nearly_a_shaft() {
+    0.0
+  } else {
+    (point - spot.point().xy()).dot(onward) / onward.length()
+  }
+
+  (spot, along - F64(spot.radius))
+}
+
+// Returns whether two passages may be open to each other at the point because their legs meet, and
+// whether they must be.
+fn junction(own: Passage, other: Passage, point: Flat) -> (Bool, Bool) {
+  station = own.leg.first_where(end => other.leg.has(end)) else return (false, false)
+  ((first, first_past), (second, second_past)) =
+    (own.past_walls(station, point), other.past_walls(station, point))
+  rock = max(
+    first.height - first.down - second.height - second.up,
+    second.height - second.down - first.height - first.up,
+  )
+  past = max(first_past, second_past)
+  (rock <= 0 and past < margin, rock <= 0 and past < -margin)
+}
+
 // The ways in which a point of a wall may be drawn. Away from any margin, there's only one.
 data Styles { solid: Bool, dashed: Bool, left_out: Bool }
 
@@ -160,16 +188,19 @@ fn styles_at(passages: [Passage], own: Size, point: Flat) -> Styles {
     depth = other.depth_of(point)
     if at == own or depth < -margin { continue }
 
-    for (may, must) in [opening(passages, own, at, point), opening(passages, at, own, point)] {
+    for (may, must) in [
+      junction(passages[own], other, point),
+      opening(passages, own, at, point),
+      opening(passages, at, own, point),
+    ] {
       if may { may_be_open = true }
       if must and depth > margin {
         return Styles { solid: false, dashed: false, left_out: true }
       }
     }
 
-    is_junction = other.leg.any(station => passages[own].leg.has(station))
-    (floor, ceiling) = passages[own].floor_and_ceiling(point, is_junction)
-    (other_floor, other_ceiling) = other.floor_and_ceiling(point, is_junction)
+    (floor, ceiling) = passages[own].floor_and_ceiling(point)
+    (other_floor, other_ceiling) = other.floor_and_ceiling(point)
     may_be_lower = ceiling.low < other_floor.high
     may_be_higher = other_ceiling.low < floor.high
     least_rock = max(other_floor.low - ceiling.high, floor.low - other_ceiling.high)
@@ -293,6 +324,14 @@ test "of two separate passages, the lower is dashed just where it runs beneath" 
 
 test "a passage that turns back is dashed just where it runs beneath itself" (spots: [Spot; 3]) {
   _ = check_dashing(spots, [(0, 1), (1, 2)])
+}
+
+test "two passages from a junction are dashed just where one runs beneath the other" (
+  spots: [Spot; 3],
+) {
+  // The two all but share their course on the plan, so they overlap well past the junction.
+  beside = Spot { ..spots[2], east: spots[1].east, north: spots[1].north / 2 }
+  _ = check_dashing([spots[0], spots[1], beside], [each((0, 1), (1, 0)), each((0, 2), (2, 0))])
 }
 
 type Name = Int where 0 <= it <= 5
