@@ -91,13 +91,16 @@
   vertical, even if it has a compass. Any other reading faces its compass, even with a tape of 0.
 - On the plan, a passage is beneath another if its ceiling is over 1 cm below the other's floor.
   Otherwise they're drawn open to each other.
+- On the plan, two legs that meet are open to each other wherever the distance along each is no more
+  than that from their station to its farthest left or right wall. Past that, their heights decide.
+  A shaft's other end is open in this way only if there's no rock between its two rooms.
 - On the plan, a shaft is as wide as its top, and is part of that level, even if a loop leaves it
   leaning. The room at its foot has its own heights and tint, even if its walls weren't measured.
 - A leg whose length is 0, or whose readings cancel on the plan, doesn't stop a passage from leading
   steadily away, unless it's a shaft. A leg between two of the passage's stations leads away too,
   even if they're equally far.
-- A chamber's sides aren't opened, and a ramp that's surveyed again with other stations is another
-  route, which rule 9 doesn't cover.
+- A chamber's sides are opened only at a junction, and a ramp that's surveyed again with other
+  stations is another route, which rule 9 doesn't cover.
 - A leg that doubles back over or under one of a station's legs doesn't lead away from that station,
   even if it's so long that it ends farther off than it began.
 - In the side view, each loop is cut, and the loose end says which station it goes on to. Where

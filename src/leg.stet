@@ -110,6 +110,10 @@ pub fn Leg.other_end(self, station: Size) -> Size {
 
 pub fn Leg.meets(self, other: Leg) -> Bool { other.has_end(@from) or other.has_end(@to) }
 
+pub fn Leg.shared_station(self, other: Leg) -> Size? {
+  if other.has_end(@from) { @from } else if other.has_end(@to) { @to } else { none }
+}
+
 // A reversal of one of a leg's readings, or of all of them together if `reading` is none.
 pub data Slip { reversal: Reversal, reading: Size? = none }
 

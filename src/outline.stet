@@ -11,6 +11,17 @@ pub fn Line.part_beside(self, point: Flat) -> F64 {
   (point - @start).dot(@end - @start) / (@end - @start).length_squared()
 }
 
+// Returns the part of the line, if any, that's abreast of the place or past it, going this way.
+pub fn Line.past(self, place: Flat, onward: Flat) -> Span? {
+  (start, end) = ((@start - place).dot(onward), (@end - place).dot(onward))
+  match (start >= 0.0, end >= 0.0) {
+    (true, true) => Span { from: 0.0, to: 1.0 }
+    (true, false) => Span { from: 0.0, to: start / (start - end) }
+    (false, true) => Span { from: start / (start - end), to: 1.0 }
+    (false, false) => none
+  }
+}
+
 // One leg's passage, or a part of it, as it's seen in a picture.
 pub data Tube {
   shape: Shape,

@@ -6,7 +6,7 @@ import ./outline { Line, Outline, Overlap, Tube }
 import ./piece { Piece, pieces_of }
 import ./rooms { Room }
 import ./rounded_ends { RoundedEnds }
-import ./shapes { Flat, Shape }
+import ./shapes { Flat, Shape, Span }
 import ./sheet { Sheet }
 import ./survey { Survey }
 
@@ -84,20 +84,15 @@ fn tubes_of(survey: Survey, spaces: [Room], pieces: [Piece]) -> List<Tube> {
       + spaces[piece.to].footprint.map(point => end + point)
 
     // These are where `headroom` comes to an end of the leg, and levels off.
-    var creases = List<F64>()
-    if breadth(spaces, piece, end - start) is some(spread) {
-      creases = [-spread, 0.0, spread, 1.0 - spread, 1.0, 1.0 + spread]
-    }
-
+    creases: List<F64> = if has_length(survey, spaces, piece) { [0.0, 1.0] } else { [] }
     Tube { shape: Shape.around(points), centre: Line { start, end }, creases }
   })
 }
 
-// Returns the passage's width as a share of its run on the plan, unless it's too short or steep for
-// one end to be told from the other.
-fn breadth(spaces: [Room], piece: Piece, run: Flat) -> F64? {
-  radius = max(spaces[piece.from].radius, spaces[piece.to].radius)
-  if run.length() > radius { 2.0 * radius / run.length() } else { none }
+// Says that the piece is neither too short nor too steep for one end to be told from the other.
+fn has_length(survey: Survey, spaces: [Room], piece: Piece) -> Bool {
+  run = (survey.position(piece.to) - survey.position(piece.from)).xy()
+  run.length() > max(spaces[piece.from].radius, spaces[piece.to].radius)
 }
 
 fn trace(survey: Survey, spaces: [Room], pieces: [Piece], tubes: [Tube]) -> Outline {
@@ -107,20 +102,60 @@ fn trace(survey: Survey, spaces: [Room], pieces: [Piece], tubes: [Tube]) -> Outl
 
   outline.trace(
     tubes,
-    (own, other, point) => standing(survey, spaces, pieces[own], pieces[other], point),
-    (own, other, line) => [(own, other), (other, own)].flat_map(((end, way)) => {
-      ends.openings(pieces[end], pieces[way].leg, line, (leg, point) => {
-        standing(survey, spaces, pieces[end], pieces[leg], point)
+    (own, other, point) => by_height(survey, spaces, pieces[own], pieces[other], point),
+    (own, other, line) => {
+      var found = [(own, other), (other, own)].flat_map(((end, way)) => {
+        ends.openings(pieces[end], pieces[way].leg, line, (leg, point) => {
+          standing(survey, spaces, pieces[end], pieces[leg], point)
+        })
       })
-    }),
+
+      if in_junction(survey, spaces, pieces[own], pieces[other], line) is some(span) {
+        found.push(span)
+      }
+
+      found
+    },
   )
 }
 
-// Says how one piece stands to another at a point, going by their heights alone.
+// Says how one piece stands to another at a point, leaving aside their rounded ends.
 fn standing(survey: Survey, spaces: [Room], own: Piece, other: Piece, point: Flat) -> Overlap {
+  if in_junction(survey, spaces, own, other, Line { start: point, end: point }) is not none {
+    return :joined
+  }
+
+  by_height(survey, spaces, own, other, point)
+}
+
+// A wall's corners are moved by up to a millimetre, which mustn't put it out of its station's
+// reach.
+const slack: F64 = 0.01
+
+// Two legs that meet are open to each other as far along both as their station's walls reach.
+// Returns the part of the line that's that near.
+fn in_junction(survey: Survey, spaces: [Room], own: Piece, other: Piece, line: Line) -> Span? {
   legs = survey.network.legs
-  meet = legs[own.leg].meets(legs[other.leg])
-  stacking(headroom(survey, spaces, own, point, meet), headroom(survey, spaces, other, point, meet))
+  station = try legs[own.leg].shared_station(legs[other.leg])
+  place = survey.position(station).xy()
+
+  // The far end of a shaft is on another level, unless the shaft is only a step.
+  if by_height(survey, spaces, own, other, place) is not :joined { return none }
+
+  var near = Span { from: 0.0, to: 1.0 }
+  for piece in [own, other] {
+    if not has_length(survey, spaces, piece) { continue }
+    onward = (survey.position(legs[piece.leg].other_end(station)).xy() - place).normalize_or_zero()
+    limit = place + onward.scale(spaces[station].reach() + slack)
+    near = try near.within(try line.past(limit, -onward))
+  }
+
+  near
+}
+
+// Says how one piece stands to another at a point, going by their heights alone.
+fn by_height(survey: Survey, spaces: [Room], own: Piece, other: Piece, point: Flat) -> Overlap {
+  stacking(headroom(survey, spaces, own, point), headroom(survey, spaces, other, point))
 }
 
 // The heights between which a passage is open.
@@ -145,24 +180,16 @@ fn stacking(own: Headroom, other: Headroom) -> Overlap {
   }
 }
 
-// Returns a piece's headroom at a point on the plan. In a steep passage, or where two legs meet,
-// one point stands for a stretch of the leg, and the headroom takes in all of that stretch.
-fn headroom(
-  survey: Survey,
-  spaces: [Room],
-  piece: Piece,
-  point: Flat,
-  is_at_junction: Bool,
-) -> Headroom {
+// Returns a piece's headroom at a point on the plan. In a short or steep one, any point stands for
+// all of it, and the headroom takes in all its heights.
+fn headroom(survey: Survey, spaces: [Room], piece: Piece, point: Flat) -> Headroom {
   (from, to) = (survey.position(piece.from), survey.position(piece.to))
   (first, second) = (spaces[piece.from], spaces[piece.to])
 
   var near = 0.0, far = 1.0
-  if breadth(spaces, piece, (to - from).xy()) is some(share) {
-    part = Line { start: from.xy(), end: to.xy() }.part_beside(point)
-    spread = if is_at_junction { share } else { 0.0 }
-    near = (part - spread).clamp(0.0, 1.0)
-    far = (part + spread).clamp(0.0, 1.0)
+  if has_length(survey, spaces, piece) {
+    near = Line { start: from.xy(), end: to.xy() }.part_beside(point).clamp(0.0, 1.0)
+    far = near
   }
 
   floor = (from.z - first.down, to.z - second.down)

@@ -127,11 +127,10 @@ test "a floor and a ceiling are straight between a tube's creases" {
   survey = survey_of("*entrance 1 0 0 0\n1 2 {each(5, 20)} 30 -40  3 2 4 1")
   spaces = rooms.rooms(survey)
   tube = tubes_in(survey)[0]
-  is_at_junction = each(false, true)
   stops = (tube.creases + [-9.0, 9.0]).sorted_by(part => part)
   for at in 1..stops.size {
     found = [stops[at - 1], (stops[at - 1] + stops[at]) / 2.0, stops[at]].map(part => {
-      headroom(survey, spaces, pieces_of(survey)[0], tube.centre.at(part), is_at_junction)
+      headroom(survey, spaces, pieces_of(survey)[0], tube.centre.at(part))
     })
 
     expect found[1].floor.is_near((found[0].floor + found[2].floor) / 2.0, 0.000_001)
@@ -241,16 +240,20 @@ test "a straight ramp isn't dashed because its passage goes on to double back be
   expect found.centres[8..].sum(centre => length(centre.dashed)) > 8.0
 }
 
-// Checks that some line is dashed, and that each is drawn as the heights alone would have it.
+// Checks that some line is dashed, and that each is drawn as if no rounded end were open.
 fn check_nothing_is_opened(text: Str) {
   survey = survey_of(text)
   spaces = rooms.rooms(survey)
   pieces = pieces_of(survey)
-  by_height = outline.trace(tubes_in(survey), (own, other, point) => {
-    standing(survey, spaces, pieces[own], pieces[other], point)
-  })
+  unopened = outline.trace(
+    tubes_in(survey),
+    (own, other, point) => by_height(survey, spaces, pieces[own], pieces[other], point),
+    (own, other, line) => [
+      in_junction(survey, spaces, pieces[own], pieces[other], line),
+    ].filter_map(span => span),
+  )
 
-  lengths = [outline_of(text), by_height].map(found => {
+  lengths = [outline_of(text), unopened].map(found => {
     (found.centres + [found.walls]).map(lines => (length(lines.solid), length(lines.dashed)))
   })
 

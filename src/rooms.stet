@@ -20,6 +20,11 @@ pub data Room {
   roundness: F64,  // how far it reaches along the passage, as a share of how far across
 }
 
+// Returns how far the farthest wall is from the station.
+pub fn Room.reach(self) -> F64 {
+  @sides.map(side => side.length()).max() else panic("a room has walls")
+}
+
 // Returns a room for each station.
 pub fn rooms(survey: Survey) -> List<Room> {
   stations = survey.notebook.stations

@@ -24,7 +24,7 @@ pub type RoundedEnds {
   reached: Map<(Size, Size), Bool> = Map(),  // recent answers of `is_reached_steadily`
 }
 
-// `overlap` says how one leg stands to another at a point, going by their heights alone.
+// `overlap` says how one leg stands to another at a point, leaving aside their rounded ends.
 pub fn RoundedEnds.of(
   survey: Survey,
   spaces: [Room],
@@ -130,14 +130,8 @@ fn RoundedEnds.past(self, leg: Leg, station: Size, line: Line) -> List<Span> {
   if not has_run(leg) { return [Span { from: 0.0, to: 1.0 }] }
 
   place = @place(station)
-  onward = place - @place(leg.other_end(station))
-  (start, end) = ((line.start - place).dot(onward), (line.end - place).dot(onward))
-  match (start >= 0.0, end >= 0.0) {
-    (true, true) => [Span { from: 0.0, to: 1.0 }]
-    (true, false) => [Span { from: 0.0, to: start / (start - end) }]
-    (false, true) => [Span { from: start / (start - end), to: 1.0 }]
-    (false, false) => []
-  }
+  span = line.past(place, place - @place(leg.other_end(station))) else return []
+  [span]
 }
 
 // Says that the leg is part of a passage that leads steadily away from the station.
