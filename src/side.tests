@@ -156,3 +156,49 @@ test "exact backsights and repeats change neither picture of a cave with no loop
   expect plan.svg(twice) == plan.svg(once)
   expect svg(twice) == svg(once)
 }
+
+// Returns the length of the lines that lie at this height, between these two places along the page.
+fn length_at(lines: [Line], height: F64, left: F64, right: F64) -> F64 {
+  lines.filter(line => line.start.y == height and line.end.y == height).sum(line => {
+    (line.end.x.clamp(left, right) - line.start.x.clamp(left, right)).abs()
+  })
+}
+
+test "two passages that go north and south from a junction aren't drawn as one" {
+  found = outline_of("""
+    *entrance 1 0 0 100
+    1 2 10 90 0 1 1 2 0
+    2 3 30 20 0 1 1 2 0
+    2 4 25 160 -3 1 1 2 0
+    """)
+
+  // The way to 3 keeps its floor, but for the opening at station 2, which is 10 m along.
+  expect length_at(found.walls.solid, 100.0, 11.2, 40.0).round_to(1) == 28.8
+  expect length_at(found.walls.solid, 100.0, 10.2, 11.0) == 0.0
+
+  // The roof of the way to 4 is dashed behind it.
+  roof = found.walls.dashed.filter(line => line.start.y > 100.6 and line.end.y > 100.6)
+  expect roof.sum(line => (line.end - line.start).length()) > 23.0
+  expect found.centres[..2].all(centre => centre.dashed.is_empty())
+}
+
+test "in Otter Pot, the walls of the Oxbow and Muddy Crawl begin before their first stations" {
+  survey = survey_of(otter_pot)
+  places = unrolling.unroll(survey).stations
+  walls = outline_of(otter_pot).walls
+  name = each("B1", "D1")
+  station =
+    survey.notebook.stations.find_where(station => station.name == name) else panic("it's there")
+  leg = survey.network.legs.first_where(leg => leg.to == station) else panic("a leg leads to it")
+  [some(start), some(end)] = [places[leg.from], places[station]] else panic("both are drawn")
+  (from, to) = (vec2(start, survey.position(leg.from).z), vec2(end, survey.position(station).z))
+
+  // Two thirds of the way there, the passage has a floor under it.
+  point = from.mix(to, 2.0 / 3.0)
+  expect (walls.solid + walls.dashed).any(wall => {
+    part = (point.x - wall.start.x) / (wall.end.x - wall.start.x)
+    0.0 <= part <= 1.0 and 0.0 < point.y - wall.at(part).y < 1.2
+  })
+}
+
+const otter_pot: Str = embed "../examples/otter-pot.txt"
