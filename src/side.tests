@@ -1,3 +1,4 @@
+import vectors { vec3 }
 import ./caves { Tangle, survey_of }
 import ./plan
 import ./shapes { Bounds }
@@ -202,3 +203,70 @@ test "in Otter Pot, the walls of the Oxbow and Muddy Crawl begin before their fi
 }
 
 const otter_pot: Str = embed "../examples/otter-pot.txt"
+
+type Run = Int where 15 <= it <= 40
+type Eastward = Int where 5 <= it <= 175
+type Radius = Int where 1 <= it <= 8
+
+// A passage from the junction, which widens or narrows evenly to its end.
+data Fork { run: Run, compass: Eastward, radius: Radius }
+
+// Returns where it is on the plan and half its width, this far along.
+fn Fork.section(self, along: F64, first_radius: Radius) -> (Flat, F64) {
+  bearing = F64(@compass).to_radians()
+  radius = F64(first_radius) + F64(@radius - first_radius) * along / F64(@run)
+  (vec2(bearing.sin(), bearing.cos()).scale(along), radius)
+}
+
+// The passage is read as one leg, or as two with a station a metre along.
+fn Fork.readings(self, name: Str, first_radius: Radius, drop: F64, is_split: Bool) -> Text {
+  var text = "", from = "junction", done = 0.0
+  for along in if is_split { [1.0, F64(@run)][..] } else { [F64(@run)][..] } {
+    (way, _) = @section(along - done, first_radius)
+    (_, radius) = @section(along, first_radius)
+    shot = caves.shot_along(vec3(way.x, way.y, -drop * (along - done)))
+    text.add("{from} {name}{along} {shot} {radius} {radius} 4 4\n")
+    from = "{name}{along}"
+    done = along
+  }
+
+  text
+}
+
+test "the lower of two passages is dashed once they've parted underground, and not before" (
+  upper: Fork,
+  lower: Fork,
+  radius: Radius,
+  is_split: Bool,
+) {
+  text = "*entrance 0 -20 0 0\n0 junction 20 90 0 {radius} {radius} 4 4\n"
+    + upper.readings("upper", radius, 0.0, is_split)
+    + lower.readings("lower", radius, 0.05, is_split)
+  dashes = outline_of(text).centres.last()?.dashed else panic("the lower passage is read last")
+  rooms_of_upper = List.filled_by(201, at => upper.section(F64(upper.run * at) / 200.0, radius))
+  for metres in 2..min(upper.run, lower.run) {
+    along = F64(metres)
+    is_dashed = dashes.any(line => line.start.x <= 20.0 + along <= line.end.x)
+    ((place, half), (beside, beside_half)) =
+      (lower.section(along, radius), upper.section(along, radius))
+    if (place - beside).length() < half + beside_half - 0.1 { expect not is_dashed }
+
+    // Within a station's room, the passage reaches farther than it does at this one point.
+    is_between_rooms = radius + 1 < metres < lower.run - lower.radius
+    if is_between_rooms
+        and rooms_of_upper.all(((at, reach)) => (place - at).length() > half + reach + 0.1) {
+      expect is_dashed
+    }
+  }
+}
+
+test "a passage with no junction is never dashed, however it bends" (rows: [caves.Row; 7]) {
+  var text = "*entrance 0 0 0 0\n"
+  for at, row in rows {
+    slope = if at == row.from { 90 * row.slope.sign() } else { row.slope }
+    text.add("{caves.Row { ..row, from: at, to: at + 1, slope }.line()}\n")
+  }
+
+  found = outline_of(text)
+  expect found.walls.dashed.is_empty() and found.centres.all(centre => centre.dashed.is_empty())
+}
