@@ -29,6 +29,7 @@
 15. A notebook without `*same` gives the same report and pictures as if there were no such command.
     So a reading can start from a station called `same`.
 16. On the plan, a passage is never dashed beneath a chamber that lies below it.
+17. Passages that have parted underground never look like one, beyond the limits in README.md.
 
 ## Other rules
 - A refused `*same` line joins nothing. Its first two names are checked for `-` and capitals before
@@ -104,8 +105,11 @@
 - A leg that doubles back over or under one of a station's legs doesn't lead away from that station,
   even if it's so long that it ends farther off than it began.
 - In the side view, each loop is cut, and the loose end says which station it goes on to. Where
-  distant passages overlap, the lower is dashed, or the later one if they're level. A shaft
-  counts as its top. Caves that aren't joined are set side by side.
+  passages overlap but are apart underground, even two from one junction, the lower is dashed, or
+  the later one if they're level. A shaft's height counts as its top's. Caves that aren't joined are
+  set side by side.
+- In the side view, two passages are apart where their centre lines are farther from each other than
+  half their two widths there. Within a station's room, that room counts too.
 - A label is left out if there's no room for it. The scale is at least 6 pixels to the metre, so a
   large cave gets a large page.
 - The plan is saved first, and stays if the side view is then refused, as it is if `--plan` and

@@ -108,8 +108,6 @@ pub fn Leg.other_end(self, station: Size) -> Size {
   if station == @from { @to } else { @from }
 }
 
-pub fn Leg.meets(self, other: Leg) -> Bool { other.has_end(@from) or other.has_end(@to) }
-
 pub fn Leg.shared_station(self, other: Leg) -> Size? {
   if other.has_end(@from) { @from } else if other.has_end(@to) { @to } else { none }
 }

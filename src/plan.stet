@@ -6,7 +6,7 @@ import ./outline { Line, Outline, Overlap, Tube }
 import ./piece { Piece, pieces_of }
 import ./rooms { Room }
 import ./rounded_ends { RoundedEnds }
-import ./shapes { Flat, Shape, Span }
+import ./shapes { Flat, Shape, Span, slack }
 import ./sheet { Sheet }
 import ./survey { Survey }
 
@@ -127,10 +127,6 @@ fn standing(survey: Survey, spaces: [Room], own: Piece, other: Piece, point: Fla
 
   by_height(survey, spaces, own, other, point)
 }
-
-// A wall's corners are moved by up to a millimetre, which mustn't put it out of its station's
-// reach.
-const slack: F64 = 0.01
 
 // Two legs that meet are open to each other as far along both as their station's walls reach.
 // Returns the part of the line that's that near.

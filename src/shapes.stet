@@ -47,6 +47,9 @@ pub fn Shape.around(points: [Flat]) -> Shape {
   Shape { corners, bounds: Bounds.around(snapped) }
 }
 
+// A corner that's been moved to the grid is well within this of where it was.
+pub const slack: F64 = 0.01
+
 // Leaves out the last point, which begins the other half.
 fn half_hull(sorted: [Flat]) -> List<Flat> {
   var hull = List<Flat>()

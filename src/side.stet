@@ -1,11 +1,12 @@
 // The cave as it's seen from the side, once it's been unrolled.
+import arrays
 import markup
 import vectors { vec2 }
 import ./marks { Label }
 import ./leg { Leg }
 import ./outline { Line, Outline, Tube }
 import ./rooms { Room, least_radius }
-import ./shapes { Flat, Shape, ellipse }
+import ./shapes { Bounds, Flat, Shape, ellipse, slack }
 import ./sheet { Sheet, pixels }
 import ./survey { Survey }
 import ./unrolling { Unrolled }
@@ -47,38 +48,89 @@ fn profile(room: Room, station: Flat) -> List<Flat> {
   )
 }
 
-// Unrolling can lay one passage over another that's really far away. The lower one is then dashed,
-// or the later one in the notebook if they're level.
+// Unrolling can lay one passage over another that's really apart from it, even if the two come from
+// one junction. The lower one is then dashed, or the later one in the notebook if they're level.
 fn trace(survey: Survey, spaces: [Room], tubes: [Tube]) -> Outline {
-  legs = survey.network.legs
-  radii = legs.map(leg => max(spaces[leg.from].radius, spaces[leg.to].radius))
-  on_plan = legs.map(leg => Line {
-    start: survey.position(leg.from).xy(),
-    end: survey.position(leg.to).xy(),
+  courses = List.filled_by(tubes.size, at => {
+    Course.of(survey, spaces, survey.network.legs[at], tubes[at].centre)
   })
 
   outline.trace(tubes, (own, other, point) => {
-    (own_part, other_part) = (
-      part_along(legs[own], tubes[own].centre, point),
-      part_along(legs[other], tubes[other].centre, point),
-    )
-    apart = (on_plan[own].at(own_part) - on_plan[other].at(other_part)).length()
-    if legs[own].meets(legs[other]) or apart <= radii[own] + radii[other] { return :joined }
+    if courses[own].touches(courses[other], point.x) { return :joined }
 
-    rise = (tubes[own].centre.at(own_part).y - tubes[other].centre.at(other_part).y).round_to(2)
+    rise = (courses[own].height(point.x) - courses[other].height(point.x)).round_to(2)
     if rise < 0.0 or (rise == 0.0 and own > other) { :beneath } else { :on_top }
   })
 }
 
-// Returns how far along the line it's straight above or below the point, or else nearest to that.
-// As on the plan, a shaft counts as its top, even if a loop has left it leaning.
-fn part_along(leg: Leg, line: Line, point: Flat) -> F64 {
-  run = line.end.x - line.start.x
-  if leg.is_shaft or run == 0.0 {
-    return if line.start.y >= line.end.y { 0.0 } else { 1.0 }
+// The ground that a passage takes up around one point of the plan.
+type Disc { centre: Flat, radius: F64 }
+
+fn Disc.bounds(self) -> Bounds {
+  Bounds { low: @centre - vec2(@radius, @radius), high: @centre + vec2(@radius, @radius) }
+}
+
+fn Disc.touches(self, other: Disc) -> Bool {
+  (@centre - other.centre).length_squared() <= (@radius + other.radius).powi(2)
+}
+
+// A station's room, which is drawn this far to each side of its place along the page.
+type End { disc: Disc, place: F64, reach: F64 }
+
+// Says what part of the cave a leg shows at each place along the page.
+type Course {
+  drawn: Line,
+  ends: [End; 2],
+  bounds: Bounds,  // on the plan
+  is_shaft: Bool,
+}
+
+fn Course.of(survey: Survey, spaces: [Room], leg: Leg, drawn: Line) -> Course {
+  ends = arrays.map([(leg.from, drawn.start.x), (leg.to, drawn.end.x)], ((station, place)) => End {
+    disc: Disc { centre: survey.position(station).xy(), radius: spaces[station].radius },
+    place,
+    reach: spaces[station].radius * spaces[station].roundness + slack,
+  })
+
+  bounds = ends[0].disc.bounds().union(ends[1].disc.bounds())
+  Course { drawn, ends, bounds, is_shaft: leg.is_shaft }
+}
+
+// Says that what the two legs show at this place along the page is one space underground.
+fn Course.touches(self, other: Course, place: F64) -> Bool {
+  // Most legs that overlap are nowhere near each other.
+  if not @bounds.touches(other.bounds) { return false }
+
+  others = other.discs(place)
+  @discs(place).any(disc => others.any(beside => disc.touches(beside)))
+}
+
+// Returns the passage at this place, and the room at each end if that reaches so far.
+fn Course.discs(self, place: F64) -> [Disc; 3] {
+  [first, second] = @ends
+  part = @part_along(place)
+  passage = Disc {
+    centre: first.disc.centre.mix(second.disc.centre, part),
+    radius: first.disc.radius * (1.0 - part) + second.disc.radius * part,
   }
 
-  ((point.x - line.start.x) / run).clamp(0.0, 1.0)
+  [passage, first.room_at(place) else passage, second.room_at(place) else passage]
+}
+
+fn End.room_at(self, place: F64) -> Disc? {
+  if (place - @place).abs() <= @reach { @disc } else { none }
+}
+
+// As on the plan, a shaft counts as its top, even if a loop has left it leaning.
+fn Course.height(self, place: F64) -> F64 {
+  if @is_shaft or @drawn.start.x == @drawn.end.x { return max(@drawn.start.y, @drawn.end.y) }
+  @drawn.at(@part_along(place)).y
+}
+
+// Returns how far along the leg it's drawn at this place, or else nearest to that.
+fn Course.part_along(self, place: F64) -> F64 {
+  run = @drawn.end.x - @drawn.start.x
+  if run == 0.0 { 0.0 } else { ((place - @drawn.start.x) / run).clamp(0.0, 1.0) }
 }
 
 fn loose_ends(survey: Survey, unrolled: Unrolled, tubes: [Tube]) -> List<Label> {

@@ -1,7 +1,6 @@
 import vectors { vec3 }
 import ./caves { Tangle, survey_of }
 import ./plan
-import ./shapes { Bounds }
 
 fn outline_of(text: Str) -> Outline {
   survey = survey_of(text)
