@@ -1,6 +1,10 @@
 # Notes
 
 ## Open questions
+- A ramp is taken to widen evenly into the chamber at its foot, so the chamber's near half slopes up
+  with it. A passage that crosses there, above the chamber but below the ramp, is dashed by rule 6,
+  which can look like a breach of rule 16. Should a steep ramp be as narrow as its top, like a shaft,
+  and from what slope?
 - A file is taken for a picture if it begins with `<svg`, so a notebook whose very first word is a
   station called `<svg…` is protected only while it's the one being read. Is that good enough?
 

@@ -40,7 +40,8 @@ also go to a pipe, a device or `/dev/stdout`.
 
 Lengths are in metres and angles in degrees. `#` begins a comment. A slope of `up` or `down` needs
 no compass. The four distances to the walls are optional, with `-` for one that's missing. They're
-measured at the reading's **second** station, facing the way that the reading was taken.
+measured at the reading's **second** station, facing the way that the reading was taken, even if its
+tape is 0.
 
 A station's name is any word but `-`, so exclude any shots to a wall. A line is refused if it spells a
 station differently from an earlier line only in its capitals. An excluded reading's names aren't
@@ -120,6 +121,15 @@ after them come any other loops that would be listed, and miss badly, if only ea
 entrance were fixed. A cave is what the used readings join, and its first entrance is the one with
 the earliest `*entrance` line. These loops change no position.
 
+## Shafts and junctions
+
+On the plan, a shaft is as wide as its top, and is part of that level. The room at its foot lies at
+its own heights, and has their tint. Two legs that meet are open to each other as far along as their
+station's farthest left or right wall reaches. Farther along, their heights decide.
+
+In the side view, two passages are open to each other only where they touch underground. Elsewhere
+the lower is dashed where they overlap, even if they come from one junction.
+
 ## Where a chamber ends
 
 The rounded end that the plan draws past a station is only a guess, so it's open to any passage that
@@ -128,11 +138,37 @@ of its stations is farther from that one, on the plan, than the one before. So a
 with no shaft is never dashed beneath itself, or walled off.
 
 The limit is that a crawl which leads steadily away is drawn open, even if it really does run under
-the chamber's floor. And only the rounded end is opened. A passage is dashed where it runs under the
-legs themselves, as when it doubles back or leaves by a chamber's side, or if it gets under a chamber
-by a shaft or another route. So a ramp out of a chamber's side can be walled off, and one at a right
-angle to its end is only half open. A ramp that's surveyed again with other stations is another
-route, so one survey can be dashed under the other's rounded ends.
+the chamber's floor. And only the rounded end and the junction are opened. Past those, a passage is
+dashed where it runs under the legs themselves, as when it doubles back, or if it gets under a chamber
+by a shaft or another route. So a ramp that leaves a chamber's side at a slant, or where the chamber
+is still widening, can be partly or wholly walled off. A ramp that's surveyed again with other
+stations is another route, so one survey can be dashed under the other's rounded ends.
+
+## Limits of the dashes
+
+On the plan:
+
+- A leg that's almost vertical isn't a shaft. If it goes no farther on the plan than half the width of
+  its wider end, it's taken to fill all its heights across its whole outline. Any passage that it
+  overlaps between those heights is drawn open to it, with no walls or dashes. That happens over a
+  chamber at the foot of a pitch that's read as -89, and also at -70 if the leg is 28 m long and the
+  chamber 20 m wide. Write `down` or `up` for a pitch.
+- Any other leg widens evenly to the room at each end, and slopes across its whole width. So the near
+  half of a chamber at the foot of a steep ramp counts as ramp, and a passage that crosses above the
+  chamber there is dashed if it's lower than the ramp.
+- A passage that cuts through a shaft, part of the way down, is dashed beneath its top.
+- A leg has one tint, and is painted in the order of its middle height. So a ramp's tint can cover a
+  passage above it, or be covered by one below, though the dashes are right.
+
+In the side view:
+
+- Two passages are compared only at the ends of their overlap. If they meet just in the middle, one
+  is dashed all the way.
+- A passage is taken to reach half its width to each side of its centre line. If its stations are
+  nearer one wall, it's parted from another that much too early or too late.
+- A shaft or a steep leg is as wide as the room at either end, at any height over or under that room.
+  So a passage that comes that near to it is drawn open to it.
+- If two passages have the very same roof or floor, the dashes are hidden under the solid line.
 
 ## Other limits
 
@@ -145,8 +181,6 @@ route, so one survey can be dashed under the other's rounded ends.
   each alone only if they disagree.
 - `1` and `01` are two stations, so that slip can leave a loop open with no warning.
 - A reading can't start from a station called `entrance`, or by any other command's name but `same`.
-- The side view compares two passages only at the ends of their overlap. If they meet just in the
-  middle, one is dashed all the way.
 
 ## What's proved
 
@@ -184,8 +218,8 @@ Two more rules are proved only in part:
   choosing the earliest name, and using it on every line are only tested.
 - **The plan dashes the lower passage.** Only the comparison of two heights is proved: a passage counts
   as beneath if its ceiling is more than a centimetre below the other's floor, and never unless it's
-  below that floor. Choosing those heights, overruling them at a rounded end, and drawing the dashes
-  are only tested. Near a shaft or a wide junction the dashes can be wrong, as REVIEWS.md shows.
+  below that floor. Choosing those heights, overruling them at a junction or a rounded end, and
+  drawing the dashes are only tested.
 
 ## What's checked on every run
 
@@ -206,10 +240,14 @@ Two more rules are proved only in part:
 
 - That a wall on the plan is dashed wherever it runs beneath another passage, and nowhere else. The
   walls of generated caves are read back from the SVG, and compared with a separate model of what
-  lies over what, to within 5 cm. At a junction, and in a passage that's nearly a shaft, the model
-  allows a passage's width. It takes the passages' outlines from the program, and like the program
-  takes their rounded ends to be level. It insists that one is open to a passage that leads away
-  only where that never turns back and no third passage lies. Elsewhere in that end it allows either.
+  lies over what, to within 5 cm. In a passage that's nearly a shaft, the model allows any of its
+  heights. It takes the rooms' outlines from the program, and like the program takes the passages'
+  rounded ends to be level. It insists that one is open to a passage that leads away only where that
+  never turns back and no third passage lies. Elsewhere in that end it allows either.
+- That a passage over the chamber at a shaft's foot is solid, and painted on top.
+- That in the side view, the lower of two passages from a junction is dashed once they've parted
+  underground and not before, and that a passage with no junction is never dashed.
+- That walls face the compass of any reading that isn't vertical, whatever its tape.
 - That straight passages, and ramps that lead out of a chamber's end, have no dashes and no walls
   across them, and that a passage which doubles back is dashed.
 - That `*same` lines, in any place and order, give exactly the positions, report and pictures that
@@ -231,6 +269,7 @@ A cave of 100,000 stations takes about ten seconds with both pictures. The slowe
 view of a level maze, whose passages all land on one another: about a minute for 40,000 junctions.
 Finding that maze's loops takes half a minute if it also has 2,000 roughly surveyed ones.
 The plan also slows down if one station's walls take in thousands of sloping legs: three seconds for
-10,000 of them, and four times as long for twice as many.
+10,000 of them, and four times as long for twice as many. So it does with shafts that are all straight
+below one another: eight seconds for 1,500.
 Every pair of a leg's readings is compared, so a leg that's read 10,000 times takes about a second,
 and one that's read 50,000 times half a minute.
