@@ -1,5 +1,4 @@
 // The cave as it's seen from the side, once it's been unrolled.
-import arrays
 import markup
 import vectors { vec2 }
 import ./marks { Label }
@@ -77,6 +76,15 @@ fn Disc.touches(self, other: Disc) -> Bool {
 // A station's room, which is drawn this far to each side of its place along the page.
 type End { disc: Disc, place: F64, reach: F64 }
 
+fn End.of(centre: Flat, room: Room, place: F64) -> End {
+  reach = room.radius * room.roundness + slack
+  End { disc: Disc { centre, radius: room.radius }, place, reach }
+}
+
+fn End.room_at(self, place: F64) -> Disc? {
+  if (place - @place).abs() <= @reach { @disc } else { none }
+}
+
 // Says what part of the cave a leg shows at each place along the page.
 type Course {
   drawn: Line,
@@ -86,14 +94,10 @@ type Course {
 }
 
 fn Course.of(survey: Survey, spaces: [Room], leg: Leg, drawn: Line) -> Course {
-  ends = arrays.map([(leg.from, drawn.start.x), (leg.to, drawn.end.x)], ((station, place)) => End {
-    disc: Disc { centre: survey.position(station).xy(), radius: spaces[station].radius },
-    place,
-    reach: spaces[station].radius * spaces[station].roundness + slack,
-  })
-
-  bounds = ends[0].disc.bounds().union(ends[1].disc.bounds())
-  Course { drawn, ends, bounds, is_shaft: leg.is_shaft }
+  first = End.of(survey.position(leg.from).xy(), spaces[leg.from], drawn.start.x)
+  second = End.of(survey.position(leg.to).xy(), spaces[leg.to], drawn.end.x)
+  bounds = first.disc.bounds().union(second.disc.bounds())
+  Course { drawn, ends: [first, second], bounds, is_shaft: leg.is_shaft }
 }
 
 // Says that what the two legs show at this place along the page is one space underground.
@@ -115,10 +119,6 @@ fn Course.discs(self, place: F64) -> [Disc; 3] {
   }
 
   [passage, first.room_at(place) else passage, second.room_at(place) else passage]
-}
-
-fn End.room_at(self, place: F64) -> Disc? {
-  if (place - @place).abs() <= @reach { @disc } else { none }
 }
 
 // As on the plan, a shaft counts as its top, even if a loop has left it leaning.
