@@ -76,9 +76,10 @@ fn Disc.touches(self, other: Disc) -> Bool {
 // A station's room, which is drawn this far to each side of its place along the page.
 type End { disc: Disc, place: F64, reach: F64 }
 
+// The slack keeps rooms that only just touch from being parted by rounding.
 fn End.of(centre: Flat, room: Room, place: F64) -> End {
   reach = room.radius * room.roundness + slack
-  End { disc: Disc { centre, radius: room.radius }, place, reach }
+  End { disc: Disc { centre, radius: room.radius + slack }, place, reach }
 }
 
 fn End.room_at(self, place: F64) -> Disc? {

@@ -269,3 +269,17 @@ test "a passage with no junction is never dashed, however it bends" (rows: [cave
   found = outline_of(text)
   expect found.walls.dashed.is_empty() and found.centres.all(centre => centre.dashed.is_empty())
 }
+
+test "rounding doesn't part two rooms of one passage that only just touch" {
+  found = outline_of("""
+    *entrance 0 0 0 0
+    0 1 1 0 90
+    1 2 0 0 0
+    2 3 0 0 0
+    3 4 1 1 0
+    4 5 0 0 0
+    5 6 1 0 -90
+    6 7 0 0 0
+    """)
+  expect found.walls.dashed.is_empty()
+}
