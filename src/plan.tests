@@ -427,3 +427,12 @@ test "a ramp out of a chamber's side is open, whichever way the cave faces" (tur
     1 3 12 {aside} -35 1 1 1 1
     """)
 }
+
+test "a straight passage with no height isn't dashed where a tape of 0 leads to a very steep leg" {
+  expect is_all_open("""
+    *entrance 0 0 0 0
+    0 1 2 0 -16 0 0 0 0
+    1 2 0 0 0 0 0 0 0
+    2 3 3 0 -89 0 0 0 0
+    """)
+}
