@@ -5,7 +5,7 @@ import ./leg { Leg }
 import ./outline { Line, Overlap, without_all }
 import ./piece { Piece }
 import ./rooms { Room }
-import ./shapes { Flat, Shape, Span }
+import ./shapes { Flat, Shape, Span, slack }
 import ./survey { Survey }
 
 // Distances that differ by less than this are the same.
@@ -35,11 +35,10 @@ pub fn RoundedEnds.of(
   tree = BoxTree.of(trunks.map(shape => shape.bounds))
   crossings = List.filled_by(legs.size, own => {
     tree.touching(trunks[own].bounds).filter(other => {
-      other != own
-        and has_run(legs[own])
-        and has_run(legs[other])
-        and trunks[own].overlap_corners(trunks[other])
-          .any(at => overlap(own, other, at) is not :joined)
+      if other == own or not has_run(legs[own]) or not has_run(legs[other]) { return false }
+      corners = trunks[own].overlap_corners(trunks[other])
+      corners.any(at => overlap(own, other, at) is not :joined)
+        and not is_sliver(survey, legs[own], corners)
     })
   })
 
@@ -68,6 +67,12 @@ fn trunk(survey: Survey, spaces: [Room], leg: Leg) -> Shape {
     along = (corner - start).dot(onward)
     corner - onward.scale(along - along.clamp(0.0, run))
   }))
+}
+
+// Rounding can make two trunks that lie end to end overlap by a hair's breadth.
+fn is_sliver(survey: Survey, leg: Leg, corners: [Flat]) -> Bool {
+  onward = (survey.position(leg.to) - survey.position(leg.from)).xy().normalize_or_zero()
+  corners.all(corner => (corner - corners[0]).dot(onward).abs() < slack)
 }
 
 // Says that the leg goes somewhere on the plan.
