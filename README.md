@@ -1,47 +1,64 @@
 # Cave Survey Plan
 
-Turns tape, compass and slope readings into a cave map. It links the readings to the entrances,
-spreads the error around each loop by least squares, and tests whether one reversed reading would
-explain a loop that misses badly. It prints a report, and saves a plan and an unrolled side view as
-SVG, with lower passages dashed where they run beneath others.
+This command turns a caver's notebook of tape, compass and slope readings into a cave map. It links
+the readings to the entrances, and spreads the error around each loop by least squares. If a loop
+misses badly, it tests whether one reversed reading would explain that. It prints a report, and saves
+a plan and an unrolled side view as SVG, with lower passages dashed where they run beneath others.
 
-    stet build
-    tmp/main examples/otter-pot.txt --plan tmp/plan.svg --side tmp/side.svg
+## Making a map
 
-That notebook has a compass that was read from the wrong end, and the report finds it:
-
-    Loop 2 MISSES BADLY: 26.31 m out in 138.18 m, with 2.35 m allowed
-      C1 C2 C3 C4 C5 C6 C7 D1 D2 D3 D4 D5 C1
-      One reversed reading would explain it. The likeliest is first:
-        line 49  D2 to D3  compass 68, not 248  leaves 0.68 m
-        line 49  D2 to D3  stations swapped     leaves 2.00 m
-
-Nothing is corrected for you. Mend or exclude the line, and run it again. `--stations` adds every
-station's position to the report.
-
-It exits with 0 if it made the report, even one with suspects, with 1 if lines of the notebook make
-no sense, and with 2 for a wrong option or a file that can't be read or saved.
-
-A picture replaces a file only if that's empty or begins with `<svg`. Otherwise the command leaves it
-alone, prints no report, says `a picture would overwrite trip1.cave` and exits with 2. A picture can
-also go to a pipe, a device or `/dev/stdout`.
-
-## The notebook
+This notebook is in examples/badger-hole.txt. It has a loop of three readings, and a shaft.
 
     *title Badger Hole
     *entrance 1  4200 7650 312   # east, north and height
-    *walls 1     1 1 2 0
 
     # from to  tape compass slope  left right up down
-    1 2        10.4   045    -12    0.8  1.2  2  0.5
-    2 3        15.0    -    down    2    2    -  1
-    3 4         6.2   310     +3
-    *exclude 4 5 7.1  1?0      0
+    1 2        12.0    90    -10     1    2    2   1
+    2 3         9.1   180      0     1    1    1   1
+    3 1        15.0   233      8     1    1    2   0
+    3 4         6.0     -   down     3    3    2   0
 
-Lengths are in metres and angles in degrees. `#` begins a comment. A slope of `up` or `down` needs
-no compass. The four distances to the walls are optional, with `-` for one that's missing. They're
-measured at the reading's **second** station, facing the way that the reading was taken, even if its
-tape is 0.
+Build the command with `stet build`, and then run it on the notebook:
+
+    tmp/main examples/badger-hole.txt --plan tmp/plan.svg --side tmp/side.svg
+
+It saves the two pictures, which a web browser can open, and prints this report:
+
+    Badger Hole
+    4 stations, 42.10 m surveyed, 8.09 m from top to bottom
+
+    Readings: 4 (4 used, 0 excluded, 0 not connected to an entrance)
+
+    Loops: 1 (1 missing badly)
+      Loop 1 MISSES BADLY: 18.04 m out in 36.10 m, with 1.23 m allowed
+        1 2 3 1
+        One reversed reading would explain it. The likeliest is first:
+          line 6  2 to 3  compass 0, not 180  leaves 0.17 m
+    Nothing was corrected. Check the readings, and mend or *exclude the wrong one.
+
+The compass on line 6 was probably read from the wrong end. The pictures draw that reading in red, and
+the rest of its loop in orange. Nothing is corrected for you, so mend or exclude the line, and run the
+command again.
+
+You can leave out either picture, and `--stations` adds every station's position to the report. There's
+a larger cave to try in examples/otter-pot.txt.
+
+The command exits with 0 if it made the report, even one with suspects. It exits with 1 if lines of the
+notebook make no sense, and names each of them. It exits with 2 for a wrong option, or a file that
+can't be read or saved.
+
+A picture replaces a file only if that's empty or begins with `<svg`. Otherwise the command leaves the
+file alone, prints no report, says that a picture would overwrite it, and exits with 2. A picture can
+also go to a pipe, a device or `/dev/stdout`.
+
+## Writing a notebook
+
+Each line is a reading or a command, and `#` begins a comment. A reading gives its two stations, and
+then its tape, compass and slope. Lengths are in metres and angles in degrees. A slope of `up` or `down`
+needs only `-` for its compass.
+
+A reading can end with four distances to the walls, with `-` for one that's missing. They're measured
+at the reading's **second** station, facing the way that the reading was taken, even if its tape is 0.
 
 A station's name is any word but `-`, so exclude any shots to a wall. A line is refused if it spells a
 station differently from an earlier line only in its capitals. An excluded reading's names aren't
@@ -57,33 +74,7 @@ checked, and settle no spelling.
 | `*accuracy METRES DEGREES` | Sets the usual error of the readings below. It starts as `0.1 1`. |
 | `*title WORDS` | Names the cave. |
 
-## A station with several names
-
-    *entrance A1 0 0 100
-    A1 A2  12    90  0
-    A2 A3   9     0  0
-    B1 B2  15.3 233  0
-    *same A3 B1
-    *same A1 B2   # the bolt at the gate
-
-If two trips gave one rock different names, `*same` makes them one station. Readings to any of its
-names meet there, so it can connect a survey, close a loop, or make two readings one leg. The line
-can stand anywhere, and isn't a reading. Several can give a station more names, and saying it again
-is harmless. Each name has to be in an `*entrance` line or a reading, even an excluded one.
-
-The station is counted and drawn once. The report and the pictures call it by whichever name comes
-first in the `*same` lines, and `--stations` adds the others:
-
-    Station   East  North  Height
-    A1        0.00   0.00  100.00  entrance, also B2
-    A2       12.07   0.07  100.00
-    A3       12.11   9.11  100.00  also B1
-
-An `*entrance` or `*walls` line can use any of its names, but like any station it can have only one
-of each. A reading between two of its names is refused, so remove or exclude any reading of no length
-that you used to join them.
-
-## Backsights and repeats
+### Backsights and repeats
 
     *entrance a 0 0 100
     a b  12   90/270   0/0     1 2 2 1
@@ -113,7 +104,37 @@ squared expected errors. They're still averaged, and the report tells you, with 
 `leaves` is the widest gap that would be left. The pictures draw a disagreeing leg in orange, or in
 red if it has a suspect that spoils no loop, or a bad loop marks it as one.
 
-## Which loops are judged
+### A station with several names
+
+    *entrance A1 0 0 100
+    A1 A2  12    90  0
+    A2 A3   9     0  0
+    B1 B2  15.3 233  0
+    *same A3 B1
+    *same A1 B2   # the bolt at the gate
+
+If two trips gave one rock different names, `*same` makes them one station. Readings to any of its
+names meet there, so it can connect a survey, close a loop, or make two readings one leg. The line
+can stand anywhere, and isn't a reading. Several can give a station more names, and saying it again
+is harmless. Each name has to be in an `*entrance` line or a reading, even an excluded one.
+
+The station is counted and drawn once. The report and the pictures call it by whichever name comes
+first in the `*same` lines, and `--stations` adds the others:
+
+    Station   East  North  Height
+    A1        0.00   0.00  100.00  entrance, also B2
+    A2       12.07   0.07  100.00
+    A3       12.11   9.11  100.00  also B1
+
+An `*entrance` or `*walls` line can use any of its names, but like any station it can have only one
+of each. A reading between two of its names is refused, so remove or exclude any reading of no length
+that you used to join them.
+
+## Reading the report
+
+A loop **misses badly** if its legs end farther from where they should than three times their expected
+error. The report then lists its **suspects**, which are the reversals that would bring it within that
+allowance.
 
 The report lists enough loops to make up all the others, and counts a way between two entrances as
 one. An entrance that's fixed a few metres out makes such ways miss, which could hide a reversal. So
@@ -121,46 +142,79 @@ after them come any other loops that would be listed, and miss badly, if only ea
 entrance were fixed. A cave is what the used readings join, and its first entrance is the one with
 the earliest `*entrance` line. These loops change no position.
 
-## Shafts and junctions
+## Reading the pictures
 
-On the plan, a shaft is as wide as its top, and is part of that level. The room at its foot lies at
-its own heights, and has their tint. Two legs that meet are open to each other as far along as their
-station's farthest left or right wall reaches. Farther along, their heights decide.
+Both pictures are tinted by height, from blue at the bottom to sand at the top. The space within a
+station's walls is its **room**, and a leg is drawn as the shape that joins two rooms. Two passages are
+**open** to each other where no wall is drawn between them.
+
+A leg is a **shaft** if any of its readings is vertical. On the plan, a shaft is as wide as its top, is
+part of that level, and is labelled as a pitch. The room at its foot lies at its own heights, and has
+their tint.
+
+Two legs that meet on the plan are open to each other as far along as their station's farthest left or
+right wall reaches. Past that **junction**, their heights decide.
+
+The **rounded end** that the plan draws past a station is only a guess, so it's open to any passage that
+leads steadily away from that station, up or down. Such a passage has no shaft, and each of its stations
+is farther from that one, on the plan, than the one before. So a straight passage with no shaft is never
+dashed beneath itself, or walled off.
 
 In the side view, two passages are open to each other only where they touch underground. Elsewhere
 the lower is dashed where they overlap, even if they come from one junction.
 
-## Where a chamber ends
+## Limits
 
-The rounded end that the plan draws past a station is only a guess, so it's open to any passage that
-leads steadily away from that station, up or down. Such a passage has no shaft, and each
-of its stations is farther from that one, on the plan, than the one before. So a straight passage
-with no shaft is never dashed beneath itself, or walled off.
+### The notebook and files
 
-The limit is that a crawl which leads steadily away is drawn open, even if it really does run under
-the chamber's floor. And only the rounded end and the junction are opened. Past those, a passage is
-dashed where it runs under the legs themselves, as when it doubles back, or if it gets under a chamber
-by a shaft or another route. So a ramp that leaves a chamber's side at a slant, or where the chamber
-is still widening, can be partly or wholly walled off. A ramp that's surveyed again with other
-stations is another route, so one survey can be dashed under the other's rounded ends.
+- A station with no way to an entrance gets no position, and isn't drawn.
+- `1` and `01` are two stations, so that slip can leave a loop open with no warning.
+- `*exclude 2 3 smudged` on its own line leaves another line's reading from 2 to 3 in the map. Put
+  `*exclude` at the start of the reading's own line.
+- An `*entrance` that no reading names gets no warning, and counts in the depth.
+- A reading can't start from a station called `entrance`, or by any other command's name but `same`,
+  since that looks like a command without its star. But `Entrance 3 20 0 5`, with a capital, is taken
+  as a reading.
+- Any file that begins with `<svg` is taken for a picture. So a notebook whose very first word is a
+  station called `<svg…` is protected only while it's the one being read.
 
-## Limits of the dashes
+### Finding mistakes
 
-On the plan:
+- A loop only misses badly past three times its expected error, so a smaller mistake goes unreported.
+  Rounding decides a miss that exactly equals its allowance.
+- Only the listed loops are judged. A long loop can miss badly while each of the short ones that
+  make it up is just allowed, which can hide a stretched tape or a reversal that's barely over.
+- Only three slips are tried: a compass that's 180 degrees out, a slope with the wrong sign, and
+  swapped stations. A bad loop tries them on one leg at a time, on all its readings together, and on
+  each alone only if they disagree.
+- "Stations swapped" for half of a backsight line means reversing that half's compass and slope.
+- A wholly swapped backsight line isn't named as a suspect if another line reads its leg properly. The
+  leg is still reported as disagreeing.
 
+### The plan
+
+- A crawl that leads steadily away from a chamber is drawn open to its rounded end, even if it really
+  does run under the chamber's floor.
+- Only a chamber's rounded end and its junction are opened whatever the heights. Past those, a passage
+  is dashed where it runs under the legs themselves, as when it doubles back, or if it gets under the
+  chamber by a shaft or another route. So a ramp that leaves a chamber's side at a slant, or where the
+  chamber is still widening, can be partly or wholly walled off.
+- A ramp that's surveyed again with other stations is another route, so one survey can be dashed under
+  the other's rounded ends.
 - A leg that's almost vertical isn't a shaft. If it goes no farther on the plan than half the width of
   its wider end, it's taken to fill all its heights across its whole outline. Any passage that it
   overlaps between those heights is drawn open to it, with no walls or dashes. That happens over a
   chamber at the foot of a pitch that's read as -89, and also at -70 if the leg is 28 m long and the
   chamber 20 m wide. Write `down` or `up` for a pitch.
-- Any other leg widens evenly to the room at each end, and slopes across its whole width. So the near
-  half of a chamber at the foot of a steep ramp counts as ramp, and a passage that crosses above the
-  chamber there is dashed if it's lower than the ramp.
+- Any other leg widens evenly to the room at each end, and slopes across its whole width. So a steep
+  ramp widens into the chamber at its foot, whose near half counts as ramp. A passage that crosses above
+  the chamber there is dashed if it's lower than the ramp.
 - A passage that cuts through a shaft, part of the way down, is dashed beneath its top.
 - A leg has one tint, and is painted in the order of its middle height. So a ramp's tint can cover a
   passage above it, or be covered by one below, though the dashes are right.
+- Walls at a blind shaft's foot face north.
 
-In the side view:
+### The side view
 
 - Two passages are compared only at the ends of their overlap. If they meet just in the middle, one
   is dashed all the way.
@@ -169,18 +223,22 @@ In the side view:
 - A shaft or a steep leg is as wide as the room at either end, at any height over or under that room.
   So a passage that comes that near to it is drawn open to it.
 - If two passages have the very same roof or floor, the dashes are hidden under the solid line.
+- A short disagreeing leg that closes a loop can lack the cross that marks such legs elsewhere.
+- Rounding decides which way a branch at a right angle unrolls.
 
-## Other limits
+### Speed
 
-- A station with no way to an entrance gets no position, and isn't drawn.
-- A loop only misses badly past three times its expected error, so a smaller mistake goes unreported.
-- Only the listed loops are judged. A long loop can miss badly while each of the short ones that
-  make it up is just allowed, which can hide a stretched tape or a reversal that's barely over.
-- Only three slips are tried: a compass that's 180 degrees out, a slope with the wrong sign, and
-  swapped stations. A bad loop tries them on one leg at a time, on all its readings together, and on
-  each alone only if they disagree.
-- `1` and `01` are two stations, so that slip can leave a loop open with no warning.
-- A reading can't start from a station called `entrance`, or by any other command's name but `same`.
+Speed depends on the cave's shape. With both pictures, 100,000 legs took under 3 seconds as one passage,
+and 100 seconds as 5,000 branches piled on one another. These shapes are slow too:
+
+- In a level maze, the passages all land on one another in the side view, which takes about a minute for
+  40,000 junctions. Finding that maze's loops takes half a minute if it also has 2,000 roughly surveyed
+  ones.
+- The plan slows down if one station's walls take in thousands of sloping legs. It takes three seconds
+  for 10,000 of them, and four times as long for twice as many.
+- The plan of 1,500 shafts that are all straight below one another takes eight seconds.
+- Every pair of a leg's readings is compared, so a leg that's read 10,000 times takes about a second,
+  and one that's read 50,000 times takes half a minute.
 
 ## What's proved
 
@@ -238,38 +296,39 @@ Two more rules are proved only in part:
 
 ## What's only tested
 
-- That a wall on the plan is dashed wherever it runs beneath another passage, and nowhere else. The
+- A wall on the plan is dashed wherever it runs beneath another passage, and nowhere else. The
   walls of generated caves are read back from the SVG, and compared with a separate model of what
   lies over what, to within 5 cm. In a passage that's nearly a shaft, the model allows any of its
   heights. It takes the rooms' outlines from the program, and like the program takes the passages'
   rounded ends to be level. It insists that one is open to a passage that leads away only where that
   never turns back and no third passage lies. Elsewhere in that end it allows either.
-- That a passage over the chamber at a shaft's foot is solid, and painted on top.
-- That in the side view, the lower of two passages from a junction is dashed once they've parted
-  underground and not before, and that a passage with no junction is never dashed.
-- That walls face the compass of any reading that isn't vertical, whatever its tape.
-- That straight passages, and ramps that lead out of a chamber's end, have no dashes and no walls
-  across them, and that a passage which doubles back is dashed.
-- That `*same` lines, in any place and order, give exactly the positions, report and pictures that
-  renaming the stations by hand would, apart from the other names in `--stations`.
-- That backsights put each station where the same readings do, one to a line.
-- That an exact backsight or repeat of a leg's only reading changes neither the length surveyed nor
-  the loops, their misses and their allowances.
-- A leg's length and place in the order. The gaps that are printed for it, and the loops that its
-  suspects would close or spoil, are compared with a slow model.
-- That an excluded reading changes neither picture.
-- That the list begins with just as many loops as it takes to make up the others, and that much
-  rougher readings don't hide a reversal on a loop of careful ones.
-- That the first entrances' bad loops follow, each once, so that a reversal which is named with only
-  those fixed is still named with more. Rounding decides a miss that exactly equals its allowance.
-- Reading the notebook, and naming each line that makes no sense.
-- The order of the suspects, the report's wording, the rest of the plan, and the side view.
+- A passage over the chamber at a shaft's foot is solid, and painted on top.
+- In the side view, the lower of two passages from a junction is dashed once they've parted
+  underground and not before, and a passage with no junction is never dashed.
+- Walls face the compass of any reading that isn't vertical, whatever its tape.
+- Straight passages, and ramps that lead out of a chamber's end, have no dashes and no walls across
+  them, and a passage that doubles back is dashed.
+- `*same` lines, in any place and order, give exactly the positions, report and pictures that renaming
+  the stations by hand would, apart from the other names in `--stations`.
+- Backsights put each station where the same readings do, one to a line.
+- An exact backsight or repeat of a leg's only reading changes neither the length surveyed nor the
+  loops, their misses and their allowances.
+- A leg has the right length and place in the order. The gaps that are printed for it, and the loops
+  that its suspects would close or spoil, match a slow model's.
+- An excluded reading changes neither picture.
+- The list begins with just as many loops as it takes to make up the others, and much rougher readings
+  don't hide a reversal on a loop of careful ones.
+- The first entrances' bad loops follow, each once, so a reversal that's named with only those fixed is
+  still named with more.
+- The notebook is read as it's written, and each line that makes no sense is named.
 
-A cave of 100,000 stations takes about ten seconds with both pictures. The slowest case is the side
-view of a level maze, whose passages all land on one another: about a minute for 40,000 junctions.
-Finding that maze's loops takes half a minute if it also has 2,000 roughly surveyed ones.
-The plan also slows down if one station's walls take in thousands of sloping legs: three seconds for
-10,000 of them, and four times as long for twice as many. So it does with shafts that are all straight
-below one another: eight seconds for 1,500.
-Every pair of a leg's readings is compared, so a leg that's read 10,000 times takes about a second,
-and one that's read 50,000 times half a minute.
+The order of the suspects, the report's wording, the rest of the plan and the side view are only tested
+too.
+
+## Working on the program
+
+`stet prove --thorough` proves the claims, and `stet test --thorough --scripts` runs the tests. SPEC.md
+is the owner's brief, and NOTES.md has the rules that a change has to keep.
+
+Start reading at src/main.stet. It has parser.stet read the notebook, and survey.stet work out the
+positions, loops and suspects. From those, report.stet, plan.stet and side.stet make the three outputs.
