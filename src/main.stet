@@ -20,8 +20,18 @@ Options is cli.Cli {
   notebook as "NOTEBOOK", plan as "--plan FILE", side as "--side FILE"
 }
 
-// There's no way to change a file but the one that `run`'s claim covers.
-claim never uses files except [files.read, io.save_or_print]
+// No other call reaches a file. Only the last can change one, and `run`'s claim covers it.
+claim never uses files except [
+  io.reader,
+  io.Reader.read_all,
+  io.is_same_file,
+  io.stat,
+  io.stat_no_follow,
+  io.open,
+  io.File.read_exact,
+  io.save_or_print,
+]
+
 claim never uses io.save_or_print except [run]
 
 fn run(options: Options) {
