@@ -4,10 +4,9 @@
 import random
 import vectors { vec2, vec3 }
 import ./caves { shot_along, survey_of }
-import ./outline { Line }
 import ./plan
 import ./rooms
-import ./shapes { Flat, Shape }
+import ./shapes { Flat, Line, Shape }
 import ./sheet { Sheet }
 import ./shot { Point }
 

@@ -1,8 +1,8 @@
 // What's drawn over the passages in both pictures: stations, names and warnings.
 import markup
 import vectors { vec2 }
-import ./outline { Line, Outline, Strokes }
-import ./shapes { Bounds, Flat }
+import ./outline { Outline, Strokes }
+import ./shapes { Bounds, Flat, Line }
 import ./sheet { Sheet, ink, pixels }
 import ./survey { Survey }
 

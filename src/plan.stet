@@ -2,11 +2,11 @@
 import markup
 import vectors { vec2 }
 import ./marks { Label }
-import ./outline { Line, Outline, Overlap, Tube }
+import ./outline { Outline, Overlap, Tube }
 import ./piece { Piece, pieces_of }
 import ./rooms { Room }
 import ./rounded_ends { RoundedEnds }
-import ./shapes { Flat, Shape, Span, slack }
+import ./shapes { Flat, Line, Shape, Span, slack }
 import ./sheet { Sheet }
 import ./survey { Survey }
 
@@ -21,14 +21,14 @@ pub fn svg(survey: Survey) -> Text {
   traced = trace(survey, spaces, pieces, tubes)
   drawing: Html = """
     {floors(survey, page, pieces, tubes)}{page.passages(traced)}
-    {marks.draw(survey, page, traced, places, pitches(survey))}
+    {marks.draw(survey, page, traced, places, shaft_labels(survey))}
     {north_arrow(page)}
     """
   page.finish(survey, "plan", drawing)
 }
 
 // A plan can't show how deep a shaft is, so it's written beside it.
-fn pitches(survey: Survey) -> List<Label> {
+fn shaft_labels(survey: Survey) -> List<Label> {
   survey.network.legs.filter(leg => leg.is_shaft).map(leg => Label {
     at: survey.position(leg.from).xy(),
     words: "pitch {leg.length.round_to(1)} m",

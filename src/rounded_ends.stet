@@ -2,10 +2,10 @@
 // it's open to any passage that leads steadily away from that station.
 import ./box_tree { BoxTree }
 import ./leg { Leg }
-import ./outline { Line, Overlap, without_all }
+import ./outline { Overlap }
 import ./piece { Piece }
 import ./rooms { Room }
-import ./shapes { Flat, Shape, Span, slack }
+import ./shapes { Flat, Line, Shape, Span, slack, without_all }
 import ./survey { Survey }
 
 // Distances that differ by less than this are the same.

@@ -27,12 +27,63 @@ pub fn Bounds.touches(self, other: Bounds) -> Bool {
 
 pub fn Bounds.size(self) -> Flat { @high - @low }
 
+pub data Line { start: Flat, end: Flat }
+
+pub fn Line.at(self, part: F64) -> Flat { @start.mix(@end, part) }
+
+// Returns how far along the line the point is abreast of.
+pub fn Line.part_beside(self, point: Flat) -> F64 {
+  (point - @start).dot(@end - @start) / (@end - @start).length_squared()
+}
+
+// Returns the part of the line, if any, that's abreast of the place or past it, going this way.
+pub fn Line.past(self, place: Flat, onward: Flat) -> Span? {
+  (start, end) = ((@start - place).dot(onward), (@end - place).dot(onward))
+  match (start >= 0.0, end >= 0.0) {
+    (true, true) => Span { from: 0.0, to: 1.0 }
+    (true, false) => Span { from: 0.0, to: start / (start - end) }
+    (false, true) => Span { from: start / (start - end), to: 1.0 }
+    (false, false) => none
+  }
+}
+
 // A stretch of a line, which runs from 0 at its start to 1 at its end.
 pub data Span { from: F64, to: F64 }
 
 pub fn Span.within(self, other: Span) -> Span? {
   (from, to) = (max(@from, other.from), min(@to, other.to))
   if from <= to { Span { from, to } } else { none }
+}
+
+// Returns what's left of the spans outside the gap.
+pub fn without(spans: [Span], gap: Span) -> List<Span> {
+  claim if gap.from <= gap.to {
+    every part: F64 {
+      takes_in(result, part) == (takes_in(spans, part) and not (gap.from <= part < gap.to))
+    }
+  }
+
+  var left = List<Span>()
+  for span in spans {
+    if span.from < gap.from {
+      left.push(Span { from: span.from, to: min(span.to, gap.from) })
+    }
+
+    if gap.to < span.to {
+      left.push(Span { from: max(span.from, gap.to), to: span.to })
+    }
+  }
+
+  left
+}
+
+spec fn takes_in(spans: [Span], part: F64) -> Bool {
+  any span in spans { span.from <= part < span.to }
+}
+
+pub fn without_all(take spans: List<Span>, gaps: [Span]) -> List<Span> {
+  for gap in gaps { spans = without(spans, gap) }
+  spans
 }
 
 // A convex polygon whose corners run anticlockwise.

@@ -1,9 +1,9 @@
 // What the two pictures have in common: the page, and how things are drawn on it.
 import markup
 import vectors { Vec3, vec2, vec3 }
-import ./outline { Line, Outline, Strokes }
+import ./outline { Outline, Strokes }
 import ./report
-import ./shapes { Bounds, Flat, Shape }
+import ./shapes { Bounds, Flat, Line, Shape }
 import ./survey { Survey }
 
 // Lengths on the page are in pixels, with y down.

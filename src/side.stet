@@ -1,11 +1,11 @@
 // The cave as it's seen from the side, once it's been unrolled.
 import markup
 import vectors { vec2 }
-import ./marks { Label }
 import ./leg { Leg }
-import ./outline { Line, Outline, Tube }
+import ./marks { Label }
+import ./outline { Outline, Tube }
 import ./rooms { Room, least_radius }
-import ./shapes { Bounds, Flat, Shape, ellipse, slack }
+import ./shapes { Bounds, Flat, Line, Shape, ellipse, slack }
 import ./sheet { Sheet, pixels }
 import ./survey { Survey }
 import ./unrolling { Unrolled }
@@ -73,30 +73,30 @@ fn Disc.touches(self, other: Disc) -> Bool {
   (@centre - other.centre).length_squared() <= (@radius + other.radius).powi(2)
 }
 
-// A station's room, which is drawn this far to each side of its place along the page.
-type End { disc: Disc, place: F64, reach: F64 }
+// The room at one end of a leg. It's drawn `reach` to each side of its place along the page.
+type EndRoom { disc: Disc, place: F64, reach: F64 }
 
 // The slack keeps rooms that only just touch from being parted by rounding.
-fn End.of(centre: Flat, room: Room, place: F64) -> End {
+fn EndRoom.of(centre: Flat, room: Room, place: F64) -> EndRoom {
   reach = room.radius * room.roundness + slack
-  End { disc: Disc { centre, radius: room.radius + slack }, place, reach }
+  EndRoom { disc: Disc { centre, radius: room.radius + slack }, place, reach }
 }
 
-fn End.room_at(self, place: F64) -> Disc? {
+fn EndRoom.room_at(self, place: F64) -> Disc? {
   if (place - @place).abs() <= @reach { @disc } else { none }
 }
 
 // Says what part of the cave a leg shows at each place along the page.
 type Course {
   drawn: Line,
-  ends: [End; 2],
+  ends: [EndRoom; 2],
   bounds: Bounds,  // on the plan
   is_shaft: Bool,
 }
 
 fn Course.of(survey: Survey, spaces: [Room], leg: Leg, drawn: Line) -> Course {
-  first = End.of(survey.position(leg.from).xy(), spaces[leg.from], drawn.start.x)
-  second = End.of(survey.position(leg.to).xy(), spaces[leg.to], drawn.end.x)
+  first = EndRoom.of(survey.position(leg.from).xy(), spaces[leg.from], drawn.start.x)
+  second = EndRoom.of(survey.position(leg.to).xy(), spaces[leg.to], drawn.end.x)
   bounds = first.disc.bounds().union(second.disc.bounds())
   Course { drawn, ends: [first, second], bounds, is_shaft: leg.is_shaft }
 }

@@ -68,7 +68,7 @@ fn Walk.branches_from(edit self, survey: Survey, entrance: Size) -> List<Branch>
     if @has_reached[leg.from] and @has_reached[leg.to] {
       branches.push(Branch { leg: at, near: leg.from, far: leg.to, is_loose: true })
     } else {
-      far = if leg.from == near { leg.to } else { leg.from }
+      far = leg.other_end(near)
       branches.push(Branch { leg: at, near, far, is_loose: false })
       @reach(far, edit waiting)
     }
@@ -91,7 +91,7 @@ type Arrival { place: F64, way: F64, run: Flat }
 
 // Returns where each branch starts and ends, with the entrance at 0. The longest way on from a
 // station keeps going the same way. Another turns back if it does so underground, or at an entrance
-// or a pitch, where there's nothing behind it to draw over.
+// or a shaft, where there's nothing behind it to draw over.
 fn lay_out(survey: Survey, entrance: Size, branches: [Branch]) -> List<(F64, F64)> {
   // For each station, the length of the longest way on, and its first leg.
   var longest = Map<Size, (F64, Size)>()
@@ -112,8 +112,8 @@ fn lay_out(survey: Survey, entrance: Size, branches: [Branch]) -> List<(F64, F64
     place = arrival.place + way * run.length()
     spans.push((arrival.place, place))
     if not branch.is_loose {
-      is_pitch = survey.network.legs[branch.leg].is_shaft
-      arrivals[branch.far] = Arrival { place, way, run: if is_pitch { Flat.zero() } else { run } }
+      is_shaft = survey.network.legs[branch.leg].is_shaft
+      arrivals[branch.far] = Arrival { place, way, run: if is_shaft { Flat.zero() } else { run } }
     }
   }
 
