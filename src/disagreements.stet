@@ -2,25 +2,22 @@
 // nothing here can change the map.
 import ./gaps { End }
 import ./leg { Leg, Slip, UsedReading }
+import ./loop_effect { LoopEffect, Use, uses_of }
 import ./loops { Loop }
 import ./shot { Reversal }
-import ./suspects { Use }
 
 pub data LegSuspect {
   slip: Slip,
-  gap_left: F64,       // the widest that there would still be
-  closes: List<Size>,  // the loops that miss badly, and would close
-  spoils: List<Size>,  // the loops that close, and would miss badly
+  gap_left: F64,  // the widest that there would still be
+  effect: LoopEffect,
 }
-
-pub fn LegSuspect.is_doubtful(self) -> Bool { not @spoils.is_empty() }
 
 // Returns each leg's suspects, with the likeliest first.
 pub fn find(legs: [Leg], loops: [Loop]) -> List<List<LegSuspect>> {
   claim result.size == legs.size
   claim every at, leg in legs { are_suspects_of(leg, result[at]) }
 
-  uses = suspects.uses_of(legs, loops)
+  uses = uses_of(legs, loops)
   List.filled_by(legs.size, at => suspects_of(legs[at], loops, uses[at]))
 }
 
@@ -66,15 +63,13 @@ fn suspects_of(leg: Leg, loops: [Loop], uses: [Use]) -> List<LegSuspect> {
     if slip.reading is some(at) and (at == worst.earlier or at == worst.later) {
       ends = ends_after(leg, at, slip.reversal)
       if gaps.worst(ends) is not none { continue }
-      (closes, spoils) = suspects.effect_on_loops(loops, uses, leg.shift(slip))
-      found.push(LegSuspect { slip, gap_left: gaps.widest(ends), closes, spoils })
+      effect = LoopEffect.of(loops, uses, leg.shift(slip))
+      found.push(LegSuspect { slip, gap_left: gaps.widest(ends), effect })
     }
   }
 
   // Gaps are compared as they're printed, so that rounding can't put a later reading first.
-  found.sorted_by(
-    suspect => (suspect.is_doubtful(), -suspect.closes.size, suspect.gap_left.round_to(2))
-  )
+  found.sorted_by(suspect => (suspect.effect.rank(), suspect.gap_left.round_to(2)))
 }
 
 proof fn mends_worst_gap(leg: Leg, slip: Slip) {

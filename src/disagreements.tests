@@ -142,13 +142,15 @@ test "the disagreeing legs and their suspects are those that a slow model finds"
         expected.push(LegSuspect {
           slip: Slip { reversal, reading: position },
           gap_left: (pairs.map(pair => pair.0).max() else 0.0).round_to(2),
-          closes: changed.filter(i => not after[i].misses_badly()),
-          spoils: changed.filter(i => after[i].misses_badly()),
+          effect: LoopEffect {
+            closes: changed.filter(i => not after[i].misses_badly()),
+            spoils: changed.filter(i => after[i].misses_badly()),
+          },
         })
       }
     }
 
-    expected.sort_by(each => (each.spoils.size > 0, -each.closes.size, each.gap_left))
+    expected.sort_by(each => (each.effect.spoils.size > 0, -each.effect.closes.size, each.gap_left))
     expect found.map(each => LegSuspect { ..each, gap_left: each.gap_left.round_to(2) }) == expected
   }
 }

@@ -87,13 +87,14 @@ fn cross_if_unseen(page: Sheet, from: Flat, to: Flat) -> List<Line> {
 // in what two would leave can be chance.
 fn doubts(survey: Survey) -> (List<Bool>, List<Bool>) {
   var in_bad_loop = List.filled(survey.network.legs.size, false)
-  var is_suspect = survey.leg_suspects.map(found => found.any(suspect => not suspect.is_doubtful()))
+  var is_suspect =
+    survey.leg_suspects.map(found => found.any(suspect => not suspect.effect.is_doubtful()))
   for at, found in survey.loops {
     if not found.misses_badly() { continue }
     for step in found.steps { in_bad_loop[step.leg] = true }
     for suspect in survey.suspects[at] {
-      if not suspect.is_doubtful()
-          and suspect.explains.size == survey.suspects[at][0].explains.size {
+      if not suspect.effect.is_doubtful()
+          and suspect.effect.closes.size == survey.suspects[at][0].effect.closes.size {
         is_suspect[suspect.step.leg] = true
       }
     }

@@ -2,6 +2,7 @@
 import unicode
 import ./disagreements { LegSuspect }
 import ./leg { Leg, Slip, UsedReading }
+import ./loop_effect { LoopEffect }
 import ./loops { Loop }
 import ./network { Fate }
 import ./shot { Reversal, Shot }
@@ -73,13 +74,6 @@ fn legs_section(survey: Survey) -> Text? {
   text
 }
 
-fn leg_suspect_row(survey: Survey, leg: Leg, suspect: LegSuspect) -> List<Text> {
-  var effect = "leaves {metres(suspect.gap_left)} m"
-  if suspect.closes.first() is some(bad) { effect.add(", and closes loop {bad + 1}") }
-  if suspect.spoils.first() is some(good) { effect.add(", but would spoil loop {good + 1}") }
-  slip_row(survey, leg, suspect.slip, effect)
-}
-
 fn loops_section(survey: Survey) -> Text {
   bad = survey.loops.count(found => found.misses_badly())
   var text = "Loops: {survey.loops.size} ({bad} missing badly)\n"
@@ -89,7 +83,9 @@ fn loops_section(survey: Survey) -> Text {
     text.add(" in {metres(found.length)} m, with {metres(found.allowance)} m allowed\n")
     text.add("    {route(survey, found)}\n")
     if found.misses_badly() {
-      text.add(suspects_table(survey.suspects[at].map(suspect => suspect_row(survey, suspect))))
+      text.add(
+        suspects_table(survey.suspects[at].map(suspect => loop_suspect_row(survey, suspect)))
+      )
     }
   }
 
@@ -105,14 +101,28 @@ fn suspects_table(rows: [List<Text>]) -> Text {
   "    One reversed reading would explain it. The likeliest is first:\n{unicode.format_table(rows, [])}"
 }
 
-fn suspect_row(survey: Survey, suspect: Suspect) -> List<Text> {
-  var effect = "leaves {metres(suspect.miss_left)} m"
-  if suspect.explains.size > 1 { effect.add(", and explains {suspect.explains.size} loops") }
-  if suspect.spoils.first() is some(other) { effect.add(", but would spoil loop {other + 1}") }
-  slip_row(survey, survey.network.legs[suspect.step.leg], suspect.slip, effect)
+fn leg_suspect_row(survey: Survey, leg: Leg, suspect: LegSuspect) -> List<Text> {
+  credit = suspect.effect.closes.first().map(bad => "closes loop {bad + 1}")
+  slip_row(survey, leg, suspect.slip, outcome(suspect.gap_left, credit, suspect.effect))
 }
 
-fn slip_row(survey: Survey, leg: Leg, slip: Slip, effect: Str) -> List<Text> {
+// It's listed under a loop that it closes, so that's only worth saying if it closes others too.
+fn loop_suspect_row(survey: Survey, suspect: Suspect) -> List<Text> {
+  count = suspect.effect.closes.size
+  credit: Text? = if count > 1 { "explains {count} loops" } else { none }
+  leg = survey.network.legs[suspect.step.leg]
+  slip_row(survey, leg, suspect.slip, outcome(suspect.miss_left, credit, suspect.effect))
+}
+
+// Says how many metres a reversal would leave, and what speaks for it and against it.
+fn outcome(left: F64, credit: Text?, effect: LoopEffect) -> Text {
+  var text = "leaves {metres(left)} m"
+  if credit is some(words) { text.add(", and {words}") }
+  if effect.spoils.first() is some(good) { text.add(", but would spoil loop {good + 1}") }
+  text
+}
+
+fn slip_row(survey: Survey, leg: Leg, slip: Slip, verdict: Str) -> List<Text> {
   readings = leg.reversed_by(slip)
   UsedReading { from, to, shot, .. } = readings[0]
   change: Text = if readings.size == 1 {
@@ -121,7 +131,7 @@ fn slip_row(survey: Survey, leg: Leg, slip: Slip, effect: Str) -> List<Text> {
     joint_change(slip.reversal)
   }
 
-  ["      {lines_of(readings)}", survey.notebook.ends(from, to), change, effect]
+  ["      {lines_of(readings)}", survey.notebook.ends(from, to), change, verdict]
 }
 
 fn lines_of(readings: [UsedReading]) -> Text {

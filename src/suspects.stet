@@ -1,15 +1,14 @@
 // Tests whether one reversed leg or reading would explain a loop that misses badly. The legs are
 // only read, so nothing here can change the map.
-import ./loops { Loop, Step }
 import ./leg { Leg, Slip }
-import ./shot { Point }
+import ./loop_effect { LoopEffect, Use, uses_of }
+import ./loops { Loop, Step }
 
 pub data Suspect {
   step: Step,
   slip: Slip,
-  miss_left: F64,        // how far the loop would still miss
-  explains: List<Size>,  // all the loops that miss badly, and would close
-  spoils: List<Size>,    // the loops that close, and would miss badly
+  miss_left: F64,  // how far the loop would still miss
+  effect: LoopEffect,
 }
 
 // Returns each loop's suspects, with the likeliest first.
@@ -48,19 +47,6 @@ spec fn names(suspects: [Suspect], step: Step, slip: Slip) -> Bool {
   any suspect in suspects { suspect.step == step and suspect.slip == slip }
 }
 
-// A leg's part in a loop.
-pub type Use { loop_index: Size, step: Step }
-
-// Returns each leg's parts in the loops, in the loops' order.
-pub fn uses_of(legs: [Leg], loops: [Loop]) -> List<List<Use>> {
-  var uses = List.filled(legs.size, List<Use>())
-  for at, found in loops {
-    for step in found.steps { uses[step.leg].push(Use { loop_index: at, step }) }
-  }
-
-  uses
-}
-
 fn suspects_of(legs: [Leg], loops: [Loop], uses: [List<Use>], found: Loop) -> List<Suspect> {
   claim are_suspects_of(legs, found, result)
 
@@ -80,27 +66,11 @@ fn suspects_of(legs: [Leg], loops: [Loop], uses: [List<Use>], found: Loop) -> Li
       change = legs[step.leg].shift(slip)
       miss = found.miss + step.along(change)
       if found.allows(miss) {
-        (explains, spoils) = effect_on_loops(loops, uses[step.leg], change)
-        suspects.push(Suspect { step, slip, miss_left: miss.length(), explains, spoils })
+        effect = LoopEffect.of(loops, uses[step.leg], change)
+        suspects.push(Suspect { step, slip, miss_left: miss.length(), effect })
       }
     }
   }
 
-  suspects.sorted_by(suspect => (suspect.is_doubtful(), -suspect.explains.size, suspect.miss_left))
-}
-
-// A loop that closes as it is speaks for each of its readings, unless two mistakes cancel.
-pub fn Suspect.is_doubtful(self) -> Bool { not @spoils.is_empty() }
-
-// Returns the loops that a change to one leg would close, and those that it would spoil.
-pub fn effect_on_loops(loops: [Loop], uses: [Use], change: Point) -> (List<Size>, List<Size>) {
-  var closed = List<Size>(), spoiled = List<Size>()
-  for Use { loop_index, step } in uses {
-    other = loops[loop_index]
-    would_close = other.allows(other.miss + step.along(change))
-    if other.misses_badly() and would_close { closed.push(loop_index) }
-    if not other.misses_badly() and not would_close { spoiled.push(loop_index) }
-  }
-
-  (closed, spoiled)
+  suspects.sorted_by(suspect => (suspect.effect.rank(), suspect.miss_left))
 }

@@ -51,7 +51,7 @@ test "a suspect that another loop speaks for comes last" {
     5 2 7.07 45 0
     """)
   suspects = survey.suspects[1]
-  expect suspects.map(suspect => (suspect.step.leg, suspect.spoils)) == [(3, []), (0, [0])]
+  expect suspects.map(suspect => (suspect.step.leg, suspect.effect.spoils)) == [(3, []), (0, [0])]
 }
 
 test "a suspect that explains two loops comes before one that explains only one" {
@@ -67,7 +67,7 @@ test "a suspect that explains two loops comes before one that explains only one"
     """)
   expect survey.suspects.size == 2
   for suspects in survey.suspects {
-    expect suspects.size == 2 and suspects[0].step.leg == 0 and suspects[0].explains == [0, 1]
+    expect suspects.size == 2 and suspects[0].step.leg == 0 and suspects[0].effect.closes == [0, 1]
   }
 }
 
