@@ -12,7 +12,7 @@ test "a cave that closes has no warnings" {
 
 test "a bad loop and its likeliest cause are marked" {
   survey = survey_of(square.replace("1 2 10 0", "1 2 10 180") + "3 5 5 0 0\n8 9 5 0 0")
-  expect doubts(survey) == ([true, true, true, true, false], [true, false, false, false, false])
+  expect marks_of(survey) == [:suspect, :in_bad_loop, :in_bad_loop, :in_bad_loop, none]
 
   file = plan.svg(survey)
   expect file.contains(
@@ -23,7 +23,7 @@ test "a bad loop and its likeliest cause are marked" {
 
 test "two readings that would explain a loop equally well are both marked" {
   survey = survey_of("*entrance 1 0 0 0\n1 2 10 180 0\n2 3 14 90 0\n3 4 10 180 0\n4 1 14 270 0")
-  expect doubts(survey).1 == [true, false, true, false]
+  expect marks_of(survey) == [:suspect, :in_bad_loop, :suspect, :in_bad_loop]
 }
 
 // Says that the picture has a line in the group with this id.
@@ -54,14 +54,6 @@ test "a disagreeing leg is orange, or red if it has a suspect that spoils no loo
 test "a disagreeing leg with no suspect of its own is red if a loop suspects it" {
   survey = survey_of(square.replace("1 2 10 0 0", "1 2 10 176/4 0/0") + "3 5 5 0/200 0/0")
   expect survey.leg_suspects[0].is_empty()
-    and doubts(survey).1 == [true, false, false, false, false]
+  expect marks_of(survey) == [:suspect, :in_bad_loop, :in_bad_loop, :in_bad_loop, :disagreeing]
   expect warning(survey) == "1 loop misses badly, 2 legs disagree, and no reading was corrected."
-}
-
-test "crowded labels don't overlap, and an entrance's comes first" {
-  page = Sheet.around([Flat.zero()])
-  var wanted = List.filled(9, Label { at: Flat.zero(), words: "A1", kind: :station })
-  wanted.push(Label { at: Flat.zero(), words: "Top", kind: :entrance })
-  drawn = labels(page, wanted).map(label => copy label.text())
-  expect drawn.size == 4 and Set.of(drawn).size == 4 and drawn[0].contains(">Top<")
 }

@@ -36,6 +36,8 @@ pub data Outline {
   centres: List<Strokes>,  // for each tube
 }
 
+pub fn Outline.has_dashed_walls(self) -> Bool { not @walls.dashed.is_empty() }
+
 // `overlap` is given the positions of two tubes in the list, and says how the first stands.
 // `openings` returns any parts of a line along which they're joined, whatever `overlap` says.
 pub fn trace(

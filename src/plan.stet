@@ -1,7 +1,8 @@
 // The cave as it's seen from above.
 import markup
 import vectors { vec2 }
-import ./marks { Label }
+import ./labels { Label }
+import ./marks { View }
 import ./outline { Outline, Overlap, Tube }
 import ./piece { Piece, pieces_of }
 import ./rooms { Room }
@@ -19,9 +20,17 @@ pub fn svg(survey: Survey) -> Text {
     places.filter_map(place => place) + tubes.flat_map(tube => copy tube.shape.corners)
   )
   traced = trace(survey, spaces, pieces, tubes)
+  notes = shaft_labels(survey)
+  view = View {
+    places,
+    centres: traced.centres,
+    has_dashed_walls: traced.has_dashed_walls(),
+    notes,
+  }
+
   drawing: Html = """
     {floors(survey, page, pieces, tubes)}{page.passages(traced)}
-    {marks.draw(survey, page, traced, places, shaft_labels(survey))}
+    {marks.draw(survey, page, view)}
     {north_arrow(page)}
     """
   page.finish(survey, "plan", drawing)

@@ -15,6 +15,18 @@ const least_width: F64 = 900.0
 pub const paper = "#fdfbf6"
 pub const ink = "#2b2622"
 pub const faint = "#7a7067"
+pub const orange = "#e08a00"
+pub const red = "#c9202b"
+pub const green = "#1f6f3f"
+
+pub table Pen | id: Str       | colour: Str | width: F64 {
+  centre_line | "centre-line" | faint       | 0.7
+  wall        | "walls"       | ink         | 1.4
+  warning     | "bad-loops"   | orange      | 2.0
+  suspect     | "suspects"    | red         | 3.0
+}
+
+pub const dash_pattern = "4 3"
 
 pub type Sheet {
   pub readonly cave: Bounds,  // in metres
@@ -90,11 +102,11 @@ pub fn tint(share: F64) -> Text {
   "#{[colour.x, colour.y, colour.z].map(part => part.to_int_clamped(0, 255).hex(2)).join("")}"
 }
 
-pub fn Sheet.strokes(self, name: Str, strokes: Strokes, colour: Str, width: F64) -> Html {
+pub fn Sheet.strokes(self, pen: Pen, strokes: Strokes) -> Html {
   """
-    <g id='{name}' fill='none' stroke='{colour}' stroke-width='{width}' stroke-linejoin='round'>
+    <g id='{pen.id}' fill='none' stroke='{pen.colour}' stroke-width='{pen.width}' stroke-linejoin='round'>
     <path class='solid' stroke-linecap='round' d='{@path(strokes.solid)}'/>
-    <path class='dashed' stroke-dasharray='4 3' d='{@path(strokes.dashed)}'/>
+    <path class='dashed' stroke-dasharray='{dash_pattern}' d='{@path(strokes.dashed)}'/>
     </g>
 
     """
@@ -104,8 +116,7 @@ pub fn Sheet.passages(self, traced: Outline) -> Html {
   var centres = Strokes {}
   for centre in traced.centres { centres.append(centre) }
 
-  walls = @strokes("walls", traced.walls, ink, 1.4)
-  "{@strokes("centre-line", centres, faint, 0.7)}{walls}"
+  "{@strokes(:centre_line, centres)}{@strokes(:wall, traced.walls)}"
 }
 
 pub fn text(at: Flat, words: Str, size: F64 = 12.0, colour: Str = ink) -> Html {

@@ -1,8 +1,9 @@
 // The cave as it's seen from the side, once it's been unrolled.
 import markup
 import vectors { vec2 }
+import ./labels { Label }
 import ./leg { Leg }
-import ./marks { Label }
+import ./marks { View }
 import ./outline { Outline, Tube }
 import ./rooms { Room, least_radius }
 import ./shapes { Bounds, Flat, Line, Shape, ellipse, slack }
@@ -22,9 +23,17 @@ pub fn svg(survey: Survey) -> Text {
     places.filter_map(place => place) + tubes.flat_map(tube => copy tube.shape.corners)
   )
   traced = trace(survey, spaces, tubes)
+  notes = loose_ends(survey, unrolled, tubes)
+  view = View {
+    places,
+    centres: traced.centres,
+    has_dashed_walls: traced.has_dashed_walls(),
+    notes,
+  }
+
   drawing: Html = """
     {height_lines(page)}{floors(page, tubes)}{page.passages(traced)}
-    {marks.draw(survey, page, traced, places, loose_ends(survey, unrolled, tubes))}
+    {marks.draw(survey, page, view)}
     """
   page.finish(survey, "unrolled side view", drawing)
 }
