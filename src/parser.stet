@@ -2,6 +2,7 @@
 import unicode
 import vectors { vec3 }
 import ./aliases
+import ./line_words
 import ./notebook { Notebook, Reading, Station, Walls }
 import ./shot { Accuracy, Shot }
 
@@ -38,7 +39,7 @@ type Excluded { line: Size, from: Text, to: Text }
 type SameLine { line: Size, one: Text, other: Text }
 
 type Parser {
-  // What each joined name's station is called. `numbers` and `other_names` go by that.
+  // What each joined name's station is called. `numbers` and `mentioned` go by that.
   main_names: Map<Text, Text> = Map(),
   title: Text = "Cave survey",
   stations: List<Station> = [],
@@ -48,7 +49,7 @@ type Parser {
   readings: List<Reading> = [],
   excluded: List<Excluded> = [],
   same_lines: List<SameLine> = [],
-  other_names: Set<Text> = Set(),  // from lines that are excluded or refused
+  mentioned: Set<Text> = Set(),  // the stations of lines that are excluded or refused
   declination: F64 = 0.0,
   accuracy: Accuracy = Accuracy {},
   mistakes: List<Mistake> = [],
@@ -98,10 +99,10 @@ fn Parser.joining(same_lines: [SameLine], surveyed: Set<Text>) -> Parser {
 fn surveyed_names(text: [u8]) -> Set<Text> {
   var names = Set<Text>()
   for line in text.split('\n') {
-    words = visible_words(line.cut('#').0.utf8_lossy()).first_items(3).map(as_seen)
+    words = line_words.of(line)
     match words {
       ["*entrance", name, ..] => names.add(name)
-      ["*exclude", ..] => names.extend(words[1..])
+      ["*exclude", ..] => names.extend(words[1..].first_items(2))
       [first, ..] if not first.starts_with("*") => names.extend(words.first_items(2))
       else => {}
     }
@@ -115,47 +116,28 @@ fn Parser.add_lines(edit self, text: [u8]) {
     @add_line(index + 1, line) catch bad {
       @mistakes.push(Mistake { line: index + 1, message: bad.message })
 
-      // The line still names its stations, so a *walls line below it isn't at fault.
-      for word in unicode.words(line.utf8_lossy()).first_items(2) {
-        @other_names.add(@main_name(as_seen(word)))
-      }
+      // The line may still name stations, so a *walls line below it isn't at fault. Since it made
+      // no sense, this is only a guess at which words those are.
+      for word in line_words.very_first_two(line) { @mention(word) }
     }
   }
 }
 
 fn Parser.add_line(edit self, line: Size, bytes: [u8]) {
-  text = bytes.cut('#').0.utf8() else fail BadLine { message: "the line isn't UTF-8" }
-  if text.words().any(word => word.char_list().any(c => c.is_unsafe_to_print())) {
-    fail BadLine { message: "the line has a control character" }
-  }
+  if line_words.fault(bytes) is some(message) { fail BadLine { message } }
 
-  typed = visible_words(text)
-  seen = typed.map(as_seen)
-  words = seen.map(word => word[..])
+  words = line_words.of(bytes)
   first = words.first() else return
   name = first.strip_prefix("*") else return @add_reading(line, words)
   command = Command.from_name(name) else fail BadLine { message: "there's no command {first}" }
-
-  // A title is never compared, and some scripts need their invisible joiners.
-  @add_command(line, command, if command is :title { typed[1..] } else { words[1..] })
-}
-
-fn visible_words(text: Str) -> List<Str> {
-  unicode.words(text).filter(word => not word.char_list().all(unicode.is_default_ignorable))
-}
-
-// Drops what can't be seen, such as a byte-order mark, and joins accents to their letters, so that
-// one station can't be taken for two.
-fn as_seen(word: Str) -> Text {
-  var visible = ""
-  for c in word.chars {
-    if not unicode.is_default_ignorable(c) { visible.push_char(c) }
+  if command is :title {
+    return @add_command(line, command, line_words.as_typed(bytes)[1..])
   }
 
-  unicode.nfc(visible)
+  @add_command(line, command, words[1..])
 }
 
-fn Parser.add_command(edit self, line: Size, command: Command, operands: [Str]) {
+fn Parser.add_command(edit self, line: Size, command: Command, operands: [Text]) {
   if command is :entrance | :walls { @check_names(operands.first_items(1)) }
   if command is :same { @check_names(operands.first_items(2)) }
 
@@ -169,7 +151,7 @@ fn Parser.add_command(edit self, line: Size, command: Command, operands: [Str]) 
       @entrances.push(@station(name))
     }
     (:walls, [name, _, _, _, _]) => {
-      if not @numbers.has(@main_name(name)) and not @other_names.has(@main_name(name)) {
+      if not @is_named_above(name) {
         but = if @main_names.has(name) { ", and *same lines don't count" } else { "" }
         fail BadLine { message: "no line above names {name}{but}" }
       }
@@ -192,8 +174,8 @@ fn Parser.add_command(edit self, line: Size, command: Command, operands: [Str]) 
     // The rest isn't read, since it may have been excluded for being illegible.
     (:exclude, [from, to, ..]) => {
       @excluded.push(Excluded { line, from, to })
-      @other_names.add(@main_name(from))
-      @other_names.add(@main_name(to))
+      @mention(from)
+      @mention(to)
     }
     (:declination, [degrees]) => @declination = number(degrees, :declination)
     (:accuracy, [length, angle]) => {
@@ -206,7 +188,7 @@ fn Parser.add_command(edit self, line: Size, command: Command, operands: [Str]) 
   }
 }
 
-fn Parser.add_reading(edit self, line: Size, words: [Str]) {
+fn Parser.add_reading(edit self, line: Size, words: [Text]) {
   // Without its star, "entrance A1 0 0 0" would pass for a reading. "same A1 B1" wouldn't, and
   // older notebooks may have a station called same.
   if Command.from_name(words[0]) is some(command) and (command is not :same or words.size == 3) {
@@ -261,7 +243,7 @@ fn Parser.shot(self, tape: Str, compass: Str, slope: Str) -> Shot {
 }
 
 // The first line to name a station settles its capitals, even if that line is refused.
-fn Parser.check_names(edit self, names: [Str]) {
+fn Parser.check_names(edit self, names: [Text]) {
   settled = names.map(name => copy @spellings.get_or_insert(unicode.fold_simple(name), name))
 
   // Other programs write this for the far end of every shot to a wall.
@@ -291,6 +273,14 @@ fn Parser.add_aliases(edit self) {
 
 fn Parser.main_name(self, name: Str) -> Text { @main_names.get(name) else name }
 
+// Lets a *walls line below use the name, without giving its station a number.
+fn Parser.mention(edit self, name: Str) { @mentioned.add(@main_name(name)) }
+
+fn Parser.is_named_above(self, name: Str) -> Bool {
+  main_name = @main_name(name)
+  @numbers.has(main_name) or @mentioned.has(main_name)
+}
+
 // Returns the station's number, and adds it if it's new.
 fn Parser.station(edit self, name: Str) -> Size {
   main_name = @main_name(name)
@@ -312,7 +302,7 @@ fn is_vertical(slope: Str) -> Bool {
   (parse_slope(slope).abs() == 90.0) catch _ { false }
 }
 
-fn parse_walls(words: [Str]) -> Walls {
+fn parse_walls(words: [Text]) -> Walls {
   require words.size == 4
 
   Walls {

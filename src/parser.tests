@@ -209,6 +209,22 @@ test "a mistake in a reading isn't blamed on its station's *walls line too" {
     == ["1: the compass must be a number from 0 to 360, not 400"]
 }
 
+test "a refused line names its very first two words for *walls, and its stations for *same" {
+  (refused, is_for_walls, is_for_same) = each(
+    ("a x 5", true, true),
+    ("*declination x", true, false),
+    ("sump# x", true, false),
+    ("a x# wet", false, true),
+    ("\u{200b} a x 5", false, true),
+    ("*exclude a x", false, true),
+  )
+  found = mistakes_in("a b 5 0 0\n{refused}\n*walls x 1 1 1 1")
+  expect found.has("3: no line above names x") != is_for_walls
+
+  joined = mistakes_in("a b 5 0 0\n{refused}\n*same b x")
+  expect joined.has("3: no reading or entrance names x") != is_for_same
+}
+
 table Damage | ending: Str {
   spare_word | " 1"
   bad_number | "x"
