@@ -35,6 +35,10 @@ table Command | operands: Str {
   accuracy    | "METRES DEGREES"
 }
 
+fn misused(command: Command) -> BadLine {
+  BadLine { message: "expected *{command.name} {command.operands}" }
+}
+
 type Excluded { line: Size, from: Text, to: Text }
 type SameLine { line: Size, one: Text, other: Text }
 
@@ -70,7 +74,7 @@ pub fn parse(bytes: [u8]) -> Notebook {
     fail Mistakes { all: parser.mistakes.sorted_by(mistake => mistake.line) }
   }
 
-  parser.add_excluded_readings()
+  parser.number_excluded_readings()
   parser.add_aliases()
   Notebook {
     title: parser.title,
@@ -130,62 +134,78 @@ fn Parser.add_line(edit self, line: Size, bytes: [u8]) {
   first = words.first() else return
   name = first.strip_prefix("*") else return @add_reading(line, words)
   command = Command.from_name(name) else fail BadLine { message: "there's no command {first}" }
-  if command is :title {
-    return @add_command(line, command, line_words.as_typed(bytes)[1..])
+  operands = words[1..]
+  match command {
+    :title => @set_title(line_words.as_typed(bytes)[1..])
+    :entrance => @add_entrance(operands)
+    :walls => @add_walls(operands)
+    :same => @add_same_line(line, operands)
+    :exclude => @add_excluded(line, operands)
+    :declination => @set_declination(operands)
+    :accuracy => @set_accuracy(operands)
   }
-
-  @add_command(line, command, words[1..])
 }
 
-fn Parser.add_command(edit self, line: Size, command: Command, operands: [Text]) {
-  if command is :entrance | :walls { @check_names(operands.first_items(1)) }
-  if command is :same { @check_names(operands.first_items(2)) }
+fn Parser.set_title(edit self, operands: [Text]) {
+  if operands.is_empty() { fail misused(:title) }
+  @title = operands.join(" ")
+}
 
-  match (command, operands) {
-    (:title, [_, ..]) => @title = operands.join(" ")
-    (:entrance, [name, east, north, height]) => {
-      edit station = @stations[@station(name)]
-      if station.entrance is not none { fail BadLine { message: "{name} is already fixed" } }
-      station.entrance =
-        vec3(number(east, :coordinate), number(north, :coordinate), number(height, :coordinate))
-      @entrances.push(@station(name))
-    }
-    (:walls, [name, _, _, _, _]) => {
-      if not @is_named_above(name) {
-        but = if @main_names.has(name) { ", and *same lines don't count" } else { "" }
-        fail BadLine { message: "no line above names {name}{but}" }
-      }
+fn Parser.add_entrance(edit self, operands: [Text]) {
+  @check_names(operands.first_items(1))
+  [name, east, north, height] = operands else fail misused(:entrance)
+  at = @station(name)
+  if @stations[at].entrance is not none { fail BadLine { message: "{name} is already fixed" } }
+  @stations[at].entrance =
+    vec3(number(east, :coordinate), number(north, :coordinate), number(height, :coordinate))
+  @entrances.push(at)
+}
 
-      edit station = @stations[@station(name)]
-      if station.walls is not none { fail BadLine { message: "{name} already has a *walls line" } }
-      station.walls = parse_walls(operands[1..])
-    }
-    (:same, [one, other]) => {
-      if one == other { fail BadLine { message: "*same needs two different names" } }
-      @same_lines.push(SameLine { line, one, other })
-    }
-    (:exclude, [first, ..]) if first.starts_with("*") => fail BadLine {
-      message: "*exclude is only for readings; put # before a command",
-    }
-    // Taking this as a new reading would leave the one that was meant in the map.
-    (:exclude, [_, _]) => fail BadLine {
-      message: "put *exclude at the start of the reading's own line",
-    }
-    // The rest isn't read, since it may have been excluded for being illegible.
-    (:exclude, [from, to, ..]) => {
-      @excluded.push(Excluded { line, from, to })
-      @mention(from)
-      @mention(to)
-    }
-    (:declination, [degrees]) => @declination = number(degrees, :declination)
-    (:accuracy, [length, angle]) => {
-      @accuracy = Accuracy {
-        length: number(length, :length_error),
-        angle: number(angle, :angle_error),
-      }
-    }
-    else => fail BadLine { message: "expected *{command.name} {command.operands}" }
+fn Parser.add_walls(edit self, operands: [Text]) {
+  @check_names(operands.first_items(1))
+  [name, _, _, _, _] = operands else fail misused(:walls)
+  if not @is_named_above(name) {
+    but = if @main_names.has(name) { ", and *same lines don't count" } else { "" }
+    fail BadLine { message: "no line above names {name}{but}" }
   }
+
+  edit station = @stations[@station(name)]
+  if station.walls is not none { fail BadLine { message: "{name} already has a *walls line" } }
+  station.walls = parse_walls(operands[1..])
+}
+
+fn Parser.add_same_line(edit self, line: Size, operands: [Text]) {
+  @check_names(operands.first_items(2))
+  [one, other] = operands else fail misused(:same)
+  if one == other { fail BadLine { message: "*same needs two different names" } }
+  @same_lines.push(SameLine { line, one, other })
+}
+
+// Only the stations are read, since the reading may have been excluded for being illegible.
+fn Parser.add_excluded(edit self, line: Size, operands: [Text]) {
+  if operands is [first, ..] and first.starts_with("*") {
+    fail BadLine { message: "*exclude is only for readings; put # before a command" }
+  }
+
+  // Taking this as a new reading would leave the one that was meant in the map.
+  if operands.size == 2 {
+    fail BadLine { message: "put *exclude at the start of the reading's own line" }
+  }
+
+  [from, to, ..] = operands else fail misused(:exclude)
+  @excluded.push(Excluded { line, from, to })
+  @mention(from)
+  @mention(to)
+}
+
+fn Parser.set_declination(edit self, operands: [Text]) {
+  [degrees] = operands else fail misused(:declination)
+  @declination = number(degrees, :declination)
+}
+
+fn Parser.set_accuracy(edit self, operands: [Text]) {
+  [length, angle] = operands else fail misused(:accuracy)
+  @accuracy = Accuracy { length: number(length, :length_error), angle: number(angle, :angle_error) }
 }
 
 fn Parser.add_reading(edit self, line: Size, words: [Text]) {
@@ -204,20 +224,10 @@ fn Parser.add_reading(edit self, line: Size, words: [Text]) {
     fail BadLine { message: "the reading goes from {words[0]} to itself" }
   }
 
-  (compass, back_compass) = words[3].cut('/')
-  (slope, back_slope) = words[4].cut('/')
-  back: Shot? = match (back_compass, back_slope) {
-    (none, none) => none
-    (some(bearing), some(rise)) if not [compass, slope, bearing, rise].has("") => {
-      @shot(words[2], bearing, rise)
-    }
-    (none, some(rise)) if compass == "-" and is_vertical(slope) and is_vertical(rise) => {
-      @shot(words[2], compass, rise)
-    }
-    else => fail BadLine { message: "a backsight needs a compass and a slope" }
-  }
-
-  shot = @shot(words[2], compass, slope)
+  // If both sights have a mistake, it's the backsight's that's named.
+  (foresight, backsight) = sights(words[3], words[4])
+  back: Shot? = if backsight is some(sight) { @shot(words[2], sight) } else { none }
+  shot = @shot(words[2], foresight)
   walls: Walls? = if words.size == 9 { parse_walls(words[5..]) } else { none }
   (from, to) = (@station(words[0]), @station(words[1]))
   @readings.push(Reading { line, from, to, shot, walls })
@@ -226,11 +236,32 @@ fn Parser.add_reading(edit self, line: Size, words: [Text]) {
   }
 }
 
-fn Parser.shot(self, tape: Str, compass: Str, slope: Str) -> Shot {
+// A compass and a slope, as they're written.
+type Sight { compass: Str, slope: Str }
+
+// Returns the sight before the slashes, and the backsight after them if there is one.
+fn sights(compasses: Str, slopes: Str) -> (Sight, Sight?) {
+  (compass, back_compass) = compasses.cut('/')
+  (slope, back_slope) = slopes.cut('/')
+  backsight: Sight? = match (back_compass, back_slope) {
+    (none, none) => none
+    (some(bearing), some(rise)) if not [compass, slope, bearing, rise].has("") => {
+      Sight { compass: bearing, slope: rise }
+    }
+    (none, some(rise)) if compass == "-" and is_vertical(slope) and is_vertical(rise) => {
+      Sight { compass, slope: rise }
+    }
+    else => fail BadLine { message: "a backsight needs a compass and a slope" }
+  }
+
+  (Sight { compass, slope }, backsight)
+}
+
+fn Parser.shot(self, tape: Str, sight: Sight) -> Shot {
   shot = Shot {
     tape: number(tape, :tape),
-    compass: optional_number(compass, :compass),
-    slope: parse_slope(slope),
+    compass: optional_number(sight.compass, :compass),
+    slope: parse_slope(sight.slope),
     declination: @declination,
     accuracy: @accuracy,
   }
@@ -257,7 +288,7 @@ fn Parser.check_names(edit self, names: [Text]) {
 
 // This comes last so that an excluded reading can't change any other station's number. The numbers
 // decide which entrance the side view starts from, and which labels get room.
-fn Parser.add_excluded_readings(edit self) {
+fn Parser.number_excluded_readings(edit self) {
   for Excluded { line, from, to } in replace(edit @excluded, []) {
     @readings.push(Reading { line, from: @station(from), to: @station(to), shot: none })
   }
