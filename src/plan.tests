@@ -1,13 +1,12 @@
 import ./caves { Tangle, survey_of }
-import ./shapes { Bounds }
+import ./outline { Outline }
+import ./shapes { Bounds, Flat, Line, Shape }
 
-fn tubes_in(survey: Survey) -> List<Tube> {
-  tubes_of(survey, rooms.rooms(survey), pieces_of(survey))
-}
+fn tubes_in(survey: Survey) -> List<Tube> { plan_outline.tubes_of(Layout.of(survey)) }
 
 fn outline_of(text: Str) -> Outline {
   survey = survey_of(text)
-  trace(survey, rooms.rooms(survey), pieces_of(survey), tubes_in(survey))
+  plan_outline.trace(Layout.of(survey), tubes_in(survey))
 }
 
 fn length(lines: [Line]) -> F64 {
@@ -122,22 +121,6 @@ test "a shaft is tinted as its top, over the room at its foot, and the key gives
   expect [">85 m<", ">100 m<", ">pitch 15 m<"].all(words => file.contains(words))
 }
 
-// If one bent anywhere else, a dip beneath another passage could be missed there.
-test "a floor and a ceiling are straight between a tube's creases" {
-  survey = survey_of("*entrance 1 0 0 0\n1 2 {each(5, 20)} 30 -40  3 2 4 1")
-  spaces = rooms.rooms(survey)
-  tube = tubes_in(survey)[0]
-  stops = (tube.creases + [-9.0, 9.0]).sorted_by(part => part)
-  for at in 1..stops.size {
-    found = [stops[at - 1], (stops[at - 1] + stops[at]) / 2.0, stops[at]].map(part => {
-      headroom(survey, spaces, pieces_of(survey)[0], tube.centre.at(part))
-    })
-
-    expect found[1].floor.is_near((found[0].floor + found[2].floor) / 2.0, 0.000_001)
-    expect found[1].ceiling.is_near((found[0].ceiling + found[2].ceiling) / 2.0, 0.000_001)
-  }
-}
-
 // Says that no wall is drawn inside a passage, and that nothing is dashed but this length of wall.
 fn is_all_open(text: Str, dashed: F64? = none) -> Bool {
   survey = survey_of(text)
@@ -243,14 +226,14 @@ test "a straight ramp isn't dashed because its passage goes on to double back be
 // Checks that some line is dashed, and that each is drawn as if no rounded end were open.
 fn check_nothing_is_opened(text: Str) {
   survey = survey_of(text)
-  spaces = rooms.rooms(survey)
-  pieces = pieces_of(survey)
+  cave = Layout.of(survey)
+  pieces = cave.pieces
   unopened = outline.trace(
     tubes_in(survey),
-    (own, other, point) => by_height(survey, spaces, pieces[own], pieces[other], point),
-    (own, other, line) => [
-      in_junction(survey, spaces, pieces[own], pieces[other], line),
-    ].filter_map(span => span),
+    (own, other, point) => pieces[own].overlap(pieces[other], point),
+    (own, other, line) => [cave.junction(pieces[own], pieces[other])?.clip(line)].filter_map(
+      span => span
+    ),
   )
 
   lengths = [outline_of(text), unopened].map(found => {

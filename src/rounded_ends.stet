@@ -1,8 +1,8 @@
 // The rounded end that the plan draws past a station is only a guess. Whatever the heights say,
 // it's open to any passage that leads steadily away from that station.
 import ./box_tree { BoxTree }
+import ./layout { Layout }
 import ./leg { Leg }
-import ./outline { Overlap }
 import ./piece { Piece }
 import ./rooms { Room }
 import ./shapes { Flat, Line, Shape, Span, slack, without_all }
@@ -15,7 +15,7 @@ const rounding: F64 = 0.000_001
 const most_remembered = 100_000
 
 pub type RoundedEnds {
-  survey: read Survey,
+  cave: read Layout,
   legs: [Leg],
   legs_at: List<List<Size>>,  // for each station
   rooms: List<Shape?>,  // for each station that has a position
@@ -24,12 +24,9 @@ pub type RoundedEnds {
   reached: Map<(Size, Size), Bool> = Map(),  // recent answers of `is_reached_steadily`
 }
 
-// `overlap` says how one leg stands to another at a point, leaving aside their rounded ends.
-pub fn RoundedEnds.of(
-  survey: Survey,
-  spaces: [Room],
-  overlap: fn(Size, Size, Flat) -> Overlap,
-) -> RoundedEnds {
+pub fn RoundedEnds.of(cave: Layout) -> RoundedEnds {
+  survey = cave.survey
+  spaces = cave.rooms
   legs = survey.network.legs
   trunks = legs.map(leg => trunk(survey, spaces, leg))
   tree = BoxTree.of(trunks.map(shape => shape.bounds))
@@ -37,7 +34,7 @@ pub fn RoundedEnds.of(
     tree.touching(trunks[own].bounds).filter(other => {
       if other == own or not has_run(legs[own]) or not has_run(legs[other]) { return false }
       corners = trunks[own].overlap_corners(trunks[other])
-      corners.any(at => overlap(own, other, at) is not :joined)
+      corners.any(at => not cave.are_open(cave.main_piece(own), cave.main_piece(other), at))
         and not is_sliver(survey, legs[own], corners)
     })
   })
@@ -48,7 +45,7 @@ pub fn RoundedEnds.of(
   })
 
   legs_at = survey.network.legs_at_stations()
-  RoundedEnds { survey, legs, legs_at, rooms: placed, trunks, crossings }
+  RoundedEnds { cave, legs, legs_at, rooms: placed, trunks, crossings }
 }
 
 // A trunk widens to the walls at each station, unless the leg is too short to leave that room.
@@ -84,16 +81,9 @@ fn cancels(leg: Leg) -> Bool {
 }
 
 // Returns the parts of the line at which a rounded end of `own` is open to the leg `way`.
-// `overlap` says how `own` stands to a leg at a point.
-pub fn RoundedEnds.openings(
-  edit self,
-  own: Piece,
-  way: Size,
-  line: Line,
-  overlap: fn(Size, Flat) -> Overlap,
-) -> List<Span> {
+pub fn RoundedEnds.openings(edit self, own: Piece, way: Size, line: Line) -> List<Span> {
   var found = List<Span>()
-  for station in [own.from, own.to] {
+  for station in own.stations {
     if @leads_away(station, way) { found.append(@in_rounded_end(@legs[own.leg], station, line)) }
   }
 
@@ -103,7 +93,9 @@ pub fn RoundedEnds.openings(
     for surveyed in @in_trunk(crossed, line) {
       for part in found.filter_map(span => span.within(surveyed)) {
         middle = line.at((part.from + part.to) / 2.0)
-        if overlap(crossed, middle) is :joined { found = without_all(found, [part]) }
+        if @cave.are_open(own, @cave.main_piece(crossed), middle) {
+          found = without_all(found, [part])
+        }
       }
     }
   }
@@ -134,8 +126,8 @@ fn RoundedEnds.in_rounded_end(self, leg: Leg, station: Size, line: Line) -> List
 fn RoundedEnds.past(self, leg: Leg, station: Size, line: Line) -> List<Span> {
   if not has_run(leg) { return [Span { from: 0.0, to: 1.0 }] }
 
-  place = @place(station)
-  span = line.past(place, place - @place(leg.other_end(station))) else return []
+  place = @cave.place(station)
+  span = line.past(place, place - @cave.place(leg.other_end(station))) else return []
   [span]
 }
 
@@ -150,7 +142,7 @@ fn RoundedEnds.leads_away(edit self, station: Size, leg: Size) -> Bool {
 // it's so long that it ends farther away than it began.
 fn RoundedEnds.may_lead_away(self, station: Size, leg: Size) -> Bool {
   Leg { from, to, is_shaft, .. } = @legs[leg]
-  part = Line { start: @place(from), end: @place(to) }.part_beside(@place(station))
+  part = Line { start: @cave.place(from), end: @cave.place(to) }.part_beside(@cave.place(station))
   doubles_back = 0.0 < part < 1.0 and @crossings[leg].any(other => @legs[other].has_end(station))
   not is_shaft and (not doubles_back or @is_at_cancelled_end(station, part))
 }
@@ -170,13 +162,13 @@ fn RoundedEnds.is_reached_steadily(edit self, station: Size, goal: Size) -> Bool
 
 // Starting from the goal, this never has to look farther from the station than that.
 fn RoundedEnds.search_back(self, station: Size, goal: Size) -> Bool {
-  origin = @place(station)
+  origin = @cave.place(station)
   var waiting: List<Size> = [goal], seen = Set<Size>()
   while waiting.pop() is some(at) {
     if at == station or @reached.get((station, at)) == true { return true }
     for leg in @legs_at[at] {
       before = @legs[leg].other_end(at)
-      gain = (@place(at) - origin).length() - (@place(before) - origin).length()
+      gain = (@cave.place(at) - origin).length() - (@cave.place(before) - origin).length()
 
       // A leg with no run only gives one spot a second name.
       is_steady = gain > rounding or not has_run(@legs[leg])
@@ -186,5 +178,3 @@ fn RoundedEnds.search_back(self, station: Size, goal: Size) -> Bool {
 
   false
 }
-
-fn RoundedEnds.place(self, station: Size) -> Flat { @survey.position(station).xy() }
