@@ -1,7 +1,7 @@
 // The cave's pieces as they lie on the plan, and the junctions where they meet.
 import ./piece { Piece }
 import ./rooms { Room }
-import ./shapes { Flat, Line, Span, slack }
+import ./shapes { Flat, Line, Span }
 import ./survey { Survey }
 
 pub type Layout {
@@ -60,13 +60,18 @@ pub fn Layout.junction(self, own: Piece, other: Piece) -> Junction? {
   Junction { edges: [@junction_edge(station, own), @junction_edge(station, other)] }
 }
 
-// A compact piece has none, since all of it is in the junction.
+// A junction reaches this much past its station's walls, so that it still takes in a wall whose
+// corners have been moved to the shapes' grid.
+const junction_margin: F64 = 0.01
+
+// Returns where the junction ends along a piece. A compact piece has no edge, since all of it is in
+// the junction.
 fn Layout.junction_edge(self, station: Size, piece: Piece) -> Edge? {
   if piece.is_compact { return none }
 
   place = @place(station)
   onward = (@place(@survey.network.legs[piece.leg].other_end(station)) - place).normalize_or_zero()
-  Edge { place: place + onward.scale(@rooms[station].reach() + slack), inward: -onward }
+  Edge { place: place + onward.scale(@rooms[station].reach() + junction_margin), inward: -onward }
 }
 
 // The part of the plan that's on the station's side of each edge.

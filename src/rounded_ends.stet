@@ -1,15 +1,10 @@
 // The rounded end that the plan draws past a station is only a guess. Whatever the heights say,
 // it's open to any passage that leads steadily away from that station.
-import ./box_tree { BoxTree }
 import ./layout { Layout }
 import ./leg { Leg }
 import ./piece { Piece }
-import ./rooms { Room }
-import ./shapes { Flat, Line, Shape, Span, slack, without_all }
-import ./survey { Survey }
-
-// Distances that differ by less than this are the same.
-const rounding: F64 = 0.000_001
+import ./shapes { Line, Shape, Span, rounding, without_all }
+import ./trunk { Trunk }
 
 // How many searches are remembered. The same ones are wanted again soon, or not at all.
 const most_remembered = 100_000
@@ -19,78 +14,43 @@ pub type RoundedEnds {
   legs: [Leg],
   legs_at: List<List<Size>>,  // for each station
   rooms: List<Shape?>,  // for each station that has a position
-  trunks: List<Shape>,  // for each leg, its passage without the rounded ends
+  blurs: List<F64>,  // for each station, as `blur` gives it
+  trunks: List<Trunk>,  // for each leg
   crossings: List<List<Size>>,  // for each leg, those whose trunks run over or under its own
   reached: Map<(Size, Size), Bool> = Map(),  // recent answers of `is_reached_steadily`
 }
 
 pub fn RoundedEnds.of(cave: Layout) -> RoundedEnds {
-  survey = cave.survey
-  spaces = cave.rooms
-  legs = survey.network.legs
-  trunks = legs.map(leg => trunk(survey, spaces, leg))
-  tree = BoxTree.of(trunks.map(shape => shape.bounds))
-  crossings = List.filled_by(legs.size, own => {
-    tree.touching(trunks[own].bounds).filter(other => {
-      if other == own or not has_run(legs[own]) or not has_run(legs[other]) { return false }
-      corners = trunks[own].overlap_corners(trunks[other])
-      corners.any(at => not cave.are_open(cave.main_piece(own), cave.main_piece(other), at))
-        and not is_sliver(survey, legs[own], corners)
-    })
+  legs = cave.survey.network.legs
+  legs_at = cave.survey.network.legs_at_stations()
+  rooms = List<Shape?>.filled_by(cave.rooms.size, at => {
+    place = (try cave.survey.positions[at]).xy()
+    Shape.around(cave.rooms[at].footprint.map(point => place + point))
   })
 
-  placed = List<Shape?>.filled_by(spaces.size, at => {
-    place = (try survey.positions[at]).xy()
-    Shape.around(spaces[at].footprint.map(point => place + point))
-  })
-
-  legs_at = survey.network.legs_at_stations()
-  RoundedEnds { cave, legs, legs_at, rooms: placed, trunks, crossings }
+  blurs = legs_at.map(meeting => blur(legs, meeting))
+  trunks = legs.map(leg => Trunk.of(cave, leg))
+  crossings = trunk.crossings(cave, trunks)
+  RoundedEnds { cave, legs, legs_at, rooms, blurs, trunks, crossings }
 }
 
-// A trunk widens to the walls at each station, unless the leg is too short to leave that room.
-// Walls that were measured facing another way can lie past the leg's ends, but its trunk doesn't.
-fn trunk(survey: Survey, spaces: [Room], leg: Leg) -> Shape {
-  (start, end) = (survey.position(leg.from).xy(), survey.position(leg.to).xy())
-  (run, onward) = ((end - start).length(), (end - start).normalize_or_zero())
-  across = onward.perpendicular().scale(min(spaces[leg.from].radius, spaces[leg.to].radius))
-  corners = [leg.from, leg.to].flat_map(at => {
-    var sides: List<Flat> = [across, -across]
-    if run > spaces[at].radius { sides.extend(spaces[at].sides) }
-    sides.map(side => survey.position(at).xy() + side)
-  })
-
-  Shape.around(corners.map(corner => {
-    along = (corner - start).dot(onward)
-    corner - onward.scale(along - along.clamp(0.0, run))
-  }))
-}
-
-// Rounding can make two trunks that lie end to end overlap by a hair's breadth.
-fn is_sliver(survey: Survey, leg: Leg, corners: [Flat]) -> Bool {
-  onward = (survey.position(leg.to) - survey.position(leg.from)).xy().normalize_or_zero()
-  corners.all(corner => (corner - corners[0]).dot(onward).abs() < slack)
-}
-
-// Says that the leg goes somewhere on the plan.
-fn has_run(leg: Leg) -> Bool { leg.length > 0.0 and not leg.is_shaft and not cancels(leg) }
-
-// A reading whose compass is reversed can cancel another on the plan.
-fn cancels(leg: Leg) -> Bool {
-  leg.readings.size > 1 and leg.offset.xy().length() <= rounding
+// Returns the share of a leg's length by which the station where these legs meet may seem out of
+// place. Rounding can put the two ends of a leg that cancels a hair's breadth past each other.
+fn blur(legs: [Leg], meeting: [Size]) -> F64 {
+  if meeting.any(at => trunk.cancels(legs[at])) { rounding } else { 0.0 }
 }
 
 // Returns the parts of the line at which a rounded end of `own` is open to the leg `way`.
 pub fn RoundedEnds.openings(edit self, own: Piece, way: Size, line: Line) -> List<Span> {
   var found = List<Span>()
   for station in own.stations {
-    if @leads_away(station, way) { found.append(@in_rounded_end(@legs[own.leg], station, line)) }
+    if @leads_away(station, way) { found.append(@in_rounded_end(own.leg, station, line)) }
   }
 
   // Where the end lies within a leg that the way runs over or under, it's no longer a guess.
   for crossed in @crossings[way] {
     if found.is_empty() { break }
-    for surveyed in @in_trunk(crossed, line) {
+    for surveyed in @trunks[crossed].clip(line) {
       for part in found.filter_map(span => span.within(surveyed)) {
         middle = line.at((part.from + part.to) / 2.0)
         if @cave.are_open(own, @cave.main_piece(crossed), middle) {
@@ -103,32 +63,17 @@ pub fn RoundedEnds.openings(edit self, own: Piece, way: Size, line: Line) -> Lis
   found
 }
 
-fn RoundedEnds.in_trunk(self, at: Size, line: Line) -> List<Span> {
-  leg = @legs[at]
-  inside = @trunks[at].clip(line.start, line.end, with_edges: true) else return []
-  without_all([inside], @past(leg, leg.from, line) + @past(leg, leg.to, line))
-}
-
 // Every leg at a station is drawn around its whole room, and so shares the others' rounded ends.
-fn RoundedEnds.in_rounded_end(self, leg: Leg, station: Size, line: Line) -> List<Span> {
-  found = if leg.is_shaft { List<Span>() } else { @past(leg, station, line) }
+fn RoundedEnds.in_rounded_end(self, leg: Size, station: Size, line: Line) -> List<Span> {
+  found = if @legs[leg].is_shaft { List<Span>() } else { @trunks[leg].past(station, line) }
   inside = @rooms[station]?.clip(line.start, line.end, with_edges: true) else return found
   var rest: List<Span> = [inside]
   for at in @legs_at[station] {
-    rest = without_all(rest, @past(@legs[at], station, line))
+    rest = without_all(rest, @trunks[at].past(station, line))
     if rest.is_empty() { break }
   }
 
   found + without_all([inside], rest)
-}
-
-// Returns the part of the line, if any, that's past this end of the leg.
-fn RoundedEnds.past(self, leg: Leg, station: Size, line: Line) -> List<Span> {
-  if not has_run(leg) { return [Span { from: 0.0, to: 1.0 }] }
-
-  place = @cave.place(station)
-  span = line.past(place, place - @cave.place(leg.other_end(station))) else return []
-  [span]
 }
 
 // Says that the leg is part of a passage that leads steadily away from the station.
@@ -143,13 +88,9 @@ fn RoundedEnds.leads_away(edit self, station: Size, leg: Size) -> Bool {
 fn RoundedEnds.may_lead_away(self, station: Size, leg: Size) -> Bool {
   Leg { from, to, is_shaft, .. } = @legs[leg]
   part = Line { start: @cave.place(from), end: @cave.place(to) }.part_beside(@cave.place(station))
-  doubles_back = 0.0 < part < 1.0 and @crossings[leg].any(other => @legs[other].has_end(station))
-  not is_shaft and (not doubles_back or @is_at_cancelled_end(station, part))
-}
-
-// Rounding can put the two ends of a leg that cancels a hair's breadth past each other.
-fn RoundedEnds.is_at_cancelled_end(self, station: Size, part: F64) -> Bool {
-  min(part, 1.0 - part) <= rounding and @legs_at[station].any(at => cancels(@legs[at]))
+  passes_station = min(part, 1.0 - part) > @blurs[station]
+  doubles_back = passes_station and @crossings[leg].any(other => @legs[other].has_end(station))
+  not is_shaft and not doubles_back
 }
 
 fn RoundedEnds.is_reached_steadily(edit self, station: Size, goal: Size) -> Bool {
@@ -170,8 +111,8 @@ fn RoundedEnds.search_back(self, station: Size, goal: Size) -> Bool {
       before = @legs[leg].other_end(at)
       gain = (@cave.place(at) - origin).length() - (@cave.place(before) - origin).length()
 
-      // A leg with no run only gives one spot a second name.
-      is_steady = gain > rounding or not has_run(@legs[leg])
+      // A leg that stays on one spot only gives it a second name.
+      is_steady = gain > rounding or @trunks[leg].is_spot
       if is_steady and @may_lead_away(station, leg) and seen.add(before) { waiting.push(before) }
     }
   }

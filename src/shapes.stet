@@ -4,6 +4,9 @@ import vectors { Vec2, vec2 }
 
 pub type Flat = Vec2<F64>
 
+// A difference that's no more than this may only come from rounding.
+pub const rounding: F64 = 0.000_001
+
 pub data Bounds { low: Flat, high: Flat }
 
 pub fn Bounds.around(points: [Flat]) -> Bounds {
@@ -30,6 +33,11 @@ pub fn Bounds.size(self) -> Flat { @high - @low }
 pub data Line { start: Flat, end: Flat }
 
 pub fn Line.at(self, part: F64) -> Flat { @start.mix(@end, part) }
+
+pub fn Line.length(self) -> F64 { (@end - @start).length() }
+
+// Returns a unit vector, or zero if the line has no length.
+pub fn Line.direction(self) -> Flat { (@end - @start).normalize_or_zero() }
 
 // Returns how far along the line the point is abreast of.
 pub fn Line.part_beside(self, point: Flat) -> F64 {
@@ -99,7 +107,7 @@ pub fn Shape.around(points: [Flat]) -> Shape {
 }
 
 // A corner that's been moved to the grid is well within this of where it was.
-pub const slack: F64 = 0.01
+pub const grid_error: F64 = 0.01
 
 // Leaves out the last point, which begins the other half.
 fn half_hull(sorted: [Flat]) -> List<Flat> {

@@ -6,7 +6,7 @@ import ./leg { Leg }
 import ./marks { View }
 import ./outline { Outline, Tube }
 import ./rooms { Room, least_radius }
-import ./shapes { Bounds, Flat, Line, Shape, ellipse, slack }
+import ./shapes { Bounds, Flat, Line, Shape, ellipse }
 import ./sheet { Sheet, pixels }
 import ./survey { Survey }
 import ./unrolling { Unrolled }
@@ -85,10 +85,12 @@ fn Disc.touches(self, other: Disc) -> Bool {
 // The room at one end of a leg. It's drawn `reach` to each side of its place along the page.
 type EndRoom { disc: Disc, place: F64, reach: F64 }
 
-// The slack keeps rooms that only just touch from being parted by rounding.
+// Each room is taken to be this much larger, so that rounding can't part two that only just touch.
+const room_margin: F64 = 0.01
+
 fn EndRoom.of(centre: Flat, room: Room, place: F64) -> EndRoom {
-  reach = room.radius * room.roundness + slack
-  EndRoom { disc: Disc { centre, radius: room.radius + slack }, place, reach }
+  reach = room.radius * room.roundness + room_margin
+  EndRoom { disc: Disc { centre, radius: room.radius + room_margin }, place, reach }
 }
 
 fn EndRoom.room_at(self, place: F64) -> Disc? {
