@@ -9,6 +9,7 @@ import ./rooms
 import ./shapes { Flat, Line, Shape }
 import ./sheet { Sheet }
 import ./shot { Point }
+import ./svg_reader
 
 // In so small a space, most passages cross others.
 type Across = Int where -12 <= it <= 12
@@ -214,28 +215,16 @@ fn styles_at(passages: [Passage], own: Size, point: Flat) -> Styles {
   Styles { solid: may_be_solid, dashed: may_be_beneath and may_be_drawn, left_out: may_be_open }
 }
 
-fn text_between(text: Str, before: Str, after: Str) -> Str {
-  rest = text.cut_text(before).1 else panic("the picture has this part")
-  rest.cut_text(after).0
-}
-
-// Returns the walls that a viewer would see as dashed, or those seen as solid, in metres.
-fn walls_in(file: Str, page: Sheet, is_dashed: Bool) -> List<Line> {
+// Turns lines on the page back into lines of the cave.
+fn in_metres(page: Sheet, lines: [Line]) -> List<Line> {
   origin = page.place(Flat.zero())
-  var lines = List<Line>()
-  for path in text_between(file, "<g id='walls'", "</g>").split_text("<path").list()[1..] {
-    if path.contains("stroke-dasharray='4 3'") != is_dashed { continue }
-    for stroke in text_between(path, " d='", "'").lines() {
-      points = stroke.trim_prefix("M").split('L').map(pair => {
-        [some(x), some(y)] = pair.words().map(word => word.to_float()) else panic("two numbers")
-        vec2(x - origin.x, origin.y - y).scale(1.0 / page.scale)
-      })
+  lines.map(line => {
+    ends = [line.start, line.end].map(end => {
+      vec2(end.x - origin.x, origin.y - end.y).scale(1.0 / page.scale)
+    })
 
-      for at in 1..points.size { lines.push(Line { start: points[at - 1], end: points[at] }) }
-    }
-  }
-
-  lines
+    Line { start: ends[0], end: ends[1] }
+  })
 }
 
 // The file's numbers are rounded to a tenth of a pixel, which is under 4 mm here.
@@ -281,9 +270,8 @@ fn check_dashing(spots: [Spot], legs: [(Size, Size)]) -> Size {
 
   corners = passages.flat_map(passage => passage.walls.map(wall => wall.start))
   page = Sheet.around(corners + spots.map(spot => spot.point().xy()))
-  file = plan.svg(survey)
-  solid = walls_in(file, page, is_dashed: false)
-  dashed = walls_in(file, page, is_dashed: true)
+  drawn = svg_reader.strokes(plan.svg(survey), "walls")
+  (solid, dashed) = (in_metres(page, drawn.solid), in_metres(page, drawn.dashed))
 
   // Every wall is drawn as it should be.
   var beneath: Size = 0

@@ -1,6 +1,7 @@
 import ./caves { survey_of }
 import ./plan
 import ./side
+import ./svg_reader { has_stroke }
 
 const square = "*entrance 1 0 0 0\n1 2 10 0 0\n2 3 14 90 0\n3 4 8 180 0\n4 1 14.1 262 0\n"
 
@@ -24,12 +25,6 @@ test "a bad loop and its likeliest cause are marked" {
 test "two readings that would explain a loop equally well are both marked" {
   survey = survey_of("*entrance 1 0 0 0\n1 2 10 180 0\n2 3 14 90 0\n3 4 10 180 0\n4 1 14 270 0")
   expect marks_of(survey) == [:suspect, :in_bad_loop, :suspect, :in_bad_loop]
-}
-
-// Says that the picture has a line in the group with this id.
-fn has_stroke(file: Str, id: Str) -> Bool {
-  group = file.cut_text("<g id='{id}'").1 else panic("every picture has this group")
-  group.cut_text("</g>").0.contains("d='M")
 }
 
 test "a disagreeing leg is orange, or red if it has a suspect that spoils no loop" {

@@ -1,6 +1,7 @@
 import ./caves { Tangle, survey_of }
 import ./outline { Outline }
 import ./shapes { Bounds, Flat, Line, Shape }
+import ./svg_reader
 
 fn tubes_in(survey: Survey) -> List<Tube> { plan_outline.tubes_of(Layout.of(survey)) }
 
@@ -115,9 +116,7 @@ test "a shaft has a rim, though a passage leads on from its foot" {
 
 test "a shaft is tinted as its top, over the room at its foot, and the key gives the range of heights" {
   file = svg(survey_of("*entrance 1 0 0 100\n1 2 15 - down\n2 3 20 90 0"))
-  floors_drawn = file.lines().filter(line => line.starts_with("<polygon"))
-  expect floors_drawn[..2].all(floor => floor.contains(sheet.tint(0.0)))
-  expect floors_drawn.size == 3 and floors_drawn[2].contains(sheet.tint(1.0))
+  expect svg_reader.floors(file).map(floor => copy floor.fill) == [0.0, 0.0, 1.0].map(sheet.tint)
   expect [">85 m<", ">100 m<", ">pitch 15 m<"].all(words => file.contains(words))
 }
 
@@ -328,20 +327,13 @@ test "a straight passage isn't dashed or walled off where a tape of 0 turns its 
 }
 
 // Returns the tint of the floor that's painted last at the point.
-fn tint_at(text: Str, point: Flat) -> Text {
+fn tint_at(text: Str, point: Flat) -> Text? {
   survey = survey_of(text)
   tubes = tubes_in(survey)
   page = Sheet.around(tubes.flat_map(tube => copy tube.shape.corners))
   spot = page.place(point)
-  var tint = ""
-  for line in svg(survey).lines().filter(line => line.starts_with("<polygon")) {
-    [_, points, _, fill, _] = line.split('\'').list() else panic("a floor has points and a fill")
-    numbers = points.words().filter_map(word => word.to_float())
-    shape = Shape.around(numbers.chunks(2).map(pair => vec2(pair[0], pair[1])))
-    if shape.clip(spot, spot, with_edges: true) is not none { tint = fill }
-  }
-
-  tint
+  painted = svg_reader.floors(svg(survey))
+  painted.last_where(floor => floor.shape.clip(spot, spot, with_edges: true) is not none)?.fill
 }
 
 test "a passage above a chamber is solid and on top, though a shaft rises from the chamber" {
