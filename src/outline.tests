@@ -1,4 +1,5 @@
 import vectors { vec2 }
+import ./measuring { length }
 
 fn block(left: F64, bottom: F64, right: F64, top: F64) -> Tube {
   corners = [vec2(left, bottom), vec2(right, bottom), vec2(right, top), vec2(left, top)]
@@ -7,10 +8,6 @@ fn block(left: F64, bottom: F64, right: F64, top: F64) -> Tube {
     shape: Shape.around(corners),
     centre: Line { start: vec2(left, middle), end: vec2(right, middle) },
   }
-}
-
-fn length(lines: [Line]) -> F64 {
-  lines.sum(line => (line.end - line.start).length()).round_to(1)
 }
 
 // Each is 10 by 2, so its walls are 24 long.

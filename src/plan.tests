@@ -1,18 +1,8 @@
 import ./caves { Tangle, survey_of }
-import ./outline { Outline }
-import ./shapes { Bounds, Flat, Line, Shape }
+import ./measuring { is_all_open, length, plan_of }
+import ./outline { Strokes }
+import ./shapes { Bounds, Flat }
 import ./svg_reader
-
-fn tubes_in(survey: Survey) -> List<Tube> { plan_outline.tubes_of(Layout.of(survey)) }
-
-fn outline_of(text: Str) -> Outline {
-  survey = survey_of(text)
-  plan_outline.trace(Layout.of(survey), tubes_in(survey))
-}
-
-fn length(lines: [Line]) -> F64 {
-  lines.sum(line => (line.end - line.start).length()).round_to(1)
-}
 
 // A passage 2 m wide and 2 m high runs east, and one that's 4 m wide crosses it going north.
 fn crossing(height: F64, northward_slope: F64 = 0.0) -> Text {
@@ -27,34 +17,33 @@ fn crossing(height: F64, northward_slope: F64 = 0.0) -> Text {
 }
 
 test "the lower passage is dashed, across the width of the upper one" {
-  east_is_lower = outline_of(crossing(2.1))
+  east_is_lower = plan_of(crossing(2.1))
   expect length(east_is_lower.walls.dashed) == 8.0
   expect east_is_lower.walls.dashed.all(
     line => line.start.y.abs() == 1.0 and line.start.x.abs() == 2.0
   )
   expect east_is_lower.centres.map(centre => length(centre.dashed)) == [4.0, 0.0]
 
-  north_is_lower = outline_of(crossing(-2.1))
+  north_is_lower = plan_of(crossing(-2.1))
   expect length(north_is_lower.walls.dashed) == 4.0
   expect north_is_lower.centres.map(centre => length(centre.dashed)) == [0.0, 2.0]
 }
 
 test "passages with no rock between them open into each other" {
-  joined = outline_of(crossing(each(1.9, 0.0, -1.9))).walls
+  joined = plan_of(crossing(each(1.9, 0.0, -1.9))).walls
   expect joined.dashed.is_empty()
-  expect (length(outline_of(crossing(10.0)).walls.solid) - length(joined.solid)).is_near(4.0, 0.11)
+  expect (length(plan_of(crossing(10.0)).walls.solid) - length(joined.solid)).is_near(4.0, 0.11)
 }
 
 test "what counts is the height where they cross, and not at their ends" {
   // It starts 10 m higher, and has dropped 16.8 m by the crossing.
-  expect outline_of(crossing(10.0, -40.0)).centres.map(centre => length(centre.dashed))
-    == [0.0, 2.0]
+  expect plan_of(crossing(10.0, -40.0)).centres.map(centre => length(centre.dashed)) == [0.0, 2.0]
 }
 
 test "a wall that's open to a chamber at both ends is dashed where it dips beneath" {
   // The chamber's floor climbs at 45 degrees, and is level from a2 on. A crawl climbs half as fast,
   // so it's under that floor from 4 m before a2 to 4 m after.
-  found = outline_of("""
+  found = plan_of("""
     *entrance a1 -30 0 -30
     *walls a1 20 20 30 0
     a1 a2 42.4264 90 45  20 20 30 0
@@ -67,7 +56,7 @@ test "a wall that's open to a chamber at both ends is dashed where it dips benea
 }
 
 test "a passage that doubles back at the foot of a pitch is dashed" {
-  found = outline_of("""
+  found = plan_of("""
     *entrance 1 0 0 0
     *walls 1 2 2 1 1
     1 2 20 90 0  2 2 1 1
@@ -79,7 +68,7 @@ test "a passage that doubles back at the foot of a pitch is dashed" {
 }
 
 test "a steep passage isn't dashed at a bend" {
-  found = outline_of("*entrance 1 0 0 0\n1 2 20 0 -60  2 2 0.2 0.2\n2 3 20 80 -60  2 2 0.2 0.2")
+  found = plan_of("*entrance 1 0 0 0\n1 2 20 0 -60  2 2 0.2 0.2\n2 3 20 80 -60  2 2 0.2 0.2")
   expect found.walls.dashed.is_empty()
 }
 
@@ -89,11 +78,11 @@ test "nothing is dashed in a level cave, however it's tangled" (tangle: Tangle) 
     rows: tangle.rows.map(row => caves.Row { ..row, slope: 0 }),
   }
 
-  expect outline_of(level.text()).walls.dashed.is_empty()
+  expect plan_of(level.text()).walls.dashed.is_empty()
 }
 
 test "rounding doesn't part level passages that have no height" {
-  found = outline_of("""
+  found = plan_of("""
     *entrance 1 0 0 123.4
     *walls 1 1 1 0 0
     1 2 20 0 0  1 1 0 0
@@ -104,7 +93,7 @@ test "rounding doesn't part level passages that have no height" {
 }
 
 test "a shaft has a rim, though a passage leads on from its foot" {
-  found = outline_of("""
+  found = plan_of("""
     *entrance 1 0 0 0
     *walls 1 2 2 1 1
     1 2 15 - down  2 2 1 1
@@ -118,29 +107,6 @@ test "a shaft is tinted as its top, over the room at its foot, and the key gives
   file = svg(survey_of("*entrance 1 0 0 100\n1 2 15 - down\n2 3 20 90 0"))
   expect svg_reader.floors(file).map(floor => copy floor.fill) == [0.0, 0.0, 1.0].map(sheet.tint)
   expect [">85 m<", ">100 m<", ">pitch 15 m<"].all(words => file.contains(words))
-}
-
-// Says that no wall is drawn inside a passage, and that nothing is dashed but this length of wall.
-fn is_all_open(text: Str, dashed: F64? = none) -> Bool {
-  survey = survey_of(text)
-  found = outline_of(text)
-  for Tube { shape, .. } in tubes_in(survey) {
-    for wall in found.walls.solid {
-      depths = List.filled_by(shape.corners.size, at => {
-        corner = shape.corners[at]
-        (shape.after(at) - corner).normalize_or_zero().cross(wall.at(0.5) - corner)
-      })
-
-      if depths.all(depth => depth > 0.001) { return false }
-    }
-  }
-
-  found.centres[..survey.network.legs.size].all(centre => centre.dashed.is_empty())
-    and if dashed is some(metres) {
-      length(found.walls.dashed) == metres
-    } else {
-      found.walls.dashed.is_empty()
-    }
 }
 
 // A passage runs east, and widens to 12 m at station 1.
@@ -217,29 +183,35 @@ test "a straight ramp isn't dashed beneath a reading that skips some of its stat
 
 test "a straight ramp isn't dashed because its passage goes on to double back beneath it" {
   way_back = each("8 9 30 270 -10 4 4 1 1", ramp(8, 8, "3 270 -20 4 4 1 1")[..])
-  found = outline_of("*entrance 0 0 0 0\n" + ramp(0, 8, "3 90 -45 4 4 1 1") + way_back)
+  found = plan_of("*entrance 0 0 0 0\n" + ramp(0, 8, "3 90 -45 4 4 1 1") + way_back)
   expect found.centres[..8].all(centre => centre.dashed.is_empty())
   expect found.centres[8..].sum(centre => length(centre.dashed)) > 8.0
 }
 
-// Checks that some line is dashed, and that each is drawn as if no rounded end were open.
-fn check_nothing_is_opened(text: Str) {
+// Checks that some line is dashed, and that each is drawn as heights and junctions alone would have
+// it.
+fn check_rounded_ends_open_nothing(text: Str) {
   survey = survey_of(text)
   cave = Layout.of(survey)
   pieces = cave.pieces
   unopened = outline.trace(
-    tubes_in(survey),
+    plan_outline.tubes_of(cave),
     (own, other, point) => pieces[own].overlap(pieces[other], point),
-    (own, other, line) => [cave.junction(pieces[own], pieces[other])?.clip(line)].filter_map(
-      span => span
-    ),
+    (own, other, line) => {
+      span = cave.junction(pieces[own], pieces[other])?.clip(line) else return []
+      [span]
+    },
   )
 
-  lengths = [outline_of(text), unopened].map(found => {
-    (found.centres + [found.walls]).map(lines => (length(lines.solid), length(lines.dashed)))
-  })
+  found = plan_of(text)
+  lengths = lengths_of(found.centres + [found.walls])
+  expect lengths == lengths_of(plan_outline.leg_centres(cave, unopened) + [unopened.walls])
+  expect lengths.any(((_, dashed)) => dashed > 0.0)
+}
 
-  expect lengths[0] == lengths[1] and lengths[0].any(((_, dashed)) => dashed > 0.0)
+// Returns how much of each is solid, and how much is dashed.
+fn lengths_of(drawn: [Strokes]) -> List<(F64, F64)> {
+  drawn.map(lines => (length(lines.solid), length(lines.dashed)))
 }
 
 test "a passage that doubles back under or over the legs is dashed, however far it goes" {
@@ -247,11 +219,11 @@ test "a passage that doubles back under or over the legs is dashed, however far 
   way_on = each("", "2 on 10 90 0 4 4 1 1\n")
   (count, tape) = each((4, 3), (9, 3), (2, 12), (1, 70))
   crawl = ramp(2, count, "{tape} {each(270, 265)} {each(-45, 45)} 1 1 1 1")
-  check_nothing_is_opened(wide + way_on + crawl)
+  check_rounded_ends_open_nothing(wide + way_on + crawl)
 }
 
 test "a passage that gets under a chamber's end by a shaft or another route is dashed" {
-  check_nothing_is_opened(
+  check_rounded_ends_open_nothing(
     chamber + each(
       "1 2 6 - down\n2 3 12 90 0",
       "1 2 2 90 0\n2 3 6 - down\n3 4 12 90 0",
@@ -262,14 +234,18 @@ test "a passage that gets under a chamber's end by a shaft or another route is d
 }
 
 test "a chamber's other passages don't close the ramp that leads out of it" {
-  // The room at the foot of the pit is 1 m across, and lies beneath the chamber.
-  (other, dashed) = each(
-    ("1 side 10 0 0 1 1 1 1\n", none),
-    ("1 pit 9 - down\n", some(3.1)),
-    ("1 same 0 0 0\n", none),
-  )
+  other = each("1 side 10 0 0 1 1 1 1\n", "1 same 0 0 0\n")
   cave = chamber + ramp(1, 3, "4 90 -35 1 1 1 1")
-  expect is_all_open(cave + other, dashed) and is_all_open(other + cave, dashed)
+  expect is_all_open(cave + other) and is_all_open(other + cave)
+}
+
+test "a chamber's pit doesn't close the ramp either, and only the room at its foot is dashed" {
+  pit = "1 pit 9 - down\n"
+  cave = chamber + ramp(1, 3, "4 90 -35 1 1 1 1")
+  found = plan_of(each(cave + pit, pit + cave))
+
+  // That room is 1 m across, and lies beneath the chamber.
+  expect found.are_legs_clear() and length(found.walls.dashed) == 3.1
 }
 
 test "a ramp stays open through a sharp bend, so long as each station is farther away" {
@@ -329,7 +305,7 @@ test "a straight passage isn't dashed or walled off where a tape of 0 turns its 
 // Returns the tint of the floor that's painted last at the point.
 fn tint_at(text: Str, point: Flat) -> Text? {
   survey = survey_of(text)
-  tubes = tubes_in(survey)
+  tubes = plan_outline.tubes_of(Layout.of(survey))
   page = Sheet.around(tubes.flat_map(tube => copy tube.shape.corners))
   spot = page.place(point)
   painted = svg_reader.floors(svg(survey))
@@ -342,7 +318,7 @@ test "a passage above a chamber is solid and on top, though a shaft rises from t
     ("1 2 20 90 0\n2 3 40 - down 10 10 3 0", 90, sheet.tint(30.0 / 40.0)),
   )
   text = "*entrance 1 0 0 100\n*entrance 5 27 -20 {level}\n5 6 40 0 0\n{cave}"
-  found = outline_of(text)
+  found = plan_of(text)
   expect found.centres[0].dashed.is_empty() and tint_at(text, vec2(27.0, 3.0)) == tint
 
   // The chamber's wall is dashed on each side, where it passes under, and has its own tint.
@@ -371,14 +347,14 @@ test "no passage is dashed beneath a chamber below it, or painted under it, what
   if has_way_in { text.add("in foot 20 {bearing} 0\n") }
   if has_way_on { text.add("top on 20 270 0\n") }
 
-  expect outline_of(text).centres[0].dashed.is_empty()
+  expect plan_of(text).centres[0].dashed.is_empty()
   (bottom, top) = survey_of(text).height_range() else panic("the cave has stations")
   share = (F64(height) - bottom) / (top - bottom)
   expect tint_at(text, vec2(F64(offset - 2), 0.0)) == sheet.tint(share)
 }
 
 test "a passage that doubles back under a wide one is dashed past the junction's walls" {
-  found = outline_of("*entrance 1 0 0 100\n*walls 1 5 5 2 0\n1 2 30 90 0 5 5 2 0\n2 3 20 270 -60")
+  found = plan_of("*entrance 1 0 0 100\n*walls 1 5 5 2 0\n1 2 30 90 0 5 5 2 0\n2 3 20 270 -60")
   expect found.centres.map(centre => length(centre.dashed)) == [0.0, 5.0]
 
   // Its walls are dashed from 5 m before station 2, and all round station 3, which is 10 m before.
@@ -388,7 +364,7 @@ test "a passage that doubles back under a wide one is dashed past the junction's
 }
 
 test "a crawl keeps its walls over the wide ramp that doubles back under it" {
-  found = outline_of("*entrance 1 0 0 100\n1 2 40 90 0\n2 3 28 270 -45 10 10 2 0\n3 4 25 180 0")
+  found = plan_of("*entrance 1 0 0 100\n1 2 40 90 0\n2 3 28 270 -45 10 10 2 0\n3 4 25 180 0")
   crawl = found.walls.solid.filter(line => line.start.y.abs() == 0.5 and line.end.y == line.start.y)
   expect length(crawl) > 2.0 * 38.5
 }

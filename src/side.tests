@@ -1,5 +1,6 @@
 import vectors { vec3 }
 import ./caves { Tangle, survey_of }
+import ./measuring { exact_length }
 import ./plan
 
 fn outline_of(text: Str) -> Outline {
@@ -117,8 +118,7 @@ fn dashes_among_shafts(ways: [Way], is_read_upward: Bool) -> List<F64> {
     )
   }
 
-  outline_of(text).centres
-    .map(centre => centre.dashed.sum(line => (line.end - line.start).length()))
+  outline_of(text).centres.map(centre => exact_length(centre.dashed))
 }
 
 test "any branching cave is dashed the same, whichever way its shafts were read" (ways: [Way; 6]) {
@@ -178,7 +178,7 @@ test "two passages that go north and south from a junction aren't drawn as one" 
 
   // The roof of the way to 4 is dashed behind it.
   roof = found.walls.dashed.filter(line => line.start.y > 100.6 and line.end.y > 100.6)
-  expect roof.sum(line => (line.end - line.start).length()) > 23.0
+  expect exact_length(roof) > 23.0
   expect found.centres[..2].all(centre => centre.dashed.is_empty())
 }
 
