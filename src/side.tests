@@ -1,7 +1,8 @@
 import vectors { vec3 }
-import ./caves { Tangle, survey_of }
+import ./caves { survey_of }
 import ./measuring { exact_length }
-import ./plan
+
+const otter_pot: Str = embed "../examples/otter-pot.txt"
 
 fn outline_of(text: Str) -> Outline {
   survey = survey_of(text)
@@ -9,94 +10,11 @@ fn outline_of(text: Str) -> Outline {
   trace(survey, spaces, tubes_of(survey, spaces, unrolling.unroll(survey)))
 }
 
-test "the roof and the floor are drawn at their true heights" {
-  walls = outline_of("*entrance 1 0 0 100\n*walls 1 1 1 3 1\n1 2 20 45 -30  1 1 1 2").walls
-  bounds = Bounds.around(walls.solid.map(line => line.start))
-  expect (bounds.high.y, bounds.low.y) == (103.0, 88.0)
-}
-
-test "a wide passage with short legs and sharp bends isn't dashed" {
-  found =
-    outline_of("*entrance 1 0 0 0\n1 2 2 0 -20 5 5 1 1\n2 3 2 100 10 5 5 2 1\n3 4 2 200 0 5 5 1 1")
-  expect found.walls.dashed.is_empty()
-}
-
-test "of two distant passages that land on the same place, the lower or else the later is dashed" {
-  (slope, dashed) = each((-2, 4), (0, 4), (2, 2))
-  found = outline_of("""
-    *entrance 0 0 0 0
-    0 1 5 0 0  1 1 2 2
-    1 2 20 0 0  1 1 2 2
-    2 3 30 0 0  1 1 2 2
-    1 4 25 80 {slope}  1 1 2 2
-    4 5 10 80 0  1 1 2 2
-    """)
-  expect not found.centres[dashed].dashed.is_empty() and found.centres[6 - dashed].dashed.is_empty()
-}
-
-test "a cut loop says where it goes on, and heights are labelled" {
-  file = svg(survey_of("*entrance 1 0 0 100\n1 2 10 0 0\n2 3 10 120 0\n3 1 10 240 0"))
-  expect file.contains(">to 1<") and file.contains(">100 m<")
-}
-
-test "any cave can be drawn both ways, with no number lost" (tangle: Tangle) {
-  survey = survey_of(tangle.text())
-  legs = survey.network.legs
-  feet = legs.count(leg => leg.is_shaft)
-  for (file, count) in [(svg(survey), legs.size), (plan.svg(survey), legs.size + feet)] {
-    expect not file.contains("NaN") and not file.contains("Infinity")
-    expect file.count("<polygon") == count
-  }
-}
-
-test "a notebook with nothing to draw gives a page that says so" {
-  survey = survey_of(each("", "1 2 5 0 0"))
-  for file in [svg(survey), plan.svg(survey)] { expect file.contains("no *entrance line") }
-}
-
-test "the largest and smallest numbers that a notebook allows can be drawn" {
-  survey = survey_of("""
-    *entrance 1 -100000000 -100000000 -100000000
-    *entrance 4 100000000 100000000 100000000
-    *entrance alone 0 0 0
-    1 2 100000 360 90  100000 100000 100000 100000
-    2 3 0 0 0  0 0 0 0
-    3 4 1e-300 0 0  0 0 0 0
-    """)
-  for file in [svg(survey), plan.svg(survey)] {
-    expect file.size < 100_000 and not file.contains("NaN") and not file.contains("Infinity")
-  }
-}
-
-test "an excluded reading has no effect on either picture, wherever it's written" (
-  tangle: Tangle,
-  row: caves.Row,
-  choice: u8,
-) {
-  text = tangle.text()
-  var lines = text.lines().map(line => "{line}\n")
-  lines.insert(Int(choice) % (lines.size + 1), "*exclude {row.line()}\n")
-  (survey, with_excluded) = (survey_of(text), survey_of(lines.join("")))
-  expect plan.svg(with_excluded) == plan.svg(survey)
-  expect svg(with_excluded) == svg(survey)
-}
-
-test "an excluded reading doesn't make the side view start from another entrance" {
-  text = "*entrance a 0 0 0\na b 10 90 -30\nb c 30 90 0\n*entrance c 38.66 0 -5"
-  expect svg(survey_of("*exclude c d 1 1 1\n{text}")) == svg(survey_of(text))
-}
-
-test "a passage that's laid across a shaft is dashed, whichever way the shaft was read" {
-  found = outline_of("""
-    *entrance 0 0 0 0
-    0 1 5 0 0
-    1 2 20 0 0
-    {each("2 3 20 - down", "3 2 20 - up")}
-    3 4 40 0 0
-    1 5 14 80 -45
-    5 6 30 80 0
-    """)
-  expect not found.centres[5].dashed.is_empty() and found.centres[2].dashed.is_empty()
+// Returns the length of the lines that lie at this height, between these two places along the page.
+fn length_at(lines: [Line], height: F64, left: F64, right: F64) -> F64 {
+  lines.filter(line => line.start.y == height and line.end.y == height).sum(line => {
+    (line.end.x.clamp(left, right) - line.start.x.clamp(left, right)).abs()
+  })
 }
 
 type Depth = Int where 1 <= it <= 30
@@ -121,47 +39,99 @@ fn dashes_among_shafts(ways: [Way], is_read_upward: Bool) -> List<F64> {
   outline_of(text).centres.map(centre => exact_length(centre.dashed))
 }
 
-test "any branching cave is dashed the same, whichever way its shafts were read" (ways: [Way; 6]) {
-  upward = dashes_among_shafts(ways, is_read_upward: true)
-  for at, downward in dashes_among_shafts(ways, is_read_upward: false) {
-    // Each end of a dash is only placed to within a thousandth of the leg.
-    expect upward[at].is_near(downward, 0.1)
-  }
+type Run = Int where 15 <= it <= 40
+type Eastward = Int where 5 <= it <= 175
+type Radius = Int where 1 <= it <= 8
+
+// A passage from the junction, which widens or narrows evenly to its end.
+data Fork { run: Run, compass: Eastward, radius: Radius }
+
+// Returns where it is on the plan and half its width, this far along.
+fn Fork.section(self, along: F64, first_radius: Radius) -> (Flat, F64) {
+  bearing = F64(@compass).to_radians()
+  radius = F64(first_radius) + F64(@radius - first_radius) * along / F64(@run)
+  (vec2(bearing.sin(), bearing.cos()).scale(along), radius)
 }
 
-// The shaft is on the longest way, or else rounding would decide which way its foot is unrolled.
-test "exact backsights and repeats change neither picture of a cave with no loop" (
-  again: [caves.Rereading; 5],
-) {
-  rows = [
-    (0, 1, 12, 91, -3),
-    (1, 2, 9, 2, 5),
-    (2, 5, 15, 134, -1),
-    (2, 3, 6, 0, -90),
-    (3, 4, 17, 205, -8),
-  ]
-  cave = Tangle {
-    other_entrances: [],
-    rows: rows.map(((from, to, tape, compass, slope)) => caves.Row {
-      from,
-      to,
-      tape,
-      compass,
-      slope,
-      walls: [1, 2, 3, 1],
-    }),
+// The passage is read as one leg, or as two with a station a metre along.
+fn Fork.readings(self, name: Str, first_radius: Radius, drop: F64, is_split: Bool) -> Text {
+  var text = "", from = "junction", done = 0.0
+  for along in if is_split { [1.0, F64(@run)][..] } else { [F64(@run)][..] } {
+    (way, _) = @section(along - done, first_radius)
+    (_, radius) = @section(along, first_radius)
+    shot = caves.shot_along(vec3(way.x, way.y, -drop * (along - done)))
+    text.add("{from} {name}{along} {shot} {radius} {radius} 4 4\n")
+    from = "{name}{along}"
+    done = along
   }
 
-  (once, twice) = (survey_of(cave.text()), survey_of(cave.text(again)))
-  expect plan.svg(twice) == plan.svg(once)
-  expect svg(twice) == svg(once)
+  text
 }
 
-// Returns the length of the lines that lie at this height, between these two places along the page.
-fn length_at(lines: [Line], height: F64, left: F64, right: F64) -> F64 {
-  lines.filter(line => line.start.y == height and line.end.y == height).sum(line => {
-    (line.end.x.clamp(left, right) - line.start.x.clamp(left, right)).abs()
-  })
+// The page
+
+test "the roof and the floor are drawn at their true heights" {
+  walls = outline_of("*entrance 1 0 0 100\n*walls 1 1 1 3 1\n1 2 20 45 -30  1 1 1 2").walls
+  bounds = Bounds.around(walls.solid.map(line => line.start))
+  expect (bounds.high.y, bounds.low.y) == (103.0, 88.0)
+}
+
+test "a cut loop says where it goes on, and heights are labelled" {
+  file = svg(survey_of("*entrance 1 0 0 100\n1 2 10 0 0\n2 3 10 120 0\n3 1 10 240 0"))
+  expect file.contains(">to 1<") and file.contains(">100 m<")
+}
+
+test "an excluded reading doesn't make the side view start from another entrance" {
+  text = "*entrance a 0 0 0\na b 10 90 -30\nb c 30 90 0\n*entrance c 38.66 0 -5"
+  expect svg(survey_of("*exclude c d 1 1 1\n{text}")) == svg(survey_of(text))
+}
+
+// One passage
+
+test "a wide passage with short legs and sharp bends isn't dashed" {
+  found =
+    outline_of("*entrance 1 0 0 0\n1 2 2 0 -20 5 5 1 1\n2 3 2 100 10 5 5 2 1\n3 4 2 200 0 5 5 1 1")
+  expect found.walls.dashed.is_empty()
+}
+
+test "a passage with no junction is never dashed, however it bends" (rows: [caves.Row; 7]) {
+  var text = "*entrance 0 0 0 0\n"
+  for at, row in rows {
+    slope = if at == row.from { 90 * row.slope.sign() } else { row.slope }
+    text.add("{caves.Row { ..row, from: at, to: at + 1, slope }.line()}\n")
+  }
+
+  found = outline_of(text)
+  expect found.walls.dashed.is_empty() and found.centres.all(centre => centre.dashed.is_empty())
+}
+
+test "rounding doesn't part two rooms of one passage that only just touch" {
+  found = outline_of("""
+    *entrance 0 0 0 0
+    0 1 1 0 90
+    1 2 0 0 0
+    2 3 0 0 0
+    3 4 1 1 0
+    4 5 0 0 0
+    5 6 1 0 -90
+    6 7 0 0 0
+    """)
+  expect found.walls.dashed.is_empty()
+}
+
+// Passages that overlap
+
+test "of two distant passages that land on the same place, the lower or else the later is dashed" {
+  (slope, dashed) = each((-2, 4), (0, 4), (2, 2))
+  found = outline_of("""
+    *entrance 0 0 0 0
+    0 1 5 0 0  1 1 2 2
+    1 2 20 0 0  1 1 2 2
+    2 3 30 0 0  1 1 2 2
+    1 4 25 80 {slope}  1 1 2 2
+    4 5 10 80 0  1 1 2 2
+    """)
+  expect not found.centres[dashed].dashed.is_empty() and found.centres[6 - dashed].dashed.is_empty()
 }
 
 test "two passages that go north and south from a junction aren't drawn as one" {
@@ -201,37 +171,6 @@ test "in Otter Pot, the walls of the Oxbow and Muddy Crawl begin before their fi
   })
 }
 
-const otter_pot: Str = embed "../examples/otter-pot.txt"
-
-type Run = Int where 15 <= it <= 40
-type Eastward = Int where 5 <= it <= 175
-type Radius = Int where 1 <= it <= 8
-
-// A passage from the junction, which widens or narrows evenly to its end.
-data Fork { run: Run, compass: Eastward, radius: Radius }
-
-// Returns where it is on the plan and half its width, this far along.
-fn Fork.section(self, along: F64, first_radius: Radius) -> (Flat, F64) {
-  bearing = F64(@compass).to_radians()
-  radius = F64(first_radius) + F64(@radius - first_radius) * along / F64(@run)
-  (vec2(bearing.sin(), bearing.cos()).scale(along), radius)
-}
-
-// The passage is read as one leg, or as two with a station a metre along.
-fn Fork.readings(self, name: Str, first_radius: Radius, drop: F64, is_split: Bool) -> Text {
-  var text = "", from = "junction", done = 0.0
-  for along in if is_split { [1.0, F64(@run)][..] } else { [F64(@run)][..] } {
-    (way, _) = @section(along - done, first_radius)
-    (_, radius) = @section(along, first_radius)
-    shot = caves.shot_along(vec3(way.x, way.y, -drop * (along - done)))
-    text.add("{from} {name}{along} {shot} {radius} {radius} 4 4\n")
-    from = "{name}{along}"
-    done = along
-  }
-
-  text
-}
-
 test "the lower of two passages is dashed once they've parted underground, and not before" (
   upper: Fork,
   lower: Fork,
@@ -259,27 +198,25 @@ test "the lower of two passages is dashed once they've parted underground, and n
   }
 }
 
-test "a passage with no junction is never dashed, however it bends" (rows: [caves.Row; 7]) {
-  var text = "*entrance 0 0 0 0\n"
-  for at, row in rows {
-    slope = if at == row.from { 90 * row.slope.sign() } else { row.slope }
-    text.add("{caves.Row { ..row, from: at, to: at + 1, slope }.line()}\n")
-  }
+// Shafts
 
-  found = outline_of(text)
-  expect found.walls.dashed.is_empty() and found.centres.all(centre => centre.dashed.is_empty())
-}
-
-test "rounding doesn't part two rooms of one passage that only just touch" {
+test "a passage that's laid across a shaft is dashed, whichever way the shaft was read" {
   found = outline_of("""
     *entrance 0 0 0 0
-    0 1 1 0 90
-    1 2 0 0 0
-    2 3 0 0 0
-    3 4 1 1 0
-    4 5 0 0 0
-    5 6 1 0 -90
-    6 7 0 0 0
+    0 1 5 0 0
+    1 2 20 0 0
+    {each("2 3 20 - down", "3 2 20 - up")}
+    3 4 40 0 0
+    1 5 14 80 -45
+    5 6 30 80 0
     """)
-  expect found.walls.dashed.is_empty()
+  expect not found.centres[5].dashed.is_empty() and found.centres[2].dashed.is_empty()
+}
+
+test "any branching cave is dashed the same, whichever way its shafts were read" (ways: [Way; 6]) {
+  upward = dashes_among_shafts(ways, is_read_upward: true)
+  for at, downward in dashes_among_shafts(ways, is_read_upward: false) {
+    // Each end of a dash is only placed to within a thousandth of the leg.
+    expect upward[at].is_near(downward, 0.1)
+  }
 }
