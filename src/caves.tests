@@ -1,9 +1,23 @@
 // Small caves for the tests of several modules.
 import ./parser
-import ./shot { Point }
+import ./report { report }
+import ./shot { Point, Reversal }
 import ./survey { Survey }
 
 pub fn survey_of(text: Str) -> Survey { Survey.of(parser.parse(text)) }
+
+pub fn report_on(text: Str) -> Text { report(survey_of(text), lists_stations: false) }
+
+// Returns each loop's suspects, as a line number and a reversal.
+pub fn suspects_in(text: Str) -> List<List<(Size, Reversal)>> {
+  survey = survey_of(text)
+  survey.suspects.map(suspects => {
+    suspects.map(suspect => {
+      readings = survey.network.legs[suspect.step.leg].reversed_by(suspect.slip)
+      (readings[0].line, suspect.slip.reversal)
+    })
+  })
+}
 
 // Returns the tape, compass and slope that a perfect surveyor would write.
 pub fn shot_along(way: Point) -> Text {

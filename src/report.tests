@@ -1,8 +1,4 @@
-import vectors { vec3 }
-import ./caves { shot_along, survey_of }
-import ./shot { Point }
-
-fn report_on(text: Str) -> Text { report(survey_of(text), lists_stations: false) }
+import ./caves { report_on, survey_of }
 
 test "each reading is counted, and those that aren't used are listed" {
   text = report_on("*entrance 1 0 0 0\n1 2 5 0 0\n*exclude 2 3 5 0 0\n3 4 5 0 0\n4 10 5 0 0")
@@ -83,62 +79,6 @@ test "a reversed slope and swapped stations are each put in words" {
   expect report_on("{ends}{readings}").contains("      {row}  leaves 0.00 m\n")
 }
 
-type Coordinate = Int where -30 <= it <= 30
-type Name = Int where 0 <= it < 6
-
-fn is_same_pair(a: (Name, Name), b: (Name, Name)) -> Bool { a == b or a == (b.1, b.0) }
-
-// Stations 0 and 5 are the entrances. A leg is on a loop if it's connected to one, and the other
-// legs would still join its ends, underground or by the surface.
-fn is_on_a_loop(chosen: (Name, Name), others: [(Name, Name)]) -> Bool {
-  var regions: List<Int> = [0, 1, 2, 3, 4, 0]
-  for (from, to) in others {
-    regions = regions.map(each => if each == regions[from] { regions[to] } else { each })
-  }
-
-  regions[chosen.0] == regions[0] and regions[chosen.1] == regions[0]
-}
-
-// Says that reversing the lines is said to close a loop exactly, and to spoil none.
-fn blames(printed: Str, lines: Str) -> Bool {
-  printed.lines().any(
-    row => row.starts_with("      {lines} ")
-      and row.contains("leaves 0.00 m")
-      and not row.contains("spoil")
-  )
-}
-
-test "swapped stations in a cave of many loops are reported if a loop or a repeat checks them" (
-  corners: [(Coordinate, Coordinate); 6],
-  drawn: [(Name, Name); 9],
-  choice: u8,
-) {
-  // No two are within 10 m, so that a swap always makes a loop miss badly.
-  points = List.filled_by(6, at => vec3(10.0 * F64(at), F64(corners[at].0), F64(corners[at].1)))
-  legs = drawn.filter(((from, to)) => from != to)
-  if legs.is_empty() { return }
-  planted = Int(choice) % legs.size
-
-  var text = ""
-  for at, (from, to) in legs {
-    way = if at == planted { points[from] - points[to] } else { points[to] - points[from] }
-    text.add("{from} {to} {shot_along(way)}\n")
-  }
-
-  for at in [0, 5] {
-    text.add("*entrance {at} {points[at].x} {points[at].y} {points[at].z}\n")
-  }
-
-  printed = report_on(text)
-  others = legs.filter(pair => not is_same_pair(pair, legs[planted]))
-  is_named = blames(printed, "line {planted + 1}")
-  is_looped = is_on_a_loop(legs[planted], others)
-  is_connected = is_on_a_loop(legs[planted], legs)
-  is_repeated = is_connected and others.size < legs.size - 1
-  expect is_named == (is_looped or is_repeated) and printed.contains("DISAGREES") == is_repeated
-  expect printed.contains("MISSES BADLY") == is_looped and not printed.contains("No one reversed")
-}
-
 test "a rough reading across a loop doesn't hide a reversal in it" {
   text = report_on("""
     *entrance a 0 0 0
@@ -151,67 +91,6 @@ test "a rough reading across a loop doesn't hide a reversal in it" {
     a c 10.8 21.8 0
     """)
   expect text.contains("line 3  b to c  compass 90, not 270")
-}
-
-// Returns the readings of a way that goes straight between two stations, in equal legs.
-fn readings_along(from: Str, to: Str, way: Point, count: Size, prefix: Str) -> List<Text> {
-  names = [copy from] + List.filled_by(count - 1, at => "{prefix}.{at}") + [copy to]
-  List.filled_by(
-    count,
-    at => "{names[at]} {names[at + 1]} {shot_along(way.scale(1.0 / F64(count)))}\n",
-  )
-}
-
-type LegCount = Int where 1 <= it <= 3
-
-test "a reversal on a loop of careful readings is reported, whatever rough ones there are" (
-  corners: [(Coordinate, Coordinate); 6],
-  careful: [(Name, Name, LegCount); 8],
-  rough: [(Name, Name); 4],
-  choice: u8,
-) {
-  points = List.filled_by(6, at => vec3(10.0 * F64(at), F64(corners[at].0), F64(corners[at].1)))
-  ways = careful.filter(((from, to, _)) => from != to)
-  if ways.is_empty() { return }
-  planted = Int(choice) % ways.size
-
-  var lines: List<Text> = ["*accuracy 0.1 0\n"], planted_line = 0
-  for at, (from, to, count) in ways {
-    var readings = readings_along("{from}", "{to}", points[to] - points[from], count, "{at}")
-    if at == planted {
-      words = readings[0].words().list()
-      readings[0] = "{words[1]} {words[0]} {words[2..].join(" ")}\n"
-      planted_line = lines.size + 1
-    }
-
-    lines.append(readings)
-  }
-
-  // A loop with one of these is allowed 300 m, which would hide any reversal.
-  lines.push("*accuracy 100 0\n")
-  ends = (ways[planted].0, ways[planted].1)
-  is_direct = ways[planted].2 == 1
-  var rough_lines = ""
-  for (from, to) in rough {
-    if from != to {
-      lines.push("{from} {to} {shot_along(points[to] - points[from])}\n")
-      if is_direct and is_same_pair((from, to), ends) { rough_lines.add(", {lines.size}") }
-    }
-  }
-
-  for at in [0, 5] {
-    lines.push("*entrance {at} {points[at].x} {points[at].y} {points[at].z}\n")
-  }
-
-  var others = copy ways
-  _ = others.remove(planted)
-  if is_on_a_loop(ends, others.map(((from, to, _)) => (from, to))) {
-    // Rough readings agree with anything, so they're reversed along with a lone careful one.
-    is_alone = not others.any(((from, to, count)) => count == 1 and is_same_pair((from, to), ends))
-    is_joint = is_alone and not rough_lines.is_empty()
-    blamed = if is_joint { "lines {planted_line}{rough_lines}" } else { "line {planted_line}" }
-    expect blames(report_on(lines.join("")), blamed)
-  }
 }
 
 test "a second entrance that's a few metres out doesn't hide a reversal" {

@@ -1,16 +1,4 @@
-import vectors { vec3 }
-import ./caves { shot_along, survey_of }
-import ./shot { Reversal }
-
-fn suspects_in(text: Str) -> List<List<(Size, Reversal)>> {
-  survey = survey_of(text)
-  survey.suspects.map(suspects => {
-    suspects.map(suspect => {
-      readings = survey.network.legs[suspect.step.leg].reversed_by(suspect.slip)
-      (readings[0].line, suspect.slip.reversal)
-    })
-  })
-}
+import ./caves { survey_of, suspects_in }
 
 // The second line should be "1 2 20 0 30".
 fn triangle(second_line: Str) -> Text {
@@ -87,72 +75,4 @@ test "a reading is tried alone only if its leg disagrees" {
 
   // Reversing either of these alone would close the loop.
   expect suspects_in("*entrance 1 0 0 0\n*entrance 2 0 0 0\n1 2 10 0/180 0/0") == [[]]
-}
-
-type Coordinate = Int where -30 <= it <= 30
-
-// This works the readings out from true positions, and spoils one of them by hand.
-test "a reversal that's planted in a true loop is always named" (
-  corners: [(Coordinate, Coordinate, Coordinate); 5],
-  choice: u8,
-  reversal: Reversal,
-) {
-  points = corners.map(((x, y, z)) => vec3(F64(x), F64(y), F64(z)))
-  planted = Int(choice) % 5
-  var text = "*entrance 0 0 0 0\n"
-  for at in 0..5 {
-    way = points[(at + 1) % 5] - points[at]
-    var from = at, to = (at + 1) % 5
-    var east = way.x, north = way.y, up = way.z
-    if at == planted {
-      match reversal {
-        :compass => {
-          east = -east
-          north = -north
-        }
-        :slope => up = -up
-        :stations => swap(edit from, edit to)
-      }
-    }
-
-    compass = east.atan2(north).to_degrees().floor_mod(360.0)
-    text.add("{from} {to} {way.length()} {compass} {up.atan2(east.hypot(north)).to_degrees()}\n")
-  }
-
-  survey = survey_of(text)
-  if survey.loops[0].misses_badly() {
-    expect survey.suspects[0].any(
-      suspect => suspect.step.leg == planted and suspect.miss_left < 0.001
-    )
-    expect survey.suspects[0][0].miss_left < 0.001
-  }
-}
-
-type Name = Int where 0 <= it < 6
-type Error = Int where -9 <= it <= 9
-
-test "a reversal that's named with one entrance is still named with more, wherever they're put" (
-  corners: [(Coordinate, Coordinate); 6],
-  joins: [(Name, Name); 8],
-  choice: u8,
-  entrances: [(Name, Error, Error, Error); 3],
-) {
-  points = List.filled_by(6, at => vec3(10.0 * F64(at), F64(corners[at].0), F64(corners[at].1)))
-  legs = joins.filter(((from, to)) => from != to)
-  var text = ""
-  for at, (from, to) in legs {
-    way = points[to] - points[from]
-    text.add("{from} {to} {shot_along(if at == Int(choice) % legs.size { -way } else { way })}\n")
-  }
-
-  // The entrances come last, so the first one needn't be the first that's named.
-  var fixed = Set<Name>(), named_with_one = List<(Size, Reversal)>()
-  for at, (name, east, north, up) in entrances {
-    if not fixed.add(name) { continue }
-    place = points[name] + vec3(F64(east), F64(north), F64(up))
-    text.add("*entrance {name} {place.x} {place.y} {place.z}\n")
-    named = suspects_in(text).flat_map(suspects => copy suspects)
-    if at == 0 { named_with_one = named }
-    expect named_with_one.all(suspect => named.has(suspect))
-  }
 }
