@@ -21,7 +21,7 @@ pub fn very_first_two(line: [u8]) -> List<Text> {
 // Returns what's wrong with the line's characters, if anything is. A comment can hold any bytes.
 pub fn fault(line: [u8]) -> Text? {
   text = before_comment(line).utf8() else return "the line isn't UTF-8"
-  if text.words().any(word => word.char_list().any(c => c.is_unsafe_to_print())) {
+  if text.words().any(word => word.chars.any(c => c.is_unsafe_to_print())) {
     return "the line has a control character"
   }
 
@@ -31,7 +31,7 @@ pub fn fault(line: [u8]) -> Text? {
 fn before_comment(line: [u8]) -> [u8] { line.cut('#').0 }
 
 fn visible_words(text: Str) -> List<Str> {
-  unicode.words(text).filter(word => not word.char_list().all(unicode.is_default_ignorable))
+  unicode.words(text).filter(word => not word.chars.all(unicode.is_default_ignorable))
 }
 
 // Drops what can't be seen, such as a byte-order mark, and joins accents to their letters, so that
