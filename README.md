@@ -229,7 +229,8 @@ the lower is dashed where they overlap, even if they come from one junction.
 ### Speed
 
 Speed depends on the cave's shape. With both pictures, 100,000 legs took under 3 seconds as one passage,
-and 100 seconds as 5,000 branches piled on one another. These shapes are slow too:
+and 100 seconds as 5,000 branches piled on one another. A more usual cave of 100,000 stations takes about
+ten seconds. These shapes are slow too:
 
 - In a level maze, the passages all land on one another in the side view, which takes about a minute for
   40,000 junctions. Finding that maze's loops takes half a minute if it also has 2,000 roughly surveyed
@@ -332,3 +333,7 @@ is the owner's brief, and NOTES.md has the rules that a change has to keep.
 
 Start reading at src/main.stet. It has parser.stet read the notebook, and survey.stet work out the
 positions, loops and suspects. From those, report.stet, plan.stet and side.stet make the three outputs.
+On the plan, plan_outline.stet decides which passages are open to each other and which are dashed.
+
+A module's tests are beside it. Those in dashing.tests, pictures.tests and planted_reversals.tests cover
+several modules, and the shared helpers are in caves.tests, measuring.tests and svg_reader.tests.
